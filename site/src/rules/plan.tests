@@ -1,0 +1,48 @@
+import ./fixtures { mg, request_for }
+import ./sheet { Vial }
+
+// This sits on every limit. It uses all of the stock, the first sample keeps just 5 g, and the
+// second has the lightest dose in a brimful vial, and is 1 % weak.
+fn tight_sheet() -> Sheet {
+  var wanted = request_for([0.01, 25e-6 / 0.99])
+  wanted.stock.weight = mg(502)
+  Sheet {
+    request: wanted,
+    vials: [
+      Vial { source: :stock, purpose: :sample(1), dose: mg(502), solvent: mg(4518) },
+      Vial { source: :vial(0), purpose: :sample(2), dose: mg(20), solvent: mg(7980) },
+    ],
+  }
+}
+
+fn is_approved_after(change: fn(edit Sheet)) -> Bool {
+  var draft = tight_sheet()
+  change(edit draft)
+  approve(draft) is not none
+}
+
+expect approve(tight_sheet()) is not none
+
+test "a sheet that's just past a limit is refused" {
+  expect not is_approved_after(it => it.request.stock.weight -= 1)
+  expect not is_approved_after(it => it.request.bench.minimum += 1)
+  expect not is_approved_after(it => it.request.bench.vial_volume -= 1)
+  expect not is_approved_after(it => it.request.targets[0].amount += 1)
+  expect not is_approved_after(it => it.request.tolerance -= 1)
+  expect not is_approved_after(it => it.vials[0].solvent += 1)
+}
+
+test "a sheet that makes no sense is refused" {
+  expect not is_approved_after(it => it.vials[1].source = :vial(1))
+  expect not is_approved_after(it => it.vials[1].source = :vial(7))
+  expect not is_approved_after(it => it.vials[1].purpose = :sample(9))
+  expect not is_approved_after(it => it.done = 5)
+}
+
+test "a reading needn't suit the balance, but a planned weighing must" {
+  done = each(2, 3)
+  expect (done == 3) == is_approved_after(it => {
+    it.request.bench.minimum = mg(21)
+    it.done = done
+  })
+}

@@ -1,0 +1,46 @@
+// What the researcher has, and what she wants to make of it.
+import ./strengths { Strength }
+import ./weights { SomeWeight }
+
+// A longer row would make the page slow to answer a keystroke.
+pub const max_targets = 30
+
+pub type Microliters = Int where 1 <= it <= 5_000_000
+pub type Density = Int where 500 <= it <= 2000   // This is in milligrams per milliliter.
+pub type Tolerance = Int where 10 <= it <= 2000  // This is in hundredths of a percent.
+
+pub data Stock { strength: Strength, weight: SomeWeight }
+
+pub data Bench {
+  // The balance shows multiples of `step`, and can be trusted from `minimum` up.
+  step: SomeWeight,
+  minimum: SomeWeight,
+  vial_volume: Microliters,
+  density: Density,
+}
+
+// A sample to make. `amount` is what has to be left of it once it has supplied weaker ones.
+pub data Target { key id: Int, strength: Strength, amount: SomeWeight }
+
+pub data Request { stock: Stock, bench: Bench, tolerance: Tolerance, targets: List<Target> }
+
+// The weight that fills a vial.
+pub fn Bench.capacity(self) -> SomeWeight { @vial_volume * @density }
+
+pub fn Bench.can_weigh(self, weight: Int) -> Bool { weight % @step == 0 and weight >= @minimum }
+
+// The minimum needn't be a whole number of steps, but a weighing has to be.
+pub fn Bench.lightest(self) -> Int {
+  claim @can_weigh(result) and result - @step < @minimum
+
+  weights.round_up(@minimum, @step)
+}
+
+pub fn Bench.show(self, weight: Int) -> Text { weights.show(weight, step: @step) }
+
+pub fn Request.target(self, id: Int) -> Target? { @targets.first_where(it => it.id == id) }
+
+pub fn Request.is_near(self, strength: F64, wanted: F64) -> Bool {
+  // The last term lets in a strength that's right on the limit, however its float was rounded.
+  strengths.error(strength, wanted).abs() <= F64(@tolerance) / 10_000.0 + 1e-12
+}

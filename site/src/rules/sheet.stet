@@ -1,0 +1,49 @@
+// A sheet says what to weigh into what. It may be a draft that breaks the rules, unlike a Plan.
+import ./request { Request }
+import ./weights { Weight }
+
+pub type Source = stock | vial(Size)
+
+pub type Purpose = sample(target_id: Int) | intermediate(strength: F64)
+
+// A vial gets two weighings: a dose from its source, and then solvent. The dose goes first so that
+// the solvent can make up for a slip in it. If `solvent` is 0, there's no second weighing.
+pub data Vial { source: Source, purpose: Purpose, dose: Weight = 0, solvent: Weight = 0 }
+
+// The vials are in the order that they're made. Their weighings are numbered from 0, two to a vial,
+// and the first `done` of those are readings from the balance. The rest are only planned.
+pub data Sheet { request: Request, vials: List<Vial> = [], done: Size = 0 }
+
+pub fn dose_position(vial: Int) -> Int { 2 * vial }
+pub fn solvent_position(vial: Int) -> Int { 2 * vial + 1 }
+
+pub fn Vial.total(self) -> Int { @dose + @solvent }
+
+// All that a source ever has in it.
+pub fn Sheet.held(self, source: Source) -> Int {
+  match source {
+    :stock => @request.stock.weight
+    :vial(index) => @vials[index].total()
+  }
+}
+
+pub fn Sheet.given(self, source: Source) -> Int {
+  @vials.sum(vial => if vial.source == source { vial.dose } else { 0 })
+}
+
+// What a source has in it when every vial has been made.
+pub fn Sheet.left(self, source: Source) -> Int { @held(source) - @given(source) }
+
+// The strength that the weights really give, whatever was aimed at.
+pub fn Sheet.strength(self, source: Source) -> F64 {
+  :vial(index) = source else return @request.stock.strength
+  vial = @vials[index]
+  diluted(@strength(vial.source), vial.dose, vial.total())
+}
+
+pub fn diluted(strength: F64, dose: Int, total: Int) -> F64 { strength * F64(dose) / F64(total) }
+
+// The position of the vial that is a target's sample.
+pub fn Sheet.sample_of(self, target_id: Int) -> Size? {
+  @vials.find_where(vial => vial.purpose == :sample(target_id))
+}
