@@ -40,7 +40,10 @@ pub fn Bench.show(self, weight: Int) -> Text { weights.show(weight, step: @step)
 
 pub fn Request.target(self, id: Int) -> Target? { @targets.first_where(it => it.id == id) }
 
+// The tolerance as a share. The last term lets in a strength that's right on the limit, however its
+// float was rounded.
+pub fn Request.slack(self) -> F64 { F64(@tolerance) / 10_000.0 + 1e-12 }
+
 pub fn Request.is_near(self, strength: F64, wanted: F64) -> Bool {
-  // The last term lets in a strength that's right on the limit, however its float was rounded.
-  strengths.error(strength, wanted).abs() <= F64(@tolerance) / 10_000.0 + 1e-12
+  strengths.error(strength, wanted).abs() <= @slack()
 }
