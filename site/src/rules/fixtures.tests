@@ -15,3 +15,36 @@ pub fn request_for(wanted: [Strength], amount: SomeWeight = 5 * gram) -> Request
     targets: List.filled_by(wanted.size, i => Target { id: i + 1, strength: wanted[i], amount }),
   }
 }
+
+type Choice = Int where 0 <= it <= 3
+type Digit = Int where 1 <= it <= 9
+type Decades = Int where 1 <= it <= 12
+
+data LikelyTarget { digit: Digit, decades: Decades, grams: Digit }
+
+// A generated Request is seldom one that can be met, so this draws from what laboratories have.
+pub data LikelyRequest {
+  stock_decades: Choice,
+  stock_weight: Choice,
+  balance: Choice,
+  vial: Choice,
+  tolerance: Choice,
+  targets: List<LikelyTarget>,
+}
+
+pub fn LikelyRequest.request(self) -> Request {
+  (step, minimum) = [(1000, 20_000), (100, 8250), (5000, 52_000), (10_000, 200_000)][@balance]
+  Request {
+    stock: Stock {
+      strength: F64.from_decimal(1, -@stock_decades),
+      weight: mg([2000, 30, 250, 40_000][@stock_weight]),
+    },
+    bench: Bench { step, minimum, vial_volume: [10_000, 1500, 4000, 30_000][@vial], density: 789 },
+    tolerance: [100, 10, 50, 500][@tolerance],
+    targets: List.filled_by(@targets.size, index => @targets[index].target(index + 1)),
+  }
+}
+
+fn LikelyTarget.target(self, id: Int) -> Target {
+  Target { id, strength: F64.from_decimal(@digit, -@decades), amount: @grams * gram }
+}

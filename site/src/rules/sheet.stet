@@ -1,5 +1,5 @@
 // A sheet says what to weigh into what. It may be a draft that breaks the rules, unlike a Plan.
-import ./request { Request }
+import ./request { Request, Target }
 import ./weights { Weight }
 
 pub type Source = stock | vial(Size)
@@ -46,4 +46,20 @@ pub fn diluted(strength: F64, dose: Int, total: Int) -> F64 { strength * F64(dos
 // The position of the vial that is a target's sample.
 pub fn Sheet.sample_of(self, target_id: Int) -> Size? {
   @vials.find_where(vial => vial.purpose == :sample(target_id))
+}
+
+// The targets that have no sample.
+pub fn Sheet.missing(self) -> List<Target> {
+  @request.targets.filter(target => @sample_of(target.id) is none)
+}
+
+// The stock, and then every vial.
+pub fn Sheet.sources(self) -> List<Source> {
+  [Source.stock] + List.filled_by(@vials.size, index => Source.vial(index))
+}
+
+// How many transfers it is from the stock.
+pub fn Sheet.depth(self, source: Source) -> Int {
+  :vial(index) = source else return 0
+  1 + @depth(@vials[index].source)
 }

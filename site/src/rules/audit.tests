@@ -1,0 +1,37 @@
+// A plain model of the bench, which shares no arithmetic with the planner.
+import ./sheet { Sheet }
+
+data Jar { weight: Int, odorant: F64 }
+
+// Pours a sheet one weighing at a time, following the odorant itself, and checks every rule.
+pub fn carry_out(made: Sheet) {
+  (stock, bench) = (made.request.stock, made.request.bench)
+  var jars: List<Jar> = [Jar { weight: stock.weight, odorant: stock.strength * F64(stock.weight) }]
+  var shares: List<F64> = []
+  for index, vial in made.vials {
+    for offset, weight in [vial.dose, vial.solvent] {
+      is_planned = 2 * index + offset >= made.done and (offset == 0 or weight > 0)
+      if is_planned { expect weight % bench.step == 0 and weight >= bench.minimum }
+    }
+
+    edit from = jars[if vial.source is :vial(source) { source + 1 } else { 0 }]
+    expect vial.dose <= from.weight
+    share = from.odorant / F64(from.weight)
+    from.weight -= vial.dose
+    from.odorant = share * F64(from.weight)
+
+    filled = Jar { weight: vial.dose + vial.solvent, odorant: share * F64(vial.dose) }
+    expect filled.weight <= bench.vial_volume * bench.density
+    shares.push(filled.odorant / F64(filled.weight))
+    jars.push(filled)
+  }
+
+  for index, vial in made.vials {
+    :sample(id) = vial.purpose else continue
+    target =
+      made.request.targets.first_where(it => it.id == id) else panic("there's no such target")
+    expect jars[index + 1].weight >= target.amount
+    allowed = target.strength * (F64(made.request.tolerance) / 10_000.0 + 1e-9)
+    expect (shares[index] - target.strength).abs() <= allowed
+  }
+}
