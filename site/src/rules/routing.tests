@@ -1,13 +1,10 @@
 import ./audit
 import ./fixtures { mg, request_for }
 import ./request { Request }
+import ./reworking
 import ./weights { gram }
 
-fn planned(wanted: Request) -> Sheet {
-  complete(
-    plan.approve(Sheet { request: wanted }) else panic("an empty sheet breaks no rule")
-  ).sheet
-}
+fn planned(wanted: Request) -> Sheet { reworking.start(wanted).sheet }
 
 fn sources(made: Sheet) -> List<Source> { made.vials.map(vial => vial.source) }
 

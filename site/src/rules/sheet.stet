@@ -4,7 +4,8 @@ import ./weights { Weight }
 
 pub type Source = stock | vial(Size)
 
-pub type Purpose = sample(target_id: Int) | intermediate(strength: F64)
+// A spare was begun as a sample, but didn't come out as one, or is no longer wanted.
+pub type Purpose = sample(target_id: Int) | intermediate(strength: F64) | spare(target_id: Int)
 
 // A vial gets two weighings: a dose from its source, and then solvent. The dose goes first so that
 // the solvent can make up for a slip in it. If `solvent` is 0, there's no second weighing.
@@ -16,6 +17,7 @@ pub data Sheet { request: Request, vials: List<Vial> = [], done: Size = 0 }
 
 pub fn dose_position(vial: Int) -> Int { 2 * vial }
 pub fn solvent_position(vial: Int) -> Int { 2 * vial + 1 }
+pub fn is_dose(position: Int) -> Bool { position % 2 == 0 }
 
 pub fn Vial.total(self) -> Int { @dose + @solvent }
 
@@ -63,3 +65,26 @@ pub fn Sheet.depth(self, source: Source) -> Int {
   :vial(index) = source else return 0
   1 + @depth(@vials[index].source)
 }
+
+// The weight of a weighing, whether it has been read or is planned.
+pub fn Sheet.weight_at(self, position: Size) -> Weight {
+  vial = @vials[position / 2]
+  if is_dose(position) { vial.dose } else { vial.solvent }
+}
+
+// The positions of the weighings, without those of the solvent that neat vials don't get.
+pub fn Sheet.weighings(self) -> List<Size> {
+  List.filled_by(2 * @vials.size, position => Size(position)).filter(it => @weight_at(it) > 0)
+}
+
+pub fn Sheet.next_weighing(self) -> Size? { @weighings().first_where(it => it >= @done) }
+pub fn Sheet.last_reading(self) -> Size? { @weighings().last_where(it => it < @done) }
+
+// How many vials have something in them.
+pub fn Sheet.started_count(self) -> Size { (@done + 1) / 2 }
+
+// How many vials have had all of their weighings.
+pub fn Sheet.finished_count(self) -> Size { (@next_weighing() else (2 * @vials.size)) / 2 }
+
+// The same sheet, without the vials that are only planned.
+pub fn Sheet.started(self) -> Sheet { Sheet { ..self, vials: @vials[..@started_count()] } }

@@ -1,7 +1,8 @@
 // Fills in the weights of a sheet whose tree is already chosen.
 import ./dosing { Order }
 import ./plan { Plan }
-import ./sheet { Purpose, Sheet, dose_position, solvent_position }
+import ./sheet { Purpose, Sheet, dose_position }
+import ./weights { Weight }
 
 // An intermediate needn't hit its strength, since what's drawn from it goes by what it really is.
 const intermediate_slack = 0.1
@@ -47,6 +48,11 @@ fn raise_needs(draft: Sheet, edit needs: List<Int>) -> Bool {
 }
 
 fn size_vial(edit draft: Sheet, index: Size, need: Int, has_surplus: Bool) -> Bool {
+  if dose_position(index) < draft.done {
+    draft.vials[index].solvent = solvent_after_reading(draft, index, need) else return false
+    return true
+  }
+
   bench = draft.request.bench
   order = order_for(draft, index, need) else return false
   surplus = if has_surplus { surplus_for(draft, index, need) } else { 0 }
@@ -56,11 +62,23 @@ fn size_vial(edit draft: Sheet, index: Size, need: Int, has_surplus: Bool) -> Bo
   true
 }
 
+// The dose is already in the vial. A spare is left as it is, and an intermediate will do at any
+// strength.
+fn solvent_after_reading(draft: Sheet, index: Size, need: Int) -> Weight? {
+  vial = draft.vials[index]
+  if vial.purpose is :spare(_) { return 0 }
+
+  var order = try order_for(draft, index, need)
+  if vial.purpose is :intermediate(_) { order.slack = F64.infinity() }
+  dosing.solvent_for(draft.request.bench, order, vial.dose)
+}
+
 fn order_for(draft: Sheet, index: Size, need: Int) -> Order? {
   vial = draft.vials[index]
   (aim, slack) = match vial.purpose {
     :sample(id) => (F64((try draft.request.target(id)).strength), draft.request.slack())
     :intermediate(strength) => (strength, intermediate_slack)
+    :spare(_) => return none
   }
 
   Order { ratio: draft.strength(vial.source) / aim, slack, need }

@@ -1,0 +1,36 @@
+// Takes in what the balance really showed.
+import ./plan { Plan }
+import ./reworking
+import ./sheet { Sheet, is_dose }
+import ./weights { Weight }
+
+// A light reading is refused because it can be mended, by adding a little more.
+pub type Unweighable = too_light | between_steps
+
+// Records the next weighing, or corrects an earlier one, and reworks those that follow.
+pub fn record(current: Plan, position: Size, reading: Weight) -> Plan {
+  require position < current.sheet.done or current.sheet.next_weighing() == position
+
+  bench = current.sheet.request.bench
+  if reading < bench.minimum { fail Unweighable.too_light }
+  if reading % bench.step != 0 { fail Unweighable.between_steps }
+
+  var draft = Sheet { ..current.sheet, done: max(current.sheet.done, position + 1) }
+  if reading == draft.weight_at(position) and plan.approve(draft) is some(unchanged) {
+    return unchanged
+  }
+
+  edit vial = draft.vials[position / 2]
+  if is_dose(position) { vial.dose = reading } else { vial.solvent = reading }
+  reworking.rework(draft)
+}
+
+// Forgets the latest reading.
+pub fn take_back(current: Plan) -> Plan {
+  var draft = current.sheet
+  draft.done = draft.last_reading() else return current
+
+  // A vial before this one that was left neat can have solvent again.
+  draft.done = if draft.last_reading() is some(earlier) { earlier + 1 } else { 0 }
+  reworking.rework(draft) catch _ { panic("fewer readings can't conflict") }
+}

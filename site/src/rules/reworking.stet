@@ -1,0 +1,69 @@
+// Plans what's left to do, from what has really been weighed.
+import ./plan { Plan }
+import ./request { Request }
+import ./routing
+import ./sheet { Sheet, Source }
+import ./sizing
+
+// Readings that can't all be true.
+pub type Conflict = overflows(vial: Size) | overdraws(Source)
+
+pub fn start(wanted: Request) -> Plan {
+  routing.complete(plan.approve(Sheet { request: wanted }) else panic("no vials break no rules"))
+}
+
+// What has been weighed is kept, and the rest of the tree is chosen afresh.
+pub fn change_request(current: Plan, wanted: Request) -> Plan {
+  rework(Sheet { ..current.sheet.started(), request: wanted })
+}
+
+// The draft's tree is kept if that loses no sample, so that a small slip changes only the weights.
+pub fn rework(draft: Sheet) -> Plan {
+  facts = draft.started()
+  if find_conflict(facts) is some(conflict) { fail conflict }
+  judged = judge(facts)
+
+  same_tree = Sheet { ..draft, vials: judged.sheet.vials + draft.vials[facts.vials.size..] }
+  resized = sizing.size(same_tree, true) else sizing.size(same_tree, false)
+  kept = routing.complete(resized else return routing.complete(judged))
+  if kept.sheet.missing().is_empty() { return kept }
+  routing.better(kept, routing.complete(judged))
+}
+
+fn find_conflict(take facts: Sheet) -> Conflict? {
+  if facts.done % 2 == 1 { facts.vials[facts.done / 2].solvent = 0 }
+
+  capacity = facts.request.bench.capacity()
+  if facts.vials.find_where(it => it.total() > capacity) is some(vial) { return :overflows(vial) }
+  :overdraws(try facts.sources().first_where(it => facts.left(it) < 0))
+}
+
+// Decides which of the started vials are samples. One that has missed its target becomes a spare,
+// which can still be drawn from, and its target is left to be planned again.
+fn judge(take facts: Sheet) -> Plan {
+  for index in 0..facts.vials.size { demote_if_unfit(edit facts, index) }
+  for index in reverse 0..facts.done / 2 { promote_if_fit(edit facts, index) }
+
+  if facts.done % 2 == 1 and facts.vials[facts.done / 2].purpose is :spare(id) {
+    var hopeful = facts
+    hopeful.vials[facts.done / 2].purpose = :sample(id)
+    if sizing.size(hopeful, false) is some(sized) { return sized }
+  }
+
+  sizing.size(facts, false) else panic("readings that don't conflict keep the rules")
+}
+
+// A vial that awaits its solvent isn't fit yet. `judge` sees afterward whether it can become so.
+fn demote_if_unfit(edit facts: Sheet, index: Size) {
+  :sample(id) = facts.vials[index].purpose else return
+  is_fit = index < facts.done / 2
+    and facts.request.target(id) is some(target)
+    and plan.suits(facts, index, target)
+  if not is_fit { facts.vials[index].purpose = :spare(id) }
+}
+
+fn promote_if_fit(edit facts: Sheet, index: Size) {
+  if facts.vials[index].purpose is :sample(_) { return }
+  target = facts.missing().first_where(it => plan.suits(facts, index, it)) else return
+  facts.vials[index].purpose = :sample(target.id)
+}
