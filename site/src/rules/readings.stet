@@ -10,6 +10,16 @@ pub type Unweighable = too_light | between_steps
 // Records the next weighing, or corrects an earlier one, and reworks those that follow.
 pub fn record(current: Plan, position: Size, reading: Weight) -> Plan {
   require position < current.sheet.done or current.sheet.next_weighing() == position
+  claim if succeeds { result.sheet.done == max(current.sheet.done, position + 1) }
+  claim if succeeds { result.sheet.weight_at(position) == reading }
+  claim if succeeds { identical(result.sheet.request, current.sheet.request) }
+
+  // Reworking never rewrites what she has already weighed.
+  claim if succeeds {
+    every other in 0..current.sheet.done {
+      other == position or result.sheet.weight_at(other) == current.sheet.weight_at(other)
+    }
+  }
 
   bench = current.sheet.request.bench
   if reading < bench.minimum { fail Unweighable.too_light }

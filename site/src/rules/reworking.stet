@@ -2,7 +2,7 @@
 import ./plan { Plan }
 import ./request { Request }
 import ./routing
-import ./sheet { Sheet, Source }
+import ./sheet { Sheet, Source, has_same_facts }
 import ./sizing
 
 // Readings that can't all be true.
@@ -14,11 +14,17 @@ pub fn start(wanted: Request) -> Plan {
 
 // What has been weighed is kept, and the rest of the tree is chosen afresh.
 pub fn change_request(current: Plan, wanted: Request) -> Plan {
+  claim if succeeds {
+    has_same_facts(Sheet { ..current.sheet, request: wanted }, result.sheet)
+  }
+
   rework(Sheet { ..current.sheet.started(), request: wanted })
 }
 
 // The draft's tree is kept if that loses no sample, so that a small slip changes only the weights.
 pub fn rework(draft: Sheet) -> Plan {
+  claim if succeeds { has_same_facts(draft, result.sheet) }
+
   facts = draft.started()
   if find_conflict(facts) is some(conflict) { fail conflict }
   judged = judge(facts)
@@ -41,6 +47,8 @@ fn find_conflict(take facts: Sheet) -> Conflict? {
 // Decides which of the started vials are samples. One that has missed its target becomes a spare,
 // which can still be drawn from, and its target is left to be planned again.
 fn judge(take facts: Sheet) -> Plan {
+  claim has_same_facts(old facts, result.sheet)
+
   for index in 0..facts.vials.size { demote_if_unfit(edit facts, index) }
   for index in reverse 0..facts.done / 2 { promote_if_fit(edit facts, index) }
 

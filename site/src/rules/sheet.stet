@@ -88,3 +88,16 @@ pub fn Sheet.finished_count(self) -> Size { (@next_weighing() else (2 * @vials.s
 
 // The same sheet, without the vials that are only planned.
 pub fn Sheet.started(self) -> Sheet { Sheet { ..self, vials: @vials[..@started_count()] } }
+
+// Two sheets have the same request, and say the same about everything that has been weighed.
+pub spec fn has_same_facts(before: Sheet, after: Sheet) -> Bool {
+  identical(after.request, before.request)
+    and after.done == before.done
+    and every index in 0..min(before.vials.size, (before.done + 1) / 2) {
+      index < after.vials.size
+        and after.vials[index].source == before.vials[index].source
+        and after.vials[index].dose == before.vials[index].dose
+        and (2 * index + 1 >= before.done
+          or after.vials[index].solvent == before.vials[index].solvent)
+    }
+}
