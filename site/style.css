@@ -7,16 +7,18 @@
   --paper: light-dark(#faf6ef, #161310);
 }
 
-body { background: var(--paper); }
+html, body { background: var(--paper); }
 
 .page {
   display: grid;
-  gap: 1.25rem;
+  grid-template-columns: 21rem minmax(0, 1fr);
+  gap: 1rem;
   max-width: 88rem;
   margin-inline: auto;
   padding: 1.25rem 1.5rem 3rem;
 }
 
+.masthead { grid-column: 1 / -1; }
 .masthead h1 { font-size: 1.75rem; font-weight: 600; }
 .masthead p { margin: 0; }
 
@@ -33,4 +35,13 @@ main { display: grid; grid-template-columns: minmax(0, 1fr); gap: 1rem; align-co
   background: var(--card);
 }
 
-.panel h2 { margin: 0; font-size: 1.15rem; }
+.panel h2 { margin: 0; font: 600 1.2rem var(--font-heading); }
+
+.hint { margin: 0; color: var(--muted-foreground); font-size: 0.8rem; }
+.problem { display: block; color: var(--destructive); font-size: 0.8rem; font-weight: 400; }
+.input > input { width: 100%; min-width: 0; }
+
+@media (width < 58rem) {
+  .page { grid-template-columns: minmax(0, 1fr); padding-inline: 0.6rem; }
+  .panel { padding-inline: 0.85rem; }
+}

@@ -1,4 +1,5 @@
 import ./session
+import ./views/setup { Setup }
 import ./views/tree { Tree }
 
 view Page() {
@@ -9,6 +10,7 @@ view Page() {
         <p>"From a little stock to the faintest smell, in steps that your balance can manage."</p>
       </hgroup>
     </header>
+    <Setup/>
     <main>
       <section class="panel">
         <h2>"What to weigh into what"</h2>

@@ -1,0 +1,74 @@
+// The parts of a request that are typed, and how each is read and written.
+import ./numbers
+import ./request { Density, Microliters, Request, Tolerance }
+import ./strengths
+import ./weights
+
+pub type Setting =
+  | stock_strength
+  | stock_weight
+  | step
+  | minimum
+  | vial_volume
+  | density
+  | tolerance
+  | target_strength(id: Int)
+  | target_amount(id: Int)
+
+pub table unit(setting: Setting) -> Str {
+  :stock_strength or :target_strength(_) => ""
+  :vial_volume                           => "mL"
+  :density                               => "g/mL"
+  :tolerance                             => "%"
+  else                                   => "g"
+}
+
+pub const strength_advice =
+  "Type a strength up to 100 % with its unit, such as 0.1 %, 5 ppm or 2 ppb."
+
+pub const weight_advice = "Type a weight in grams, such as 0.25."
+
+// What to say when a setting can't be read.
+pub table advice(setting: Setting) -> Str {
+  :stock_strength or :target_strength(_) => strength_advice
+  :vial_volume                           => "Type a volume from 0.001 to 5000 mL."
+  :density                               => "Type a density from 0.5 to 2, with up to three decimals."
+  :tolerance                             => "Type a tolerance from 0.1 to 20 %, with up to two decimals."
+  else                                   => weight_advice
+}
+
+pub fn text_of(wanted: Request, setting: Setting) -> Text {
+  match setting {
+    :stock_strength => strengths.show(wanted.stock.strength)
+    :stock_weight => weights.digits(wanted.stock.weight)
+    :step => weights.digits(wanted.bench.step)
+    :minimum => weights.digits(wanted.bench.minimum, step: wanted.bench.step)
+    :vial_volume => numbers.show_scaled(wanted.bench.vial_volume, 3)
+    :density => numbers.show_scaled(wanted.bench.density, 3)
+    :tolerance => numbers.show_scaled(wanted.tolerance, 2)
+    :target_strength(id) => wanted.target(id).map(it => strengths.show(it.strength)) else ""
+    :target_amount(id) => wanted.target(id).map(it => weights.digits(it.amount)) else ""
+  }
+}
+
+// Returns none if the text isn't a value that the setting can have.
+pub fn with_text(take wanted: Request, setting: Setting, text: Str) -> Request? {
+  number = text.trim().strip_suffix(unit(setting)) else text
+  match setting {
+    :stock_strength => wanted.stock.strength = try strengths.parse(text)
+    :stock_weight => wanted.stock.weight = try weights.parse(text)
+    :step => wanted.bench.step = try weights.parse(text)
+    :minimum => wanted.bench.minimum = try weights.parse(text)
+    :vial_volume =>
+      wanted.bench.vial_volume = try Microliters.of(try numbers.parse_scaled(number, 3))
+    :density => wanted.bench.density = try Density.of(try numbers.parse_scaled(number, 3))
+    :tolerance => wanted.tolerance = try Tolerance.of(try numbers.parse_scaled(number, 2))
+    :target_strength(id) =>
+      wanted.targets[try row_of(wanted, id)].strength = try strengths.parse(text)
+    :target_amount(id) => wanted.targets[try row_of(wanted, id)].amount = try weights.parse(text)
+  }
+
+  wanted
+}
+
+fn row_of(wanted: Request, id: Int) -> Size? { wanted.targets.find_where(it => it.id == id) }

@@ -1,0 +1,11 @@
+// Steps and questions that the page tests share.
+import test_tabs { BrowserTab, css }
+
+pub fn enter(tab: BrowserTab, label: Str, text: Str) {
+  tab.type(label, text)
+  tab.press("enter")
+}
+
+pub fn titles(tab: BrowserTab) -> List<Text> { tab.texts(css(".node .title")) }
+pub fn recipes(tab: BrowserTab) -> List<Text> { tab.texts(css(".node .recipe")) }
+pub fn problems(tab: BrowserTab) -> List<Text> { tab.texts(css(".problem")) }

@@ -1,0 +1,13 @@
+.setup { display: grid; gap: 1rem; align-content: start; }
+.pairs { display: grid; grid-template-columns: repeat(2, minmax(0, 1fr)); gap: 0.6rem 0.75rem; align-items: start; }
+.targets { display: grid; gap: 0.35rem; outline: none; }
+
+.target {
+  display: grid;
+  grid-template-columns: 1.1rem minmax(0, 1fr) minmax(0, 1fr) 2rem;
+  gap: 0.4rem;
+  align-items: start;
+}
+
+.headings { font-weight: 500; white-space: nowrap; }
+.ordinal { padding-top: 0.45rem; color: var(--muted-foreground); font-size: 0.8rem; }
