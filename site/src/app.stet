@@ -1,4 +1,5 @@
 import ./session
+import ./views/balance { Balance }
 import ./views/setup { Setup }
 import ./views/tree { Tree }
 
@@ -12,6 +13,7 @@ view Page() {
     </header>
     <Setup/>
     <main>
+      <Balance made={session.sheet}/>
       <section class="panel">
         <h2>"What to weigh into what"</h2>
         <Tree made={session.sheet}/>

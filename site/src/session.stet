@@ -1,10 +1,13 @@
 // The page's state, which is one Plan. A change that can be refused returns the reason, or none if
 // it was made.
 import ./rules/examples
+import ./rules/plan { Plan }
+import ./rules/readings { Unweighable }
 import ./rules/request { Request, Target, max_targets }
-import ./rules/reworking
+import ./rules/reworking { Conflict }
 import ./rules/rows
 import ./rules/settings { Setting }
+import ./rules/weights
 import ./wording
 
 var current = reworking.start(examples.threshold_row)
@@ -42,3 +45,29 @@ pub fn add_target() {
 pub fn remove_target(id: Int) {
   set_targets(@sheet.request.targets.filter(it => it.id != id))
 }
+
+pub type Trial = accepted(Plan) | refused(Text)
+
+// Works out what a typed reading would do, without doing it.
+pub fn try_reading(position: Size, text: Str) -> Trial {
+  reading = weights.parse(text) else return :refused("Type the balance's reading, in grams.")
+  reworked = readings.record(@current, position, reading) catch failure {
+    return :refused(match failure {
+      Unweighable(reason) => wording.unweighable(reason, @sheet.request.bench)
+      Conflict(found) => wording.conflict(found)
+    })
+  }
+
+  :accepted(reworked)
+}
+
+pub fn record(position: Size, text: Str) -> Text? {
+  match try_reading(position, text) {
+    :accepted(reworked) => @current = reworked
+    :refused(reason) => return reason
+  }
+
+  none
+}
+
+pub fn take_back() { @current = readings.take_back(@current) }

@@ -9,3 +9,9 @@ pub fn enter(tab: BrowserTab, label: Str, text: Str) {
 pub fn titles(tab: BrowserTab) -> List<Text> { tab.texts(css(".node .title")) }
 pub fn recipes(tab: BrowserTab) -> List<Text> { tab.texts(css(".node .recipe")) }
 pub fn problems(tab: BrowserTab) -> List<Text> { tab.texts(css(".problem")) }
+
+pub fn weigh(tab: BrowserTab, readings: [Str]) {
+  for reading in readings { enter(tab, "Actual weight", reading) }
+}
+
+pub fn instruction(tab: BrowserTab) -> Text { tab.texts(css(".instruction")).join("") }

@@ -1,6 +1,9 @@
 // The sentences that explain the rules' answers.
 import ./rules/names
+import ./rules/readings { Effect, Unweighable }
+import ./rules/request { Bench }
 import ./rules/reworking { Conflict }
+import ./rules/sheet { Sheet, is_dose }
 
 pub fn conflict(found: Conflict) -> Text {
   match found {
@@ -8,5 +11,37 @@ pub fn conflict(found: Conflict) -> Text {
     :overdraws(:stock) => "By your readings, the stock would give more than it holds."
     :overdraws(source) =>
       "By your readings, {names.of_source(source)} would give more than it holds."
+  }
+}
+
+pub fn unweighable(reason: Unweighable, bench: Bench) -> Text {
+  match reason {
+    :too_light =>
+      "That's under your reliable minimum of {bench.show(bench.minimum)}. Add a little more."
+    :between_steps =>
+      "Your balance reads in steps of {bench.show(bench.step)}, so it can't show that."
+  }
+}
+
+// What goes on the balance, such as "stock" or "solvent".
+pub fn ingredient(made: Sheet, position: Size) -> Text {
+  if is_dose(position) { names.of_source(made.vials[position / 2].source) } else { "solvent" }
+}
+
+pub fn instruction(made: Sheet, position: Size) -> Text {
+  weight = made.request.bench.show(made.weight_at(position))
+  "{weight} of {ingredient(made, position)} into vial {names.letter(position / 2)}"
+}
+
+// What would come of a reading, for her to see before she records it.
+pub fn forecast(effect: Effect, after: Sheet) -> Text {
+  next = after.next_weighing().map(it => "Next comes {instruction(after, it)}.")
+    else "That's the last weighing."
+  match effect {
+    :keeps_tree => next
+    :changes_tree => "That changes the tree. {next}"
+    :spoils(vial) =>
+      "With that, vial {names.letter(vial)} misses its target, and the sample is made again."
+    :loses_sample => "With that, a sample drops out of the plan."
   }
 }

@@ -1,7 +1,7 @@
 // Takes in what the balance really showed.
 import ./plan { Plan }
 import ./reworking
-import ./sheet { Sheet, is_dose }
+import ./sheet { Purpose, Sheet, Source, is_dose }
 import ./weights { Weight }
 
 // A light reading is refused because it can be mended, by adding a little more.
@@ -44,3 +44,19 @@ pub fn take_back(current: Plan) -> Plan {
   draft.done = if draft.last_reading() is some(earlier) { earlier + 1 } else { 0 }
   reworking.rework(draft) catch _ { panic("fewer readings can't conflict") }
 }
+
+// What a reading does to the rest of the plan, from the worst to the best.
+pub type Effect = loses_sample | spoils(vial: Size) | changes_tree | keeps_tree
+
+pub fn effect(before: Sheet, after: Sheet) -> Effect {
+  if after.missing().any(it => before.sample_of(it.id) is not none) { return :loses_sample }
+  for index in 0..after.started_count() {
+    if before.vials[index].purpose is :sample(_) and after.vials[index].purpose is :spare(_) {
+      return :spoils(index)
+    }
+  }
+
+  if tree_of(before) == tree_of(after) { :keeps_tree } else { :changes_tree }
+}
+
+fn tree_of(made: Sheet) -> List<(Source, Purpose)> { made.vials.map(it => (it.source, it.purpose)) }

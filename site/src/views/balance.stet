@@ -1,0 +1,117 @@
+// The next weighing, and the field for what the balance really showed.
+import icons { Icon }
+import ../rules/names
+import ../rules/readings
+import ../rules/sheet { Sheet, is_dose }
+import ../rules/weights
+import ../session
+import ../wording
+
+pub view Balance(made: Sheet) {
+  weighings = made.weighings()
+  done_count = weighings.count(it => it < made.done)
+
+  <section class="panel balance" aria-label="At the balance" tabindex="-1">
+    <header class="row">
+      <h2>"At the balance"</h2>
+      if not weighings.is_empty() {
+        <progress aria-label="Weighings done" max={weighings.size} value={done_count}></progress>
+        <span class="hint count">"{done_count} of {weighings.size} weighed"</span>
+      }
+      <button
+        class="ghost small end"
+        disabled={done_count == 0}
+        on.click={if event.click_count < 2 { session.take_back() }}
+      >
+        <Icon name={icons.step_back}/>
+        "Take back a reading"
+      </button>
+    </header>
+    if made.next_weighing() is some(position) {
+      <Weighing made={made} position={position}/>
+    } else if weighings.is_empty() {
+      <p class="muted">"There's nothing to weigh until the plan has a sample."</p>
+    } else if made.missing().is_empty() {
+      <p class="alert success">"Every sample is made. Cap the last vial, and mix it well."</p>
+    } else {
+      <p class="alert warning">"There's nothing more to weigh, but not every sample is made."</p>
+    }
+  </section>
+}
+
+view Weighing(made: Sheet, position: Size) {
+  planned = weights.digits(made.weight_at(position), step: made.request.bench.step)
+
+  <div class="weighing">
+    <div class="readout">
+      <p class="digits">{planned}<small>" g"</small></p>
+    </div>
+    <div class="orders">
+      <p class="instruction" aria-live="polite">"Weigh {wording.instruction(made, position)}."</p>
+      <p class="hint">{preparation(made, position)}</p>
+      <ReadingForm made={made} position={position} planned={planned}/>
+    </div>
+  </div>
+}
+
+fn preparation(made: Sheet, position: Size) -> Text {
+  if not is_dose(position) {
+    return "Tare again first, so that the balance shows only the solvent."
+  }
+
+  fresh = "a clean vial {names.letter(position / 2)}, and tare it."
+  match made.vials[position / 2].source {
+    :stock => "First label {fresh}"
+    :vial(source) => "First mix vial {names.letter(source)} well. Label {fresh}"
+  }
+}
+
+view ReadingForm(made: Sheet, position: Size, planned: Str) {
+  var typed = ""
+  var problem: Text? = none
+
+  // What was typed for one weighing mustn't be recorded for another.
+  task start_afresh {
+    restart on position, wording.ingredient(made, position)
+
+    @typed = ""
+    @problem = none
+  }
+
+  fn record(text: Str) {
+    @problem = session.record(position, text)
+    if @problem is none { @typed = "" }
+  }
+
+  <form on.submit={record(@typed)}>
+    <span class="input">
+      <input
+        aria-label="Actual weight"
+        aria-invalid={@problem is not none}
+        placeholder="Actual weight"
+        inputmode="decimal"
+        autocomplete="off"
+        value={edit @typed}
+        on.input={@problem = none}
+      />
+      <span aria-hidden="true">"g"</span>
+    </span>
+    <button class="primary">"Record"</button>
+    // A double click mustn't tick off the next weighing too.
+    <button type="button" on.click={if event.click_count < 2 { record(planned) }}>
+      "Exactly as planned"
+    </button>
+  </form>
+  <div class="outcome" role="status">
+    if @problem is some(sentence) {
+      <p class="problem">{sentence}</p>
+    } else if session.try_reading(position, @typed) is :accepted(reworked) {
+      effect = readings.effect(made, reworked.sheet)
+      <p class="forecast" class.warning={effect != :keeps_tree}>
+        {wording.forecast(effect, reworked.sheet)}
+      </p>
+    } else {
+      <p class="hint">"Type what the balance shows, and the steps that follow are reworked."</p>
+    }
+  </div>
+}

@@ -1,0 +1,89 @@
+import test_tabs { css, open_tab }
+import ../steps { enter, instruction, problems, recipes, titles, weigh }
+
+with test_tabs
+
+test "an actual weight reworks the steps that follow" {
+  tab = open_tab("/")
+  expect instruction(tab) == "Weigh 0.020 g of stock into vial A."
+  weigh(tab, ["0,025"])
+  expect instruction(tab) == "Weigh 2.475 g of solvent into vial A."
+  expect tab.texts(css(".digits")) == ["2.475 g"]
+  expect tab.is_focused("Actual weight") and tab.value("Actual weight") == ""
+
+  // Vial A comes out at half its strength, so vial B gets twice the dose.
+  weigh(tab, ["4.975"])
+  expect titles(tab)[1] == "500 ppm Intermediate"
+  expect recipes(tab)[2] == "0.118 g of vial A + 5.782 g solvent"
+  expect tab.texts(css(".count")) == ["2 of 14 weighed"]
+  expect tab.texts(css(".node.finished .sr-only")) == ["Vial A"]
+  expect tab.texts(css(".node.current .sr-only")) == ["Vial B"]
+}
+
+test "she's told what a reading will do before she records it" {
+  tab = open_tab("/")
+  weigh(tab, ["0.020", "1.980"])
+  tab.type("Actual weight", "0.062")
+  expect tab.texts(css(".forecast")) == ["Next comes 6.138 g of solvent into vial B."]
+  tab.type("Actual weight", "0.051")
+  expect tab.texts(css(".forecast"))
+    == ["That changes the tree. Next comes 5.049 g of solvent into vial B."]
+  tab.type("Actual weight", "0.090")
+  expect tab.texts(css(".forecast"))
+    == ["With that, vial B misses its target, and the sample is made again."]
+  expect tab.texts(css(".count")) == ["2 of 14 weighed"]
+}
+
+test "a reading that can't be right is refused, with the reason" {
+  (reading, reason) = each(
+    ("", "Type the balance's reading, in grams."),
+    ("0.019", "That's under your reliable minimum of 0.020 g. Add a little more."),
+    ("0.0205", "Your balance reads in steps of 0.001 g, so it can't show that."),
+    ("0.501", "By your readings, the stock would give more than it holds."),
+    ("20", "By your readings, vial A would overflow."),
+  )
+  tab = open_tab("/")
+  weigh(tab, [reading])
+  expect problems(tab) == [reason] and tab.value("Actual weight") == reading
+  expect tab.texts(css(".count")) == ["0 of 14 weighed"]
+}
+
+test "a double click records one weighing" {
+  tab = open_tab("/")
+  tab.double_click("Exactly as planned")
+  expect tab.texts(css(".count")) == ["1 of 14 weighed"]
+}
+
+test "taking a reading back drops what was half typed for the next" {
+  tab = open_tab("/")
+  weigh(tab, ["0.025"])
+  tab.type("Actual weight", "2.4")
+  tab.click("Take back a reading")
+  expect instruction(tab) == "Weigh 0.020 g of stock into vial A."
+  expect tab.value("Actual weight") == "" and tab.is_disabled("Take back a reading")
+}
+
+test "the row can be made as planned, and then extended" {
+  tab = open_tab("/")
+  planned = recipes(tab)
+  for _ in 0..14 { tab.click("Exactly as planned") }
+
+  expect tab.is_visible("Every sample is made. Cap the last vial, and mix it well.")
+  expect recipes(tab) == planned
+  tab.click("Add a sample")
+  expect instruction(tab) == "Weigh 0.053 g of vial F into vial H."
+}
+
+test "the bench can't be changed to contradict a reading" {
+  tab = open_tab("/")
+  weigh(tab, ["0.020", "1.980"])
+  enter(tab, "Vial size", "2")
+  expect problems(tab) == ["By your readings, vial A would overflow. The plan still uses 10 mL."]
+}
+
+test "with no samples there's nothing to weigh" {
+  tab = open_tab("/")
+  for _ in 0..6 { tab.click("Remove sample 1") }
+  expect tab.is_visible("There's nothing to weigh until the plan has a sample.")
+  expect titles(tab) == ["10 % Stock"]
+}
