@@ -25,13 +25,11 @@ pub fn record(current: Plan, position: Size, reading: Weight) -> Plan {
   if reading < bench.minimum { fail Unweighable.too_light }
   if reading % bench.step != 0 { fail Unweighable.between_steps }
 
-  var draft = Sheet { ..current.sheet, done: max(current.sheet.done, position + 1) }
-  if reading == draft.weight_at(position) and plan.approve(draft) is some(unchanged) {
+  draft = current.sheet.with_reading(position, reading)
+  if reading == current.sheet.weight_at(position) and plan.approve(draft) is some(unchanged) {
     return unchanged
   }
 
-  edit vial = draft.vials[position / 2]
-  if is_dose(position) { vial.dose = reading } else { vial.solvent = reading }
   reworking.rework(draft)
 }
 
@@ -49,7 +47,7 @@ pub fn take_back(current: Plan) -> Plan {
 pub type Effect = loses_sample | spoils(vial: Size) | changes_tree | keeps_tree
 
 pub fn effect(before: Sheet, after: Sheet) -> Effect {
-  if after.missing().any(it => before.sample_of(it.id) is not none) { return :loses_sample }
+  if after.drops_a_sample_of(before) { return :loses_sample }
   for index in 0..after.started_count() {
     if before.vials[index].purpose is :sample(_) and after.vials[index].purpose is :spare(_) {
       return :spoils(index)

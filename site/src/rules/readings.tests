@@ -93,6 +93,12 @@ test "a spare becomes the sample once the tolerance allows it" {
   expect reworking.change_request(spoiled, wanted).sheet.sample_of(1) == 0
 }
 
+test "with the stock short, a slip doesn't trade a planned sample for others" {
+  wanted = request_for([0.1, 0.09, 0.02, 0.02], amount: mg(1000))
+  reworked = record(reworking.start(wanted), 0, mg(1100))
+  expect reworked.sheet.missing().map(it => it.id) == [3, 4]
+}
+
 type Steps = Int where -30 <= it <= 30
 type Percent = Int where 10 <= it <= 400
 

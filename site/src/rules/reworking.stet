@@ -33,7 +33,10 @@ pub fn rework(draft: Sheet) -> Plan {
   resized = sizing.size(same_tree, true) else sizing.size(same_tree, false)
   kept = routing.complete(resized else return routing.complete(judged))
   if kept.sheet.missing().is_empty() { return kept }
-  routing.better(kept, routing.complete(judged))
+
+  // A new tree may fit more samples in, but not at the cost of one that she's counting on.
+  fresh = routing.complete(judged)
+  if fresh.sheet.drops_a_sample_of(kept.sheet) { kept } else { routing.better(kept, fresh) }
 }
 
 fn find_conflict(take facts: Sheet) -> Conflict? {

@@ -55,6 +55,10 @@ pub fn Sheet.missing(self) -> List<Target> {
   @request.targets.filter(target => @sample_of(target.id) is none)
 }
 
+pub fn Sheet.drops_a_sample_of(self, other: Sheet) -> Bool {
+  @missing().any(target => other.sample_of(target.id) is not none)
+}
+
 // The stock, and then every vial.
 pub fn Sheet.sources(self) -> List<Source> {
   [Source.stock] + List.filled_by(@vials.size, index => Source.vial(index))
@@ -70,6 +74,13 @@ pub fn Sheet.depth(self, source: Source) -> Int {
 pub fn Sheet.weight_at(self, position: Size) -> Weight {
   vial = @vials[position / 2]
   if is_dose(position) { vial.dose } else { vial.solvent }
+}
+
+pub fn Sheet.with_reading(self, position: Size, reading: Weight) -> Sheet {
+  var draft = Sheet { ..self, done: max(@done, position + 1) }
+  edit vial = draft.vials[position / 2]
+  if is_dose(position) { vial.dose = reading } else { vial.solvent = reading }
+  draft
 }
 
 // The positions of the weighings, without those of the solvent that neat vials don't get.

@@ -18,6 +18,7 @@ progress { width: 7rem; }
 
 .digits { font: 500 2.75rem/1.2 ui-monospace, Menlo, Consolas, monospace; text-shadow: 0 0 18px #ff9d2e66; }
 .digits small { font-size: 1.25rem; color: inherit; }
+.leeway { color: #d9bd98; font-size: 0.8rem; font-variant-numeric: tabular-nums; }
 
 .orders { display: grid; gap: 0.3rem; align-content: start; }
 .instruction { font-size: 1.2rem; font-weight: 600; line-height: 1.3; }

@@ -1,5 +1,6 @@
 // The next weighing, and the field for what the balance really showed.
 import icons { Icon }
+import ../rules/leeway
 import ../rules/names
 import ../rules/readings
 import ../rules/sheet { Sheet, is_dose }
@@ -40,11 +41,20 @@ pub view Balance(made: Sheet) {
 }
 
 view Weighing(made: Sheet, position: Size) {
-  planned = weights.digits(made.weight_at(position), step: made.request.bench.step)
+  bench = made.request.bench
+  planned = weights.digits(made.weight_at(position), step: bench.step)
+  room = leeway.around(made, position)
 
   <div class="weighing">
     <div class="readout">
       <p class="digits">{planned}<small>" g"</small></p>
+      <p class="leeway">
+        if room.lightest == room.heaviest {
+          "no leeway"
+        } else {
+          "leeway {bench.show(room.lightest)} to {bench.show(room.heaviest)}"
+        }
+      </p>
     </div>
     <div class="orders">
       <p class="instruction" aria-live="polite">"Weigh {wording.instruction(made, position)}."</p>

@@ -34,6 +34,16 @@ test "she's told what a reading will do before she records it" {
   expect tab.texts(css(".count")) == ["2 of 14 weighed"]
 }
 
+test "each weighing shows its leeway" {
+  tab = open_tab("/")
+  weigh(tab, ["0.020", "1.980"])
+
+  // Vial B needs 5.556 g, and holds 7.9 g. It's a hundred times weaker than its source.
+  expect tab.texts(css(".leeway")) == ["leeway 0.056 g to 0.079 g"]
+  weigh(tab, ["0.060"])
+  expect tab.texts(css(".leeway")) == ["leeway 5.881 g to 6.000 g"]
+}
+
 test "a reading that can't be right is refused, with the reason" {
   (reading, reason) = each(
     ("", "Type the balance's reading, in grams."),
