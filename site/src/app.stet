@@ -1,5 +1,6 @@
 import ./session
 import ./views/balance { Balance }
+import ./views/notices { Notices }
 import ./views/setup { Setup }
 import ./views/tree { Tree }
 
@@ -14,6 +15,7 @@ view Page() {
     <Setup/>
     <main>
       <Balance made={session.sheet}/>
+      <Notices made={session.sheet}/>
       <section class="panel">
         <h2>"What to weigh into what"</h2>
         <Tree made={session.sheet}/>

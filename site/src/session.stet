@@ -7,12 +7,14 @@ import ./rules/request { Request, Target, max_targets }
 import ./rules/reworking { Conflict }
 import ./rules/rows
 import ./rules/settings { Setting }
+import ./rules/shortfalls
 import ./rules/weights
 import ./wording
 
 var current = reworking.start(examples.threshold_row)
 
 pub live sheet = @current.sheet
+pub live missing = shortfalls.explain(@current)
 pub live can_add_target = @sheet.request.targets.size < max_targets
 
 pub fn change_setting(setting: Setting, text: Str) -> Text? {

@@ -1,9 +1,12 @@
 // The sentences that explain the rules' answers.
 import ./rules/names
 import ./rules/readings { Effect, Unweighable }
-import ./rules/request { Bench }
+import ./rules/request { Bench, Request, Target }
 import ./rules/reworking { Conflict }
 import ./rules/sheet { Sheet, is_dose }
+import ./rules/shortfalls { Reason }
+import ./rules/strengths
+import ./rules/weights
 
 pub fn conflict(found: Conflict) -> Text {
   match found {
@@ -43,5 +46,21 @@ pub fn forecast(effect: Effect, after: Sheet) -> Text {
     :spoils(vial) =>
       "With that, vial {names.letter(vial)} misses its target, and the sample is made again."
     :loses_sample => "With that, a sample drops out of the plan."
+  }
+}
+
+// Such as "2 (1 ppm)", by its place in the row.
+pub fn sample_name(wanted: Request, target: Target) -> Text {
+  "{wanted.number_of(target)} ({strengths.show(target.strength)})"
+}
+
+pub fn shortfall(wanted: Request, reason: Reason) -> Text {
+  bench = wanted.bench
+  match reason {
+    :too_strong => "A dilution can't be stronger than its stock, which is {strengths.show(wanted.stock.strength)}."
+    :too_large => "A vial takes only {bench.show(weights.round_down(bench.capacity(), bench.step))}. Ask for less, or use larger vials."
+    :short_of_stock(needed) => "There's too little stock. You have {bench.show(wanted.stock.weight)}, and {bench.show(needed)} would do."
+    :out_of_reach =>
+      "No way was found with this balance and these vials. Try larger vials or a wider tolerance."
   }
 }

@@ -40,6 +40,11 @@ pub fn Bench.show(self, weight: Int) -> Text { weights.show(weight, step: @step)
 
 pub fn Request.target(self, id: Int) -> Target? { @targets.first_where(it => it.id == id) }
 
+// A target's place in the row, counting from 1.
+pub fn Request.number_of(self, target: Target) -> Int {
+  1 + (@targets.find(target) else panic("the target is from another request"))
+}
+
 // The tolerance as a share. The last term lets in a strength that's right on the limit, however its
 // float was rounded.
 pub fn Request.slack(self) -> F64 { F64(@tolerance) / 10_000.0 + 1e-12 }
