@@ -44,6 +44,10 @@ pub fn add_target() {
   }
 }
 
+pub fn replace_target(target: Target) {
+  set_targets(@sheet.request.targets.map(it => if it.id == target.id { target } else { it }))
+}
+
 pub fn remove_target(id: Int) {
   set_targets(@sheet.request.targets.filter(it => it.id != id))
 }

@@ -1,4 +1,5 @@
 // The sentences that explain the rules' answers.
+import ./rules/misses { Miss }
 import ./rules/names
 import ./rules/readings { Effect, Unweighable }
 import ./rules/request { Bench, Request, Target }
@@ -63,4 +64,18 @@ pub fn shortfall(wanted: Request, reason: Reason) -> Text {
     :out_of_reach =>
       "No way was found with this balance and these vials. Try larger vials or a wider tolerance."
   }
+}
+
+// What went wrong with a vial.
+pub fn fault(made: Sheet, miss: Miss) -> Text {
+  if made.vials[miss.vial].solvent == 0 and miss.as_made is none {
+    return "No weight of solvent that fits would bring its dose to both the strength and the amount."
+  }
+
+  strength = made.strength(:vial(miss.vial))
+  if made.request.is_near(strength, miss.target.strength) {
+    return "It has only {made.request.bench.show(made.started().left(:vial(miss.vial)))} left."
+  }
+
+  "It's {strengths.show(strength)}, which is {strengths.show_error(strength, miss.target.strength)}."
 }

@@ -1,5 +1,5 @@
 import test_tabs { css, open_tab }
-import ../steps { enter }
+import ../steps { enter, titles, weigh }
 
 with test_tabs
 
@@ -31,4 +31,32 @@ test "the other reasons for leaving a sample out are given" {
   tab = open_tab("/")
   enter(tab, label, text)
   expect tab.texts(css(".shortfall"))[0] == "Left out of the plan: {notice}"
+}
+
+test "a sample that comes out weak is made again, unless she accepts it" {
+  tab = open_tab("/")
+  weigh(tab, ["0.020", "1.980", "0.060", "6.190"])
+  expect tab.texts(css(".miss")) == [
+    "Vial B missed sample 1 (10 ppm). It's 9.6 ppm, which is 4.00 % weak. Keep it as a spare. The sample is made again in vial H.",
+  ]
+  expect titles(tab)[2] == "9.6 ppm Spare" and titles(tab)[8] == "10 ppm Sample"
+
+  tab.click("Accept vial B as it is")
+  expect tab.count(css(".miss")) == 0 and tab.value("Strength of sample 1") == "9.6 ppm"
+  expect titles(tab)[2..4] == ["9.6 ppm Sample", "1 ppm Sample"] and titles(tab).size == 8
+}
+
+test "a sample that gave too much away can be accepted with what it has left" {
+  tab = open_tab("/")
+  weigh(tab, ["0.020", "1.980", "0.056", "5.544", "0.700"])
+  expect tab.has_text(css(".miss"), "It has only 4.900 g left.")
+  tab.click("Accept vial B as it is")
+  expect tab.value("Amount of sample 1") == "4.9" and titles(tab)[2] == "10 ppm Sample"
+}
+
+test "a dose that can't be diluted enough isn't offered as the sample" {
+  tab = open_tab("/")
+  weigh(tab, ["0.020", "1.980", "0.090"])
+  expect tab.has_text(css(".miss"), "No weight of solvent that fits")
+  expect not tab.is_visible("Accept vial B as it is")
 }
