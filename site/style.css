@@ -18,7 +18,15 @@ html, body { background: var(--paper); }
   padding: 1.25rem 1.5rem 3rem;
 }
 
-.masthead { grid-column: 1 / -1; }
+.masthead {
+  grid-column: 1 / -1;
+  display: flex;
+  flex-wrap: wrap;
+  align-items: center;
+  justify-content: space-between;
+  gap: 0.5rem 1rem;
+}
+
 .masthead h1 { font-size: 1.75rem; font-weight: 600; }
 .masthead p { margin: 0; }
 

@@ -2,6 +2,7 @@ import ./session
 import ./views/balance { Balance }
 import ./views/notices { Notices }
 import ./views/setup { Setup }
+import ./views/toolbar { Toolbar }
 import ./views/tree { Tree }
 
 view Page() {
@@ -11,6 +12,7 @@ view Page() {
         <h1>"Dilutions a Scale Can Weigh"</h1>
         <p>"From a little stock to the faintest smell, in steps that your balance can manage."</p>
       </hgroup>
+      <Toolbar/>
     </header>
     <Setup/>
     <main>

@@ -1,5 +1,7 @@
 // The page's state, which is one Plan. A change that can be refused returns the reason, or none if
 // it was made.
+import storage
+import extra/undo { History }
 import ./rules/examples
 import ./rules/plan { Plan }
 import ./rules/readings { Unweighable }
@@ -11,11 +13,36 @@ import ./rules/shortfalls
 import ./rules/weights
 import ./wording
 
-var current = reworking.start(examples.threshold_row)
+const first_plan = reworking.start(examples.threshold_row)
+
+var history = History<Plan>.new(max_steps: 200)
+
+// Undo mustn't erase what was done in another tab.
+live saved = storage.slot("plan", first_plan, area: :unsent, on.outside_change: @history.clear())
+live current = @saved.value
 
 pub live sheet = @current.sheet
 pub live missing = shortfalls.explain(@current)
 pub live can_add_target = @sheet.request.targets.size < max_targets
+pub live is_save_unreadable = @saved.is_unreadable
+pub live can_undo = @history.can_undo()
+pub live can_redo = @history.can_redo()
+
+fn adopt(next: Plan) {
+  if next == @current { return }
+  @history.record(@current)
+  @saved.set(next)
+}
+
+pub fn undo() {
+  var restored = copy @current
+  if @history.undo(edit restored) { @saved.set(restored) }
+}
+
+pub fn redo() {
+  var restored = copy @current
+  if @history.redo(edit restored) { @saved.set(restored) }
+}
 
 pub fn change_setting(setting: Setting, text: Str) -> Text? {
   change_request(
@@ -25,10 +52,11 @@ pub fn change_setting(setting: Setting, text: Str) -> Text? {
 
 fn change_request(wanted: Request) -> Text? {
   if wanted == @sheet.request { return none }
-  @current = reworking.change_request(@current, wanted) catch found {
+  changed = reworking.change_request(@current, wanted) catch found {
     return wording.conflict(found)
   }
 
+  adopt(changed)
   none
 }
 
@@ -69,11 +97,11 @@ pub fn try_reading(position: Size, text: Str) -> Trial {
 
 pub fn record(position: Size, text: Str) -> Text? {
   match try_reading(position, text) {
-    :accepted(reworked) => @current = reworked
+    :accepted(reworked) => adopt(reworked)
     :refused(reason) => return reason
   }
 
   none
 }
 
-pub fn take_back() { @current = readings.take_back(@current) }
+pub fn take_back() { adopt(readings.take_back(@current)) }

@@ -7,6 +7,11 @@ import ../session
 import ../wording
 
 pub view Notices(made: Sheet) {
+  if session.is_save_unreadable {
+    <div class="alert warning" role="alert">
+      <p>"The saved plan couldn't be read, so this is the example."</p>
+    </div>
+  }
   for miss in misses.find(made) { <MissNotice made={made} miss={miss}/> }
   for index, reason in session.missing.keys() key index {
     targets = session.missing.get(reason) else continue

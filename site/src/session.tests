@@ -1,0 +1,51 @@
+import json
+import test_tabs { open_tab }
+import ./steps { enter, instruction, recipes, weigh }
+
+with test_tabs
+
+test "the plan and its readings outlast a reload" {
+  tab = open_tab("/")
+  enter(tab, "Stock strength", "20 %")
+  weigh(tab, ["0.025"])
+  before = recipes(tab)
+  tab.reload()
+  expect recipes(tab) == before and instruction(tab) == "Weigh 4.975 g of solvent into vial A."
+}
+
+test "a change can be undone and redone" {
+  tab = open_tab("/")
+  weigh(tab, ["0.025"])
+  tab.click("Remove sample 1")
+  tab.click("Undo")
+  expect tab.value("Strength of sample 1") == "10 ppm"
+  tab.click("Undo")
+  expect instruction(tab) == "Weigh 0.020 g of stock into vial A." and tab.is_disabled("Undo")
+  tab.click("Redo")
+  expect instruction(tab) == "Weigh 2.475 g of solvent into vial A."
+}
+
+test "two tabs share one plan, and neither can undo the other's reading" {
+  (first, second) = (open_tab("/"), open_tab("/"))
+  weigh(first, ["0.025"])
+  first.type("Actual weight", "2.4")
+  weigh(second, ["2.475"])
+  expect instruction(first) == "Weigh 0.059 g of vial A into vial B."
+  expect first.is_disabled("Undo") and first.value("Actual weight") == ""
+}
+
+test "the page goes on working when nothing can be saved" {
+  tab = open_tab("/")
+  tab.set_storage_full(true)
+  weigh(tab, ["0.025", "2.475"])
+  expect instruction(tab) == "Weigh 0.059 g of vial A into vial B."
+}
+
+test "a saved plan that breaks a rule isn't shown" {
+  (right, wrong) = each((`"dose":20000`, `"dose":19000`), (`"vial":0`, `"vial":40`))
+  tab = open_tab("/")
+  tab.store(:unsent, "plan", json.encode(first_plan).replace(right, wrong))
+  tab.reload()
+  expect tab.is_visible("The saved plan couldn't be read, so this is the example.")
+  expect instruction(tab) == "Weigh 0.020 g of stock into vial A."
+}
