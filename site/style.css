@@ -43,6 +43,7 @@ main { display: grid; grid-template-columns: minmax(0, 1fr); gap: 1rem; align-co
   background: var(--card);
 }
 
+.panel > header { display: flex; flex-wrap: wrap; align-items: baseline; gap: 0.2rem 0.9rem; }
 .panel h2 { margin: 0; font: 600 1.2rem var(--font-heading); }
 
 .hint { margin: 0; color: var(--muted-foreground); font-size: 0.8rem; }

@@ -4,6 +4,7 @@ import ./views/notices { Notices }
 import ./views/setup { Setup }
 import ./views/toolbar { Toolbar }
 import ./views/tree { Tree }
+import ./views/worksheet { Totals, Worksheet }
 
 view Page() {
   <div class="page">
@@ -19,8 +20,18 @@ view Page() {
       <Balance made={session.sheet}/>
       <Notices made={session.sheet}/>
       <section class="panel">
-        <h2>"What to weigh into what"</h2>
+        <header>
+          <h2>"What to weigh into what"</h2>
+          <Totals made={session.sheet}/>
+        </header>
         <Tree made={session.sheet}/>
+      </section>
+      <section class="panel">
+        <header>
+          <h2>"Worksheet"</h2>
+          <p class="hint screen-only">"Once you've recorded a reading, you can correct it here."</p>
+        </header>
+        <Worksheet made={session.sheet}/>
       </section>
     </main>
   </div>

@@ -79,3 +79,13 @@ pub fn fault(made: Sheet, miss: Miss) -> Text {
 
   "It's {strengths.show(strength)}, which is {strengths.show_error(strength, miss.target.strength)}."
 }
+
+// Such as "Sample 2" or "Intermediate".
+pub fn purpose(made: Sheet, index: Size) -> Text {
+  kind = names.of_purpose(made.vials[index].purpose)
+  if made.target_of(index) is some(target) {
+    "{kind} {made.request.number_of(target)}"
+  } else {
+    kind
+  }
+}

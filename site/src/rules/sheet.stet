@@ -50,6 +50,12 @@ pub fn Sheet.sample_of(self, target_id: Int) -> Size? {
   @vials.find_where(vial => vial.purpose == :sample(target_id))
 }
 
+// The target that a vial is the sample for.
+pub fn Sheet.target_of(self, index: Size) -> Target? {
+  :sample(id) = @vials[index].purpose else return none
+  @request.target(id)
+}
+
 // The targets that have no sample.
 pub fn Sheet.missing(self) -> List<Target> {
   @request.targets.filter(target => @sample_of(target.id) is none)

@@ -1,0 +1,96 @@
+// A table of every vial in the order that they're made, where a reading can be corrected.
+import fields
+import extra/data_table
+import ../rules/names
+import ../rules/sheet { Sheet, dose_position, solvent_position }
+import ../rules/strengths
+import ../rules/weights
+import ../session
+import ../wording
+import ./entry { Entry }
+
+table Heading | label: Str        | is_numeric: Bool {
+  vial        | "Vial"            | false
+  source      | "Drawn from"      | false
+  dose        | "Dose"            | true
+  solvent     | "Solvent"         | true
+  strength    | "Strength"        | true
+  left        | "Left at the end" | true
+}
+
+data Line { index: Size }
+pub Line is fields.Fields
+
+pub view Worksheet(made: Sheet) {
+  live columns = Heading.all.map(it => {
+    data_table.column(it.name, it.label, numeric: it.is_numeric, has_data: false)
+  })
+
+  live lines = List.filled_by(made.vials.size, index => Line { index })
+  live table = data_table.table(@lines, line => "{line.index}", @columns, is_paged: false)
+
+  <data_table.Table table={@table} label="Worksheet" empty="No vials are planned." class="in-pane">
+    view cell(line, field) {
+      if Heading.from_name(field) is some(heading) {
+        <Cell made={made} index={line.index} heading={heading}/>
+      }
+    }
+  </data_table.Table>
+}
+
+view Cell(made: Sheet, index: Size, heading: Heading) {
+  vial = made.vials.get(index) else return
+  target = made.target_of(index)
+  strength = made.strength(:vial(index))
+
+  <div class="cell cell-{heading.name}">
+    match heading {
+      :vial => {
+        <strong>{names.letter(index)}</strong>
+        " {wording.purpose(made, index)}"
+      }
+      :source => "{names.of_source(vial.source)}"
+      :dose => <WeightCell made={made} position={dose_position(index)} heading={heading}/>
+      :solvent => <WeightCell made={made} position={solvent_position(index)} heading={heading}/>
+      :strength => {
+        "{strengths.show(strength)}"
+        if target is some(wanted) {
+          " " <small>{strengths.show_error(strength, wanted.strength)}</small>
+        }
+      }
+      :left => "{made.request.bench.show(made.left(:vial(index)))}"
+    }
+  </div>
+}
+
+view WeightCell(made: Sheet, position: Size, heading: Heading) {
+  var problem: Text? = none
+
+  weight = made.weight_at(position)
+  bench = made.request.bench
+
+  if weight == 0 {
+    "none"
+  } else if position >= made.done {
+    "{bench.show(weight)}"
+  } else {
+    <Entry
+      label="{heading.label} in vial {names.letter(position / 2)}"
+      in_use={weights.digits(weight, step: bench.step)}
+      unit="g"
+      problem={edit @problem}
+      on.commit={@problem = session.record(position, value)}
+    />
+  }
+}
+
+pub view Totals(made: Sheet) {
+  bench = made.request.bench
+  samples = made.vials.count(it => it.purpose is :sample(_))
+
+  <p class="hint totals">
+    "{samples.with_noun("sample", "samples")} from {made.vials.size.with_noun("vial", "vials")}, "
+    "{bench.show(made.given(:stock))} of stock "
+    "and {bench.show(made.vials.sum(it => Int(it.solvent)))} of solvent"
+  </p>
+}

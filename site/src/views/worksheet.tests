@@ -1,0 +1,33 @@
+import test_tabs { css, open_tab }
+import ../steps { enter, instruction, problems, weigh }
+
+with test_tabs
+
+test "the worksheet lists each vial, and what's left of it" {
+  tab = open_tab("/")
+  for _ in 0..4 { tab.click("Remove sample 3") }
+  weigh(tab, ["0.020", "1.980", "0.060", "5.970"])
+  expect tab.texts(css(".cell-vial")) == ["A Intermediate", "B Sample 1", "C Sample 2"]
+  expect tab.texts(css(".cell-source")) == ["stock", "vial A", "vial B"]
+  expect tab.value("Dose in vial B") == "0.060" and tab.value("Solvent in vial B") == "5.970"
+  expect tab.texts(css(".cell-dose"))[2] == "0.528 g"
+  expect tab.texts(css(".cell-solvent"))[2] == "4.726 g"
+
+  // Vial C is 9.95025 ppm × 0.528 / 5.254, which is 0.999949 ppm.
+  expect tab.texts(css(".cell-strength"))
+    == ["0.1 %", "9.95 ppm 0.50 % weak", "999.9 ppb 0.01 % weak"]
+  expect tab.texts(css(".cell-left")) == ["1.940 g", "5.502 g", "5.254 g"]
+  expect tab.texts(css(".totals"))
+    == ["2 samples from 3 vials, 0.020 g of stock and 12.676 g of solvent"]
+}
+
+test "an earlier reading can be corrected, but not to one that's impossible" {
+  tab = open_tab("/")
+  weigh(tab, ["0.020", "1.980", "0.060"])
+  enter(tab, "Solvent in vial A", "1.580")
+  expect instruction(tab) == "Weigh 7.440 g of solvent into vial B."
+
+  enter(tab, "Solvent in vial A", "0.030")
+  expect problems(tab)
+    == ["By your readings, vial A would give more than it holds. The plan still uses 1.580 g."]
+}
