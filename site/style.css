@@ -46,6 +46,13 @@ main { display: grid; grid-template-columns: minmax(0, 1fr); gap: 1rem; align-co
 .panel > header { display: flex; flex-wrap: wrap; align-items: baseline; gap: 0.2rem 0.9rem; }
 .panel h2 { margin: 0; font: 600 1.2rem var(--font-heading); }
 
+.pairs {
+  display: grid;
+  grid-template-columns: repeat(2, minmax(0, 1fr));
+  gap: 0.6rem 0.75rem;
+  align-items: start;
+}
+
 .hint { margin: 0; color: var(--muted-foreground); font-size: 0.8rem; }
 .problem { display: block; color: var(--destructive); font-size: 0.8rem; font-weight: 400; }
 .input > input { width: 100%; min-width: 0; }

@@ -1,5 +1,6 @@
 // Ways to extend the row of targets.
-import ./request { Target }
+import ./numbers
+import ./request { Target, max_targets }
 import ./sheet { Sheet }
 import ./strengths { Strength }
 import ./weights { gram }
@@ -27,4 +28,25 @@ pub fn next_target(made: Sheet) -> Target {
     strength: Strength.of(last / factor) else last,
     amount: targets.last()?.amount else usual_amount,
   }
+}
+
+// A row in which each sample is `factor` times weaker than the last, as she has typed it.
+pub data Series { strongest: Text, factor: Text, count: Text, amount: Text }
+
+pub type SeriesError = strongest | factor | count | amount | too_faint
+
+pub fn Series.targets(self, made: Sheet) -> List<Target> {
+  strongest = strengths.parse(@strongest) else fail SeriesError.strongest
+  typed = numbers.parse(@factor) else fail SeriesError.factor
+  factor = F64.from_decimal(typed.digits, -typed.places)
+  if factor <= 1.0 { fail SeriesError.factor }
+  count = @count.trim().to_int() else fail SeriesError.count
+  if not (1 <= count <= max_targets) { fail SeriesError.count }
+  amount = weights.parse(@amount) else fail SeriesError.amount
+
+  List.filled_by(count, index => Target {
+    id: unused_id(made) + index,
+    strength: Strength.of(strongest / factor.powi(index)) else fail SeriesError.too_faint,
+    amount,
+  })
 }

@@ -1,5 +1,4 @@
 .setup { display: grid; gap: 1rem; align-content: start; }
-.pairs { display: grid; grid-template-columns: repeat(2, minmax(0, 1fr)); gap: 0.6rem 0.75rem; align-items: start; }
 .targets { display: grid; gap: 0.35rem; outline: none; }
 
 .target {

@@ -5,6 +5,7 @@ import ../rules/settings { Setting }
 import ../rules/weights
 import ../session
 import ./entry { Entry }
+import ./series { SeriesDialog }
 
 pub view Setup() {
   <aside class="setup" aria-label="Setup">
@@ -34,6 +35,8 @@ view Equipment() {
 }
 
 view Samples() {
+  var is_filling = false
+
   targets = session.sheet.request.targets
 
   <section class="panel">
@@ -53,7 +56,11 @@ view Samples() {
         <Icon name={icons.plus}/>
         "Add a sample"
       </button>
+      <button on.click={@is_filling = true}>"Fill in a series"</button>
     </div>
+    if @is_filling {
+      <SeriesDialog made={session.sheet} on.close={@is_filling = false}/>
+    }
     <p class="hint">
       if not session.can_add_target { "A row can have up to {max_targets} samples. " }
       "Strengths are by weight, in %, ppm, ppb or ppt."
