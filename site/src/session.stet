@@ -44,6 +44,9 @@ pub fn redo() {
   if @history.redo(edit restored) { @saved.set(restored) }
 }
 
+// Begins again with empty vials.
+pub fn start(wanted: Request) { adopt(reworking.start(wanted)) }
+
 pub fn change_setting(setting: Setting, text: Str) -> Text? {
   change_request(
     settings.with_text(@sheet.request, setting, text) else return settings.advice(setting)

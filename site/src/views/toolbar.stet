@@ -1,6 +1,27 @@
 // The buttons that act on the whole plan.
 import icons { Icon }
+import widgets/dialog
+import widgets/menus
+import ../rules/examples { Example }
+import ../rules/request { Request }
 import ../session
+
+// Undo doesn't outlast a reload, and readings can't be taken again, so this asks first.
+action start(wanted: Request) {
+  skip if running
+
+  if session.sheet.done > 0 {
+    is_sure = await dialog.confirm(
+      "Clear your readings?",
+      detail: "The plan starts again with empty vials. Check the stock on hand afterward.",
+      accept: "Clear them",
+      is_destructive: true,
+    )
+    if not is_sure { return }
+  }
+
+  session.start(wanted)
+}
 
 pub view Toolbar() {
   <div class="row toolbar">
@@ -12,5 +33,17 @@ pub view Toolbar() {
       <Icon name={icons.redo_2}/>
       "Redo"
     </button>
+    <menus.Menu>
+      view label() { "Start again" <Icon name={icons.chevron_down}/> }
+      <menus.MenuItem disabled={session.sheet.done == 0} on.click={start(session.sheet.request)}>
+        "With the same samples"
+      </menus.MenuItem>
+      for example in Example.all {
+        <menus.MenuItem on.click={start(example.request())}>
+          "Example: {example.title}"
+        </menus.MenuItem>
+      }
+    </menus.Menu>
   </div>
+  <dialog.ConfirmDialog/>
 }
