@@ -61,3 +61,11 @@ main { display: grid; grid-template-columns: minmax(0, 1fr); gap: 1rem; align-co
   .page { grid-template-columns: minmax(0, 1fr); padding-inline: 0.6rem; }
   .panel { padding-inline: 0.85rem; }
 }
+
+@media print {
+  html, body { background: none; }
+  .page { display: block; padding: 0; }
+  .page .screen-only { display: none !important; }
+  main { display: block; }
+  .panel { padding: 0.75rem 0; border: 0; }
+}

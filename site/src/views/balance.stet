@@ -12,7 +12,7 @@ pub view Balance(made: Sheet) {
   weighings = made.weighings()
   done_count = weighings.count(it => it < made.done)
 
-  <section class="panel balance" aria-label="At the balance" tabindex="-1">
+  <section class="panel balance screen-only" aria-label="At the balance" tabindex="-1">
     <header class="row">
       <h2>"At the balance"</h2>
       if not weighings.is_empty() {

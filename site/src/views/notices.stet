@@ -43,7 +43,7 @@ view MissNotice(made: Sheet, miss: Miss) {
       }
     </p>
     if miss.as_made is some(as_made) {
-      <button class="small" on.click={session.replace_target(as_made)}>
+      <button class="small screen-only" on.click={session.replace_target(as_made)}>
         "Accept vial {letter} as it is"
       </button>
     }

@@ -8,7 +8,7 @@ import ./entry { Entry }
 import ./series { SeriesDialog }
 
 pub view Setup() {
-  <aside class="setup" aria-label="Setup">
+  <aside class="setup screen-only" aria-label="Setup">
     <Equipment/>
     <Samples/>
   </aside>

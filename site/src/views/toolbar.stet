@@ -1,10 +1,12 @@
 // The buttons that act on the whole plan.
+import browser
 import icons { Icon }
 import widgets/dialog
 import widgets/menus
 import ../rules/examples { Example }
 import ../rules/request { Request }
 import ../session
+import ../spreadsheet
 
 // Undo doesn't outlast a reload, and readings can't be taken again, so this asks first.
 action start(wanted: Request) {
@@ -23,8 +25,12 @@ action start(wanted: Request) {
   session.start(wanted)
 }
 
+fn download() {
+  Files.download(File([spreadsheet.write(session.sheet)], "dilutions.csv"))
+}
+
 pub view Toolbar() {
-  <div class="row toolbar">
+  <div class="row screen-only">
     <button class="ghost" disabled={not session.can_undo} on.click={session.undo()}>
       <Icon name={icons.undo_2}/>
       "Undo"
@@ -33,6 +39,11 @@ pub view Toolbar() {
       <Icon name={icons.redo_2}/>
       "Redo"
     </button>
+    <button class="ghost wide-only" on.click={Window.print()}>
+      <Icon name={icons.printer}/>
+      "Print"
+    </button>
+    <button class="ghost" on.click={download()}><Icon name={icons.download}/>"CSV"</button>
     <menus.Menu>
       view label() { "Start again" <Icon name={icons.chevron_down}/> }
       <menus.MenuItem disabled={session.sheet.done == 0} on.click={start(session.sheet.request)}>

@@ -26,3 +26,16 @@ test "readings are cleared only if she agrees" {
   tab.click("Clear them")
   expect instruction(tab) == "Weigh 0.020 g of stock into vial A." and titles(tab).size == 7
 }
+
+test "the download has the readings, and says which weights are only planned" {
+  tab = open_tab("/")
+  for _ in 0..4 { tab.click("Remove sample 3") }
+  weigh(tab, ["0.021", "1.979", "0.060"])
+  tab.click("CSV")
+  [file] = tab.downloads() else panic("there should be one download")
+  expect file.text().lines()[1..] == [
+    "A,Intermediate,stock,0.021,1.979,yes,,1050,1.940",
+    "B,Sample 1,vial A,0.060,6.240,dose only,10,10,5.775",
+    "C,Sample 2,vial B,0.525,4.725,no,1,1,5.250",
+  ]
+}

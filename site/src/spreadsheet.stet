@@ -1,0 +1,44 @@
+// The worksheet as CSV, for a lab notebook.
+import csv
+import ./rules/names
+import ./rules/sheet { Sheet }
+import ./rules/strengths
+import ./rules/weights
+import ./wording
+
+pub fn write(made: Sheet) -> Text {
+  var out = csv.Writer.for_people(',')
+  out.write_row([
+    "Vial", "Purpose", "Drawn from", "Dose (g)", "Solvent (g)", "Weighed", "Target (ppm)",
+    "Strength (ppm)", "Left (g)",
+  ])
+  for index in 0..made.vials.size { out.write_row(row_for(made, index)) }
+
+  out.take_text()
+}
+
+fn row_for(made: Sheet, index: Size) -> List<Text> {
+  vial = made.vials[index]
+  step = made.request.bench.step
+  [
+    names.letter(index),
+    wording.purpose(made, index),
+    names.of_source(vial.source),
+    weights.digits(vial.dose, step: step),
+    weights.digits(vial.solvent, step: step),
+    progress(made, index),
+    made.target_of(index).map(it => in_ppm(it.strength)) else "",
+    in_ppm(made.strength(:vial(index))),
+    weights.digits(made.left(:vial(index)), step: step),
+  ]
+}
+
+fn progress(made: Sheet, index: Size) -> Text {
+  if index < made.finished_count() { return "yes" }
+  if index < made.started_count() { "dose only" } else { "no" }
+}
+
+// A column has one unit, so that it can be plotted.
+fn in_ppm(strength: F64) -> Text {
+  strengths.rounded(strength * 1e6, figures: 5).without_exponent()
+}
