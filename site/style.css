@@ -33,6 +33,7 @@ html, body { background: var(--paper); }
 main { display: grid; grid-template-columns: minmax(0, 1fr); gap: 1rem; align-content: start; }
 
 .panel {
+  --row-background: var(--card);
   container-type: inline-size;
   display: grid;
   grid-template-columns: minmax(0, 1fr);
@@ -55,6 +56,7 @@ main { display: grid; grid-template-columns: minmax(0, 1fr); gap: 1rem; align-co
 
 .hint { margin: 0; color: var(--muted-foreground); font-size: 0.8rem; }
 .problem { display: block; color: var(--destructive); font-size: 0.8rem; font-weight: 400; }
+.input:has([aria-invalid="true"]) { border-color: var(--destructive); }
 .input > input { width: 100%; min-width: 0; }
 
 @media (width < 58rem) {

@@ -1,4 +1,5 @@
 import test_tabs { css, open_tab }
+import ./steps { weigh }
 
 with test_tabs
 
@@ -36,4 +37,11 @@ test "a vial stands at its strength, on a branch from its source, and is as full
   expect (branch.y + branch.height).is_near(vial.y + vial.height / 2.0, 2.0)
   expect tick.x.is_near(vial.x + vial.width / 2.0, 2.0)
   expect tab.attribute(css(".node:nth-child(5) .liquid"), "height") == "23.9"
+}
+
+test "the page fits a phone and a tablet" {
+  tab = open_tab("/")
+  tab.resize(each(360, 950), 800)
+  weigh(tab, ["0.020", "1.980", "0.060", "6.190"])
+  expect not tab.overflows_horizontally(css("html"))
 }

@@ -44,14 +44,15 @@ fn ticks_on(scale: Scale) -> List<Tick> {
   first = (scale.top + 0.01).floor().to_int_clamped()
   last = (scale.bottom - 0.01).ceil().to_int_clamped()
   count = first - last + 1
-  spacing = count.ceil_div(10)
   List.filled_by(count, index => {
     strength = F64.from_decimal(1, first - index)
-    Tick { strength, x: scale.x(strength), rank: rank_of(index, spacing) }
+    Tick { strength, x: scale.x(strength), rank: rank_of(index, count) }
   })
 }
 
-fn rank_of(index: Int, spacing: Int) -> Rank {
-  if index % (3 * spacing) == 0 { return :major }
+// At most ten ticks are labeled, and at most three of those are major.
+fn rank_of(index: Int, count: Int) -> Rank {
+  spacing = count.ceil_div(10)
+  if index % (spacing * count.ceil_div(3 * spacing)) == 0 { return :major }
   if index % spacing == 0 { :minor } else { :unlabeled }
 }

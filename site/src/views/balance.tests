@@ -34,6 +34,12 @@ test "she's told what a reading will do before she records it" {
   expect tab.texts(css(".count")) == ["2 of 14 weighed"]
 }
 
+test "the tree says when a sample is a little off" {
+  tab = open_tab("/")
+  weigh(tab, ["0.020", "1.980", "0.060", "5.970"])
+  expect titles(tab)[2..4] == ["10 ppm Sample, 0.50 % weak", "1 ppm Sample"]
+}
+
 test "each weighing shows its leeway" {
   tab = open_tab("/")
   weigh(tab, ["0.020", "1.980"])

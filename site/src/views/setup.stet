@@ -72,8 +72,8 @@ view Samples() {
 view TargetRow(number: Int, target: Target) {
   <div class="target">
     <span class="ordinal">"{number}"</span>
-    <div><Field label="Strength of sample {number}" setting={:target_strength(target.id)}/></div>
-    <div><Field label="Amount of sample {number}" setting={:target_amount(target.id)}/></div>
+    <Field label="Strength of sample {number}" setting={:target_strength(target.id)}/>
+    <Field label="Amount of sample {number}" setting={:target_amount(target.id)}/>
     <button
       class="ghost icon"
       aria-label="Remove sample {number}"

@@ -61,15 +61,15 @@ ol { margin: 0; padding: 0; list-style: none; }
 
 .current .caption { background: var(--selected); }
 .caption p { margin: 0; }
-.title strong { font-weight: 500; }
+.title strong { margin-right: 0.2rem; font-weight: 500; }
 .sample .title strong { font-weight: 700; }
 .kind, .recipe { color: var(--muted-foreground); font-size: 0.78rem; }
-.kind { margin-left: 0.2rem; }
 .sample .kind { color: var(--primary-text); }
 .recipe span { white-space: nowrap; }
 
 @container (width < 50rem) {
-  .tree { --caption-width: 10.5rem; --row-height: 4.25rem; }
+  .tree { --caption-width: 10.5rem; --row-height: 4.5rem; }
+  .kind { display: inline-block; }
 }
 
 @container (width < 42rem) {

@@ -5,6 +5,9 @@ import ../rules/strengths
 import ../rules/tree_layout { Node }
 import ./glassware { Glass }
 
+// A sample goes by the strength that was asked for. Only the worksheet shows a smaller error.
+const notable_error = 0.001
+
 pub view Tree(made: Sheet) {
   live layout = tree_layout.lay_out(made)
 
@@ -49,6 +52,8 @@ view StockRow(made: Sheet) {
 view VialRow(made: Sheet, index: Size, node: Node) {
   vial = made.vials.get(index) else return
   bench = made.request.bench
+  strength = made.strength(node.source)
+  nominal: F64 = if made.target_of(index) is some(target) { target.strength } else { strength }
 
   <li
     class="node"
@@ -74,9 +79,14 @@ view VialRow(made: Sheet, index: Size, node: Node) {
       />
       <div class="caption">
         <p class="title">
-          <strong>{strengths.show(made.strength(node.source))}</strong>
+          <strong>{strengths.show(nominal)}</strong>
           " "
-          <span class="kind">{names.of_purpose(vial.purpose)}</span>
+          <span class="kind">
+            {names.of_purpose(vial.purpose)}
+            if strengths.error(strength, nominal).abs() >= notable_error {
+              ", {strengths.show_error(strength, nominal)}"
+            }
+          </span>
         </p>
         <p class="recipe">
           <span>"{bench.show(vial.dose)} of {names.of_source(vial.source)}"</span>

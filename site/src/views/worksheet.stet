@@ -29,7 +29,7 @@ pub view Worksheet(made: Sheet) {
   live lines = List.filled_by(made.vials.size, index => Line { index })
   live table = data_table.table(@lines, line => "{line.index}", @columns, is_paged: false)
 
-  <data_table.Table table={@table} label="Worksheet" empty="No vials are planned." class="in-pane">
+  <data_table.Table table={@table} label="Worksheet" empty="No vials are planned.">
     view cell(line, field) {
       if Heading.from_name(field) is some(heading) {
         <Cell made={made} index={line.index} heading={heading}/>
