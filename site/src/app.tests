@@ -45,3 +45,8 @@ test "the page fits a phone and a tablet" {
   weigh(tab, ["0.020", "1.980", "0.060", "6.190"])
   expect not tab.overflows_horizontally(css("html"))
 }
+
+test "no run of clicks and keys breaks the page" {
+  set_time_limit(120s)
+  open_tab("/").run_random_steps(80)
+}

@@ -79,6 +79,7 @@ fn preparation(made: Sheet, position: Size) -> Text {
 view ReadingForm(made: Sheet, position: Size, planned: Str) {
   var typed = ""
   var problem: Text? = none
+  var pressed_for = ""
 
   // What was typed for one weighing mustn't be recorded for another.
   task start_afresh {
@@ -91,6 +92,15 @@ view ReadingForm(made: Sheet, position: Size, planned: Str) {
   fn record(text: Str) {
     @problem = session.record(position, text)
     if @problem is none { @typed = "" }
+  }
+
+  // Pressing the button leaves a field, which may change the plan before the click comes.
+  fn record_as_planned(is_by_pointer: Bool) {
+    if is_by_pointer and @pressed_for != wording.instruction(made, position) {
+      @problem = "The plan has just changed, so nothing was recorded. Check the weight again."
+    } else {
+      record(planned)
+    }
   }
 
   <form on.submit={record(@typed)}>
@@ -107,8 +117,12 @@ view ReadingForm(made: Sheet, position: Size, planned: Str) {
       <span aria-hidden="true">"g"</span>
     </span>
     <button class="primary">"Record"</button>
-    // A double click mustn't tick off the next weighing too.
-    <button type="button" on.click={if event.click_count < 2 { record(planned) }}>
+    <button
+      type="button"
+      on.pointerdown={@pressed_for = wording.instruction(made, position)}
+      // A double click mustn't tick off the next weighing too.
+      on.click={if event.click_count < 2 { record_as_planned(event.click_count == 1) }}
+    >
       "Exactly as planned"
     </button>
   </form>

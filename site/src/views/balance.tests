@@ -70,6 +70,17 @@ test "a double click records one weighing" {
   expect tab.texts(css(".count")) == ["1 of 14 weighed"]
 }
 
+test "a weight that she hasn't seen isn't recorded as planned" {
+  tab = open_tab("/")
+  tab.type("Reliable minimum", "0.03")
+  tab.click("Exactly as planned")
+  expect tab.texts(css(".count")) == ["0 of 14 weighed"] and problems(tab).size == 1
+  tab.click("Exactly as planned")
+  expect tab.value("Dose in vial A") == "0.030"
+  tab.press("enter")
+  expect tab.value("Solvent in vial A") == "2.970"
+}
+
 test "taking a reading back drops what was half typed for the next" {
   tab = open_tab("/")
   weigh(tab, ["0.025"])

@@ -3,13 +3,30 @@
 import page
 
 pub view Entry(label: Str, in_use: Str, unit: Str, edit problem: Text?, on.commit: Text) {
-  var typed = ""
+  var typed: Text? = none
   var problem_id = page.uuid()
 
-  task forget_old_problem {
+  fn commit() {
+    on.commit(@typed else return)
+    if @problem is none { @typed = none }
+  }
+
+  fn revert() {
+    @typed = none
+    @problem = none
+  }
+
+  task follow_value {
     restart on in_use
 
-    @problem = none
+    revert()
+  }
+
+  // A message that came at once would move the button that she left the field to press.
+  action hold_message() {
+    restart if running
+
+    await sleep(400ms)
   }
 
   <span class="input">
@@ -20,16 +37,22 @@ pub view Entry(label: Str, in_use: Str, unit: Str, edit problem: Text?, on.commi
       inputmode={if unit.is_empty() { "text" } else { "decimal" }}
       autocomplete="off"
       autocapitalize="off"
-      value={if @problem is none { in_use } else { @typed }}
-      on.change={
+      value={@typed else in_use}
+      on.input={
         @typed = value
-        on.commit(value)
+        @problem = none
       }
-      on.keydown.escape={@problem = none}
+      on.keydown.enter={commit()}
+      on.keydown.escape={revert()}
+      on.blur={
+        if @problem is not none { return }
+        commit()
+        if @problem is not none { hold_message() }
+      }
     />
     if not unit.is_empty() { <span aria-hidden="true">{unit}</span> }
   </span>
-  if @problem is some(sentence) {
+  if @problem is some(sentence) and not hold_message.running {
     value_in_use = "{in_use} {unit}"
     <small id="problem-{@problem_id}" class="problem" role="alert">
       "{sentence} The plan still uses {value_in_use.trim()}."

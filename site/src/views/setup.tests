@@ -1,4 +1,4 @@
-import test_tabs { open_tab }
+import test_tabs { open_tab, wait }
 import ../steps { enter, problems, recipes, titles }
 
 with test_tabs
@@ -37,6 +37,14 @@ test "text that can't be read stays to be mended, and the plan is left alone" {
 
   tab.press("escape")
   expect tab.value("Stock strength") == "10 %" and problems(tab).is_empty()
+}
+
+test "leaving a mistyped field doesn't make a click miss its button" {
+  tab = open_tab("/")
+  tab.type("Density", "0")
+  tab.click("Remove sample 5")
+  wait(1s)
+  expect tab.value("Strength of sample 5") == "100 ppt" and problems(tab).size == 1
 }
 
 test "the row stops growing at its limit" {
