@@ -1,5 +1,6 @@
 // The page's state, which is one Plan. A change that can be refused returns the reason, or none if
 // it was made.
+import json
 import storage
 import extra/undo { History }
 import ./rules/examples
@@ -9,17 +10,25 @@ import ./rules/request { Request, Target, max_targets }
 import ./rules/reworking { Conflict }
 import ./rules/rows
 import ./rules/settings { Setting }
+import ./rules/sheet { Sheet }
 import ./rules/shortfalls
 import ./rules/weights
 import ./wording
 
-const first_plan = reworking.start(examples.threshold_row)
+const first_sheet = reworking.start(examples.threshold_row).sheet
 
 var history = History<Plan>.new(max_steps: 200)
 
 // Undo mustn't erase what was done in another tab.
-live saved = storage.slot("plan", first_plan, area: :unsent, on.outside_change: @history.clear())
-live current = @saved.value
+live saved = storage.slot(
+  "plan",
+  first_sheet,
+  from_text: read_saved,
+  area: :unsent,
+  on.outside_change: @history.clear(),
+)
+
+live current = plan.approve(@saved.value) else panic("only an approved sheet is saved or read")
 
 pub live sheet = @current.sheet
 pub live missing = shortfalls.explain(@current)
@@ -28,20 +37,23 @@ pub live is_save_unreadable = @saved.is_unreadable
 pub live can_undo = @history.can_undo()
 pub live can_redo = @history.can_redo()
 
+// Saved text may have been changed by hand, so it has to pass the rules again.
+fn read_saved(text: Str) -> Sheet? { plan.approve(try json.try_decode<Sheet>(text))?.sheet }
+
 fn adopt(next: Plan) {
   if next == @current { return }
   @history.record(@current)
-  @saved.set(next)
+  @saved.set(next.sheet)
 }
 
 pub fn undo() {
   var restored = copy @current
-  if @history.undo(edit restored) { @saved.set(restored) }
+  if @history.undo(edit restored) { @saved.set(restored.sheet) }
 }
 
 pub fn redo() {
   var restored = copy @current
-  if @history.redo(edit restored) { @saved.set(restored) }
+  if @history.redo(edit restored) { @saved.set(restored.sheet) }
 }
 
 // Begins again with empty vials.

@@ -44,7 +44,7 @@ test "the page goes on working when nothing can be saved" {
 test "a saved plan that breaks a rule isn't shown" {
   (right, wrong) = each((`"dose":20000`, `"dose":19000`), (`"vial":0`, `"vial":40`))
   tab = open_tab("/")
-  tab.store(:unsent, "plan", json.encode(first_plan).replace(right, wrong))
+  tab.store(:unsent, "plan", json.encode(first_sheet).replace(right, wrong))
   tab.reload()
   expect tab.is_visible("The saved plan couldn't be read, so this is the example.")
   expect instruction(tab) == "Weigh 0.020 g of stock into vial A."

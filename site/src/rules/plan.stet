@@ -1,14 +1,10 @@
 // The rules of SPEC.md. The page shows nothing but Plans, and every Plan keeps them, so a
 // mistake in the search for a plan can't reach the bench.
-import json { Json }
 import ./request { Target }
 import ./sheet { Sheet, Source, dose_position, solvent_position }
 
 pub type Plan { pub readonly sheet: Sheet }
   claim keeps_rules(@sheet)
-
-// Reading a Plan tests its claim, so a saved one that breaks a rule isn't read.
-pub Plan is Json
 
 pub fn approve(take draft: Sheet) -> Plan? {
   claim (result is none) == not keeps_rules(draft)

@@ -1,4 +1,5 @@
 // A sheet says what to weigh into what. It may be a draft that breaks the rules, unlike a Plan.
+import json { Json }
 import ./request { Request, Target }
 import ./weights { Weight }
 
@@ -14,6 +15,7 @@ pub data Vial { source: Source, purpose: Purpose, dose: Weight = 0, solvent: Wei
 // The vials are in the order that they're made. Their weighings are numbered from 0, two to a vial,
 // and the first `done` of those are readings from the balance. The rest are only planned.
 pub data Sheet { request: Request, vials: List<Vial> = [], done: Size = 0 }
+pub Sheet is Json
 
 pub fn dose_position(vial: Int) -> Int { 2 * vial }
 pub fn solvent_position(vial: Int) -> Int { 2 * vial + 1 }
