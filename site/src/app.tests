@@ -10,6 +10,8 @@ test "the first screen has the tree for a threshold row" {
     "10 ppb Sample", "1 ppb Sample", "100 ppt Sample",
   ]
 
+  expect tab.texts(css(".glass text")).join("") == "ABCDEFG"
+
   // From the bottom up, each sample is 5 g and what it gives away, and a twentieth more.
   expect tab.texts(css(".node .recipe")) == [
     "gives 0.020 g of its 0.500 g",

@@ -114,3 +114,20 @@ test "with no samples there's nothing to weigh" {
   expect tab.is_visible("There's nothing to weigh until the plan has a sample.")
   expect titles(tab) == ["10 % Stock"]
 }
+
+test "she's told which vial to mix, label and tare" {
+  tab = open_tab("/")
+  expect tab.is_visible("First label a clean vial A, and tare it.")
+  weigh(tab, ["0.020"])
+  expect tab.is_visible("Tare again first, so that the balance shows only the solvent.")
+  weigh(tab, ["1.980", "0.059", "5.841", "0.525", "4.725"])
+  expect tab.is_visible("First mix vial B well. Label a clean vial D, and tare it.")
+}
+
+test "the last weighing doesn't finish a row that has a sample left out" {
+  tab = open_tab("/")
+  for _ in 0..4 { tab.click("Remove sample 3") }
+  enter(tab, "Amount of sample 2", "9")
+  weigh(tab, ["0.020", "1.980", "0.053", "5.247"])
+  expect tab.is_visible("There's nothing more to weigh, but not every sample is made.")
+}

@@ -60,3 +60,13 @@ test "a dose that can't be diluted enough isn't offered as the sample" {
   expect tab.has_text(css(".miss"), "No weight of solvent that fits")
   expect not tab.is_visible("Accept vial B as it is")
 }
+
+test "a wider tolerance takes in a vial that missed" {
+  tab = open_tab("/")
+  weigh(tab, ["0.020", "1.980", "0.060", "6.190"])
+  enter(tab, "Tolerance on strength", "3,99")
+  expect titles(tab)[2] == "9.6 ppm Spare"
+  enter(tab, "Tolerance on strength", "4 %")
+  expect titles(tab)[2] == "10 ppm Sample, 4.00 % weak"
+    and tab.value("Tolerance on strength") == "4"
+}
