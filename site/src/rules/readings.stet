@@ -7,18 +7,41 @@ import ./weights { Weight }
 // A light reading is refused because it can be mended, by adding a little more.
 pub type Unweighable = too_light | between_steps
 
+// Both sheets have this weighing, with the same weight, in a vial that's drawn from the same
+// source.
+spec fn is_same_weighing(before: Sheet, after: Sheet, position: Int) -> Bool {
+  is_same_vial(before, after, position / 2)
+    and weighed(before, position) == weighed(after, position)
+}
+
+spec fn is_same_vial(before: Sheet, after: Sheet, index: Int) -> Bool {
+  0 <= index < min(before.vials.size, after.vials.size)
+    and after.vials[index].source == before.vials[index].source
+}
+
+spec fn weighed(made: Sheet, position: Int) -> Int {
+  vial = made.vials.get(position / 2) else return 0
+  if position % 2 == 0 { vial.dose } else { vial.solvent }
+}
+
 // Records the next weighing, or corrects an earlier one, and reworks those that follow.
 pub fn record(current: Plan, position: Size, reading: Weight) -> Plan {
   require position < current.sheet.done or current.sheet.next_weighing() == position
   claim if succeeds { result.sheet.done == max(current.sheet.done, position + 1) }
-  claim if succeeds { result.sheet.weight_at(position) == reading }
+  claim if succeeds { weighed(result.sheet, position) == reading }
+  claim if succeeds { is_same_vial(current.sheet, result.sheet, position / 2) }
   claim if succeeds { identical(result.sheet.request, current.sheet.request) }
 
-  // Reworking never rewrites what she has already weighed.
+  // Reworking never rewrites what she has already weighed, or what she drew it from.
   claim if succeeds {
-    every other in 0..current.sheet.done {
-      other == position or result.sheet.weight_at(other) == current.sheet.weight_at(other)
+    every other in 0..result.sheet.done {
+      other == position or is_same_weighing(current.sheet, result.sheet, other)
     }
+  }
+
+  // No weighing that was only planned is passed off as a reading.
+  claim if succeeds {
+    every skipped in current.sheet.done..position { weighed(result.sheet, skipped) == 0 }
   }
 
   bench = current.sheet.request.bench
@@ -35,11 +58,29 @@ pub fn record(current: Plan, position: Size, reading: Weight) -> Plan {
 
 // Forgets the latest reading.
 pub fn take_back(current: Plan) -> Plan {
+  claim identical(result.sheet.request, current.sheet.request)
+  claim result.sheet.done <= current.sheet.done
+  claim every kept in 0..result.sheet.done { is_same_weighing(current.sheet, result.sheet, kept) }
+
+  // Just one reading goes. Any other position that's given up is a neat vial's solvent.
+  claim if current.sheet.done > 0 {
+    any dropped in result.sheet.done..current.sheet.done {
+      every other in result.sheet.done..current.sheet.done {
+        (weighed(current.sheet, other) > 0) == (other == dropped)
+      }
+    }
+  }
+
   var draft = current.sheet
   draft.done = draft.last_reading() else return current
+  spec latest = draft.done
 
   // A vial before this one that was left neat can have solvent again.
   draft.done = if draft.last_reading() is some(earlier) { earlier + 1 } else { 0 }
+  prove every other in draft.done..current.sheet.done {
+    (weighed(current.sheet, other) > 0) == (other == latest)
+  }
+
   reworking.rework(draft) catch _ { panic("fewer readings can't conflict") }
 }
 

@@ -97,7 +97,16 @@ pub fn Sheet.weighings(self) -> List<Size> {
 }
 
 pub fn Sheet.next_weighing(self) -> Size? { @weighings().first_where(it => it >= @done) }
-pub fn Sheet.last_reading(self) -> Size? { @weighings().last_where(it => it < @done) }
+
+pub fn Sheet.last_reading(self) -> Size? {
+  spec end = min(@done, 2 * @vials.size)
+  claim if result is some(latest) { latest < end and @weight_at(latest) > 0 }
+  claim every later in 0..end {
+    (result is some(latest) and later <= latest) or @weight_at(later) == 0
+  }
+
+  @weighings().last_where(it => it < @done)
+}
 
 // How many vials have something in them.
 pub fn Sheet.started_count(self) -> Size { (@done + 1) / 2 }
