@@ -4,7 +4,7 @@ import ./plan { Plan }
 import ./sheet { Source, Vial }
 
 // What these vials draw from a source.
-spec fn drawn(vials: [Vial], source: Source) -> Int {
+pub spec fn drawn(vials: [Vial], source: Source) -> Int {
   vials.filter(vial => vial.source == source).sum(vial => vial.dose)
 }
 

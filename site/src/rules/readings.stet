@@ -27,6 +27,15 @@ spec fn weighed(made: Sheet, position: Int) -> Int {
 // Records the next weighing, or corrects an earlier one, and reworks those that follow.
 pub fn record(current: Plan, position: Size, reading: Weight) -> Plan {
   require position < current.sheet.done or current.sheet.next_weighing() == position
+
+  // She's refused only what the balance can't weigh, or what can't have happened.
+  spec balance = current.sheet.request.bench
+  spec is_weighable = reading >= balance.minimum and reading % balance.step == 0
+  claim if succeeds { is_weighable }
+  claim if fails {
+    not is_weighable or not reworking.could_be_true(current.sheet.with_reading(position, reading))
+  }
+
   claim if succeeds { result.sheet.done == max(current.sheet.done, position + 1) }
   claim if succeeds { weighed(result.sheet, position) == reading }
   claim if succeeds { is_same_vial(current.sheet, result.sheet, position / 2) }

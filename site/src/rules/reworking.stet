@@ -1,5 +1,6 @@
 // Plans what's left to do, from what has really been weighed.
 import ./plan { Plan }
+import ./promises { drawn }
 import ./request { Request }
 import ./routing
 import ./sheet { Sheet, Source, has_same_facts }
@@ -7,6 +8,16 @@ import ./sizing
 
 // Readings that can't all be true.
 pub type Conflict = overflows(vial: Size) | overdraws(Source)
+
+// By the readings alone, no vial has overflowed and no source has given more than it held.
+pub spec fn could_be_true(made: Sheet) -> Bool {
+  begun = made.vials[..min(made.vials.size, (made.done + 1) / 2)]
+  bench = made.request.bench
+  drawn(begun, :stock) <= made.request.stock.weight and every index in 0..begun.size {
+    poured = begun[index].dose + if 2 * index + 1 < made.done { begun[index].solvent } else { 0 }
+    drawn(begun, :vial(index)) <= poured <= bench.vial_volume * bench.density
+  }
+}
 
 pub fn start(wanted: Request) -> Plan {
   routing.complete(plan.approve(Sheet { request: wanted }) else panic("no vials break no rules"))
@@ -18,12 +29,15 @@ pub fn change_request(current: Plan, wanted: Request) -> Plan {
     has_same_facts(Sheet { ..current.sheet, request: wanted }, result.sheet)
   }
 
+  claim succeeds == could_be_true(Sheet { ..current.sheet, request: wanted })
+
   rework(Sheet { ..current.sheet.started(), request: wanted })
 }
 
 // The draft's tree is kept if that loses no sample, so that a small slip changes only the weights.
 pub fn rework(draft: Sheet) -> Plan {
   claim if succeeds { has_same_facts(draft, result.sheet) }
+  claim succeeds == could_be_true(draft)
 
   facts = draft.started()
   if find_conflict(facts) is some(conflict) { fail conflict }
@@ -40,7 +54,15 @@ pub fn rework(draft: Sheet) -> Plan {
 }
 
 fn find_conflict(take facts: Sheet) -> Conflict? {
+  proved require facts.vials.size == facts.started_count()
+  claim (result is none) == could_be_true(old facts)
+
   if facts.done % 2 == 1 { facts.vials[facts.done / 2].solvent = 0 }
+  spec begun = (old facts).vials[..facts.vials.size]
+  prove every source: Source {
+    facts.vials.sum(vial => if vial.source == source { vial.dose } else { 0 })
+      == drawn(begun, source)
+  }
 
   capacity = facts.request.bench.capacity()
   if facts.vials.find_where(it => it.total() > capacity) is some(vial) { return :overflows(vial) }

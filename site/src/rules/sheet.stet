@@ -69,6 +69,9 @@ pub fn Sheet.drops_a_sample_of(self, other: Sheet) -> Bool {
 
 // The stock, and then every vial.
 pub fn Sheet.sources(self) -> List<Source> {
+  claim result.size == @vials.size + 1 and result[0] == :stock
+  claim every index, _ in @vials { result[index + 1] == :vial(index) }
+
   [Source.stock] + List.filled_by(@vials.size, index => Source.vial(index))
 }
 
