@@ -42,7 +42,11 @@ test "the page goes on working when nothing can be saved" {
 }
 
 test "a saved plan that breaks a rule isn't shown" {
-  (right, wrong) = each((`"dose":20000`, `"dose":19000`), (`"vial":0`, `"vial":40`))
+  (right, wrong) = each(
+    (`"dose":20000`, `"dose":19000`),
+    (`"vial":0`, `"vial":40`),
+    (`{"id":6,`, `{"id":6,"strength":1e-10,"amount":5000000},{"id":6,`),
+  )
   tab = open_tab("/")
   tab.store(:unsent, "plan", json.encode(first_sheet).replace(right, wrong))
   tab.reload()

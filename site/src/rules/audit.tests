@@ -28,8 +28,8 @@ pub fn carry_out(made: Sheet) {
 
   for index, vial in made.vials {
     :sample(id) = vial.purpose else continue
-    target =
-      made.request.targets.first_where(it => it.id == id) else panic("there's no such target")
+    expect made.vials.count(it => it.purpose == vial.purpose) == 1
+    [target] = made.request.targets.filter(it => it.id == id) else panic("it needs just one target")
     expect jars[index + 1].weight >= target.amount
     allowed = target.strength * (F64(made.request.tolerance) / 10_000.0 + 1e-9)
     expect (shares[index] - target.strength).abs() <= allowed

@@ -1,5 +1,5 @@
 import ./fixtures { mg, request_for }
-import ./sheet { Vial }
+import ./sheet { Purpose, Vial }
 
 // This sits on every limit. It uses all of the stock, the first sample keeps just 5 g, and the
 // second has the lightest dose in a brimful vial, and is 1 % weak.
@@ -37,6 +37,21 @@ test "a sheet that makes no sense is refused" {
   expect not is_approved_after(it => it.vials[1].source = :vial(7))
   expect not is_approved_after(it => it.vials[1].purpose = :sample(9))
   expect not is_approved_after(it => it.done = 5)
+}
+
+test "two targets can't share an id, even if one sample would suit both" {
+  id = each(2, 3)
+  expect (id == 3) == is_approved_after(it => {
+    it.request.targets.push(Target { ..it.request.targets[1], id })
+  })
+}
+
+test "a target can't have two samples" {
+  purpose = each(Purpose.sample(1), Purpose.spare(1))
+  expect (purpose is :spare(_)) == is_approved_after(it => {
+    it.request.stock.weight *= 2
+    it.vials.push(Vial { ..it.vials[0], purpose })
+  })
 }
 
 test "a reading needn't suit the balance, but a planned weighing must" {

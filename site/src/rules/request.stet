@@ -40,6 +40,15 @@ pub fn Bench.show(self, weight: Int) -> Text { weights.show(weight, step: @step)
 
 pub fn Request.target(self, id: Int) -> Target? { @targets.first_where(it => it.id == id) }
 
+// A sample names its target by id, so one sample would pass for two targets that shared one.
+pub fn Request.has_distinct_ids(self) -> Bool {
+  for index, target in @targets {
+    if @targets[..index].any(it => it.id == target.id) { return false }
+  }
+
+  true
+}
+
 // A target's place in the row, counting from 1.
 pub fn Request.number_of(self, target: Target) -> Int {
   1 + (@targets.find(target) else panic("the target is from another request"))

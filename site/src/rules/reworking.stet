@@ -20,11 +20,15 @@ pub spec fn could_be_true(made: Sheet) -> Bool {
 }
 
 pub fn start(wanted: Request) -> Plan {
+  require wanted.has_distinct_ids()
+  claim identical(result.sheet.request, wanted) and result.sheet.done == 0
+
   routing.complete(plan.approve(Sheet { request: wanted }) else panic("no vials break no rules"))
 }
 
 // What has been weighed is kept, and the rest of the tree is chosen afresh.
 pub fn change_request(current: Plan, wanted: Request) -> Plan {
+  require wanted.has_distinct_ids()
   claim if succeeds {
     has_same_facts(Sheet { ..current.sheet, request: wanted }, result.sheet)
   }

@@ -50,7 +50,10 @@ test "two samples may have the same strength" {
   expect sources(made) == [:stock, :vial(0), :vial(0)]
 }
 
-test "any request gets a plan that can be carried out" (wanted: Request) {
+test "any request gets a plan that can be carried out" (generated: Request) {
+  // The page numbers the targets itself, and `approve` refuses an id that's repeated.
+  var wanted = generated
+  for index in 0..wanted.targets.size { wanted.targets[index].id = index + 1 }
   audit.carry_out(planned(wanted))
 }
 

@@ -8,7 +8,15 @@ import ./weights { gram }
 pub const usual_amount = 5 * gram
 
 // Vials remember the ids of targets that have been removed, so those aren't used again.
+spec fn is_new(made: Sheet, id: Int) -> Bool {
+  (every target in made.request.targets { target.id < id }) and every vial in made.vials {
+    if vial.purpose is :spare(former) { former < id }
+  }
+}
+
 fn unused_id(made: Sheet) -> Int {
+  claim is_new(made, result)
+
   var highest = made.request.targets.map(it => it.id).max() else 0
   for vial in made.vials {
     if vial.purpose is :spare(id) { highest = max(highest, id) }
@@ -19,6 +27,8 @@ fn unused_id(made: Sheet) -> Int {
 
 // A target that carries on the pattern of the last two, or else is ten times weaker.
 pub fn next_target(made: Sheet) -> Target {
+  claim is_new(made, result.id)
+
   targets = made.request.targets
   last = targets.last()?.strength else made.request.stock.strength
   before = targets.get(targets.size - 2)?.strength else last
@@ -36,6 +46,12 @@ pub data Series { strongest: Text, factor: Text, count: Text, amount: Text }
 pub type SeriesError = strongest | factor | count | amount | too_faint
 
 pub fn Series.targets(self, made: Sheet) -> List<Target> {
+  claim if succeeds {
+    every index, target in result {
+      is_new(made, target.id) and target.id == result[0].id + index
+    }
+  }
+
   strongest = strengths.parse(@strongest) else fail SeriesError.strongest
   typed = numbers.parse(@factor) else fail SeriesError.factor
   factor = F64.from_decimal(typed.digits, -typed.places)
