@@ -1,3 +1,4 @@
+import ./afternoons { Move, play }
 import ./audit
 import ./fixtures { LikelyRequest, mg, request_for }
 import ./reworking { Conflict }
@@ -99,32 +100,6 @@ test "with the stock short, a slip doesn't trade a planned sample for others" {
   expect reworked.sheet.missing().map(it => it.id) == [3, 4]
 }
 
-type Steps = Int where -30 <= it <= 30
-type Percent = Int where 10 <= it <= 400
-
-type Move =
-  | slip(Steps)
-  | blunder(Percent)
-  | correct(which: u8, percent: Percent)
-  | back
-  | ask(LikelyRequest)
-
-fn play(current: Plan, move: Move) -> Plan {
-  made = current.sheet
-  step = made.request.bench.step
-  (position, percent, steps) = match move {
-    :back => return take_back(current)
-    :ask(likely) => return reworking.change_request(current, likely.request())
-    :slip(steps) => (made.next_weighing(), 100, Int(steps))
-    :blunder(percent) => (made.next_weighing(), Int(percent), 0)
-    :correct(which, percent) =>
-      (made.weighings().filter(it => it < made.done).get(which % 4), Int(percent), 0)
-  }
-
-  at = position else return current
-  record(current, at, max(0, made.weight_at(at) * percent / 100 / step + steps) * step)
-}
-
 test "the rules hold through any afternoon" (likely: LikelyRequest, moves: List<Move>) {
   set_time_limit(120s)
   var current = reworking.start(likely.request())
@@ -132,4 +107,8 @@ test "the rules hold through any afternoon" (likely: LikelyRequest, moves: List<
     current = play(current, move) catch _ { continue }
     audit.carry_out(current.sheet)
   }
+}
+
+test "the rules hold for short and awkward rows too" (seed: u32) {
+  for current in afternoons.plans(seed) { audit.carry_out(current.sheet) }
 }

@@ -1,6 +1,6 @@
 // Explains why samples are missing from a plan.
 import ./plan { Plan }
-import ./request { Target }
+import ./request { Request, Stock, Target }
 import ./reworking
 import ./routing { Style }
 import ./sheet { Sheet }
@@ -8,14 +8,49 @@ import ./weights { SomeWeight, max_weight }
 
 pub type Reason = too_strong | too_large | short_of_stock(needed: SomeWeight) | out_of_reach
 
+spec fn has_sample(made: Sheet, target: Target) -> Bool {
+  any vial in made.vials { vial.purpose == :sample(target.id) }
+}
+
+spec fn would_do(current: Plan, weight: SomeWeight, target: Target) -> Bool {
+  wanted = current.sheet.request
+  richer = Request { ..wanted, stock: Stock { ..wanted.stock, weight } }
+  reworking.change_request(current, richer) returns restocked
+    and has_sample(restocked.sheet, target)
+}
+
 // The missing targets, grouped by what stands in their way.
 pub fn explain(current: Plan) -> Map<Reason, List<Target>> {
+  // Every target is either in the plan or named here, and never both.
+  spec wanted = current.sheet.request
+  claim every target in wanted.targets {
+    has_sample(current.sheet, target) or any _, group in result { group.has(target) }
+  }
+
+  claim every _, group in result {
+    every target in group {
+      wanted.targets.has(target) and not has_sample(current.sheet, target)
+    }
+  }
+
+  // If she types the stock that's said to do, those samples come into the plan.
+  claim every reason, group in result {
+    if reason is :short_of_stock(needed) {
+      needed > wanted.stock.weight and every target in group { would_do(current, needed, target) }
+    }
+  }
+
   var groups = Map<Reason, List<Target>>()
   made = current.sheet
-  if made.missing().is_empty() { return groups }
+  missing = made.missing()
+  if missing.is_empty() { return groups }
 
   restocked = with_enough_stock(current, :frugal) else with_enough_stock(current, :roomy)
-  for target in made.missing() {
+  for at, target in missing {
+    invariant every named in missing[..at] {
+      groups.get(reason_for(made, named, restocked)) is some(group) and group.has(named)
+    }
+
     groups.get_or_insert(reason_for(made, target, restocked), []).push(target)
   }
 

@@ -1,4 +1,7 @@
+import ./afternoons
 import ./fixtures { LikelyRequest, mg, request_for }
+import ./readings
+import ./settings
 
 expect explain(reworking.start(request_for([0.01]))).size == 0
 
@@ -24,5 +27,55 @@ test "the stock that's said to be needed is enough" (likely: LikelyRequest) {
     wanted.stock.weight = needed
     restocked = reworking.start(wanted).sheet
     expect targets.all(it => restocked.sample_of(it.id) is not none)
+  }
+}
+
+fn with_stock(current: Plan, typed: Str) -> Plan {
+  wanted =
+    settings.with_text(current.sheet.request, :stock_weight, typed) else panic("it's a weight")
+  reworking.change_request(current, wanted)
+}
+
+test "the stock that would do counts what a spoiled vial has used" {
+  var wanted = request_for([0.01])
+  wanted.stock.weight = mg(600)
+
+  // The 528 mg in the first vial is too weak to use, and a second try takes at least 500 mg.
+  spoiled = readings.record(readings.record(reworking.start(wanted), 0, mg(528)), 1, mg(7000))
+  expect explain(spoiled).keys() == [:short_of_stock(mg(1028))]
+  expect with_stock(spoiled, "1.028").sheet.sample_of(1) == 1
+  expect with_stock(spoiled, "1.027").sheet.sample_of(1) is none
+}
+
+test "every target is planned or named just once, before and after readings" (seed: u32) {
+  set_time_limit(120s)
+  for current in afternoons.plans(seed) {
+    planned =
+      current.sheet.vials.filter_map(it => if it.purpose is :sample(id) { id } else { none })
+    named = explain(current).values().flat_map(group => group.map(it => it.id))
+    expect (planned + named).sorted() == current.sheet.request.targets.map(it => it.id).sorted()
+  }
+}
+
+test "the reason is true after readings too, and more stock costs no sample" (seed: u32) {
+  set_time_limit(120s)
+  for current in afternoons.plans(seed) {
+    (stock, bench) = (current.sheet.request.stock, current.sheet.request.bench)
+    brim = bench.vial_volume * bench.density / bench.step * bench.step
+    for reason, targets in explain(current) {
+      match reason {
+        :too_strong => expect targets.all(it => it.strength > stock.strength)
+        :too_large => expect targets.all(it => it.amount > brim)
+        :out_of_reach => {
+          endless = with_stock(current, "100000").sheet
+          expect targets.all(it => endless.sample_of(it.id) is none)
+        }
+        :short_of_stock(needed) => {
+          restocked = with_stock(current, bench.show(needed)).sheet
+          expect targets.all(it => restocked.sample_of(it.id) is not none)
+          expect restocked.missing().all(it => current.sheet.sample_of(it.id) is none)
+        }
+      }
+    }
   }
 }

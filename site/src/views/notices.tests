@@ -15,6 +15,37 @@ test "she's told how much stock would do, and it does" {
   expect tab.count(css(".shortfall")) == 0
 }
 
+test "a sample that a slip leaves no stock for is named, with the stock that would do in all" {
+  tab = open_tab("/")
+  for _ in 0..5 { tab.click("Remove sample 2") }
+  enter(tab, "Strength of sample 1", "0.8 %")
+
+  // Vial A takes 0.420 g and comes out too weak to use. A second try takes 0.400 g.
+  weigh(tab, ["0.420", "7.000"])
+  expect tab.texts(css(".shortfall")) == [
+    "Left out of the plan: sample 1 (0.8 %). There's too little stock. You have 0.500 g, and 0.820 g would do.",
+  ]
+
+  enter(tab, "Stock on hand", "0.820")
+  expect tab.count(css(".shortfall")) == 0 and tab.value("Dose in vial A") == "0.420"
+  expect titles(tab)[2] == "0.8 % Sample"
+}
+
+test "every sample is either in the tree or named as left out, whatever the reasons" {
+  tab = open_tab("/")
+  weigh(tab, ["0.020", "1.980"])
+  enter(tab, "Strength of sample 1", "20 %")
+  enter(tab, "Strength of sample 2", "5 %")
+  enter(tab, "Amount of sample 3", "8")
+  enter(tab, "Amount of sample 5", "9")
+  expect titles(tab).filter(it => it.ends_with("Sample")) == ["10 ppb Sample", "100 ppt Sample"]
+  expect tab.texts(css(".shortfall strong")) == [
+    "Left out of the plan: sample 1 (20 %).",
+    "Left out of the plan: sample 2 (5 %).",
+    "Left out of the plan: samples 3 (100 ppb), 5 (1 ppb).",
+  ]
+}
+
 test "the other reasons for leaving a sample out are given" {
   (label, text, notice) = each(
     (

@@ -1,0 +1,91 @@
+// What she might do at the bench, so that tests can start from a plan that's partly made.
+import random { Rng }
+import ./fixtures { LikelyRequest, mg }
+import ./plan { Plan }
+import ./readings
+import ./request { Request, Target }
+import ./reworking
+import ./rows
+
+type Steps = Int where -30 <= it <= 30
+type Percent = Int where 10 <= it <= 400
+
+pub type Move =
+  | slip(Steps)
+  | blunder(Percent)
+  | correct(which: u8, percent: Percent)
+  | back
+  | ask(LikelyRequest)
+  | add
+  | remove(which: u8)
+
+pub fn play(current: Plan, move: Move) -> Plan {
+  made = current.sheet
+  (step, targets) = (made.request.bench.step, made.request.targets)
+  (position, percent, steps) = match move {
+    :back => return readings.take_back(current)
+    :ask(likely) => return reworking.change_request(current, likely.request())
+    :add => return with_targets(current, targets + [rows.next_target(made)])
+    :remove(which) =>
+      return with_targets(current, targets.filter(it => it != targets.get(which % 4)))
+    :slip(steps) => (made.next_weighing(), 100, Int(steps))
+    :blunder(percent) => (made.next_weighing(), Int(percent), 0)
+    :correct(which, percent) =>
+      (made.weighings().filter(it => it < made.done).get(which % 4), Int(percent), 0)
+  }
+
+  at = position else return current
+  readings.record(current, at, max(0, made.weight_at(at) * percent / 100 / step + steps) * step)
+}
+
+pub fn with_targets(current: Plan, targets: [Target]) -> Plan {
+  reworking.change_request(current, Request { ..current.sheet.request, targets })
+}
+
+// Every plan that she sees in a few afternoons with short rows. This draws evenly from a seed,
+// since generated values lean toward the simple, and seldom give an awkward strength or a tight
+// fit.
+pub fn plans(seed: u32) -> List<Plan> {
+  var rng = random.new(seed), seen = List<Plan>()
+  for _ in 0..4 {
+    seen.push(reworking.start(any_request(edit rng)))
+    for _ in 0..12 {
+      current = seen[seen.size - 1]
+      next = play(current, any_move(edit rng)) catch _ { continue }
+      if next != current { seen.push(next) }
+    }
+  }
+
+  seen
+}
+
+fn any_request(edit rng: Rng) -> Request {
+  var wanted = LikelyRequest {
+    stock_decades: rng.below(3),
+    stock_weight: rng.below(4),
+    balance: rng.below(4),
+    vial: rng.below(4),
+    tolerance: rng.below(4),
+    targets: [],
+  }.request()
+
+  decades = [2, 4, 9][rng.below(3)]
+  for id in 1..=1 + rng.below(5) {
+    digits = [100, 100, 200, 300, 500, 667, 950, 980][rng.below(8)]
+    strength = F64.from_decimal(digits, -3 - rng.below(decades))
+    amount = mg([250, 500, 1000, 2000, 3000, 5000, 7000][rng.below(7)])
+    wanted.targets.push(Target { id, strength, amount })
+  }
+
+  wanted
+}
+
+fn any_move(edit rng: Rng) -> Move {
+  match rng.below(12) {
+    0 => :back
+    1 => if rng.below(2) == 0 { :add } else { :remove(u8(rng.below(4))) }
+    2 => :correct(u8(rng.below(4)), 50 + rng.below(200))
+    3..=5 => :blunder(50 + rng.below(200))
+    else => :slip(rng.below(7) - 3)
+  }
+}
