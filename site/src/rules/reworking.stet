@@ -79,6 +79,7 @@ fn judge(take facts: Sheet) -> Plan {
   claim has_same_facts(old facts, result.sheet)
 
   for index in 0..facts.vials.size { demote_if_unfit(edit facts, index) }
+  for index in reverse 0..facts.vials.size { reinstate_if_fit(edit facts, index) }
   for index in reverse 0..facts.done / 2 { promote_if_fit(edit facts, index) }
 
   if facts.done % 2 == 1 and facts.vials[facts.done / 2].purpose is :spare(id) {
@@ -97,6 +98,17 @@ fn demote_if_unfit(edit facts: Sheet, index: Size) {
     and facts.request.target(id) is some(target)
     and plan.suits(facts, index, target)
   if not is_fit { facts.vials[index].purpose = :spare(id) }
+}
+
+// The latest try at a target has first call on it, so that a vial she accepts is the one that's
+// used.
+fn reinstate_if_fit(edit facts: Sheet, index: Size) {
+  :spare(id) = facts.vials[index].purpose else return
+  awaits_solvent = index >= facts.done / 2 and facts.vials[index].solvent > 0
+  if awaits_solvent or facts.sample_of(id) is not none { return }
+
+  target = facts.request.target(id) else return
+  if plan.suits(facts, index, target) { facts.vials[index].purpose = :sample(id) }
 }
 
 fn promote_if_fit(edit facts: Sheet, index: Size) {

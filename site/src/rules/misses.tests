@@ -1,0 +1,49 @@
+import ./afternoons { with_targets }
+import ./fixtures { mg, request_for }
+import ./plan { Plan }
+import ./readings
+import ./reworking
+
+fn weighed(wanted: [Strength], milligrams: [Int]) -> Plan {
+  var request = request_for(wanted)
+  request.stock.weight = mg(20_000)
+  var current = reworking.start(request)
+  for reading in milligrams {
+    position = current.sheet.next_weighing() else panic("everything has been weighed")
+    current = readings.record(current, position, mg(reading))
+  }
+
+  current
+}
+
+fn accept(current: Plan, miss: Miss) -> Sheet {
+  as_made = miss.as_made else panic("it wasn't offered")
+  targets = current.sheet.request.targets.map(it => if it.id == as_made.id { as_made } else { it })
+  with_targets(current, targets).sheet
+}
+
+test "a vial that she accepts is the sample, though a later spare would suit it too" {
+  // Both vials are meant to be 1 %, and both come out at 0.9 %.
+  current = weighed([0.01, 0.01], [540, 5460, 540, 5460])
+  miss = find(current.sheet)[each(0, 1)]
+  expect accept(current, miss).sample_of(miss.target.id) == miss.vial
+}
+
+test "a neat vial that she accepts is the sample, though an earlier try would suit it too" {
+  current = weighed([0.1], [4000, 3000])
+  [miss] = find(current.sheet) else panic("there should be one miss")
+  expect miss.vial == 1 and accept(current, miss).sample_of(1) == 1
+}
+
+test "any vial that she accepts becomes the sample, and spoils no other" (seed: u32) {
+  set_time_limit(120s)
+  for current in afternoons.plans(seed) {
+    for miss in find(current.sheet).filter(it => it.as_made is not none) {
+      after = accept(current, miss)
+      expect after.sample_of(miss.target.id) == miss.vial
+      for index, vial in current.sheet.started().vials {
+        if vial.purpose is :sample(_) { expect after.vials[index].purpose == vial.purpose }
+      }
+    }
+  }
+}
