@@ -59,6 +59,13 @@ pub fn plans(seed: u32) -> List<Plan> {
   seen
 }
 
+// One of those, for a test that does a lot with it. It has something left to weigh, if any has.
+pub fn one_plan(seed: u32) -> Plan {
+  seen = plans(seed)
+  unfinished = seen.filter(it => it.sheet.next_weighing() is not none)
+  if unfinished.is_empty() { seen[0] } else { unfinished[Int(seed) % unfinished.size] }
+}
+
 fn any_request(edit rng: Rng) -> Request {
   var wanted = LikelyRequest {
     stock_decades: rng.below(3),

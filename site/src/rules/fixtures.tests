@@ -16,6 +16,16 @@ pub fn request_for(wanted: [Strength], amount: SomeWeight = 5 * gram) -> Request
   }
 }
 
+// The balance is so coarse that a dose of 0.40 g or 0.42 g can be diluted to within the tolerance,
+// but one of 0.41 g can't.
+pub fn coarse_request() -> Request {
+  Request {
+    ..request_for([0.0667], amount: mg(500)),
+    bench: Bench { step: mg(10), minimum: mg(200), vial_volume: 2000, density: 790 },
+    tolerance: 50,
+  }
+}
+
 type Choice = Int where 0 <= it <= 3
 type Digit = Int where 1 <= it <= 9
 type Decades = Int where 1 <= it <= 12
