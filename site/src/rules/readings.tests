@@ -1,6 +1,7 @@
 import ./afternoons { Move, play }
 import ./audit
 import ./fixtures { LikelyRequest, mg, request_for }
+import ./request { Target }
 import ./reworking { Conflict }
 
 // The plan is 528 mg of stock and 4752 mg of solvent for 1 %, then 20 mg and 1980 mg for an
@@ -111,4 +112,15 @@ test "the rules hold through any afternoon" (likely: LikelyRequest, moves: List<
 
 test "the rules hold for short and awkward rows too" (seed: u32) {
   for current in afternoons.plans(seed) { audit.carry_out(current.sheet) }
+}
+
+test "a vial that's under way keeps its target, though an unwanted one would suit it too" {
+  // The first vial is left with 3 g of neat stock when its target is replaced.
+  var wanted = request_for([0.09], amount: mg(3000))
+  wanted.stock.weight = mg(9000)
+  dosed = record(reworking.start(wanted), 0, mg(3000))
+  wanted.targets = [Target { id: 2, strength: 0.1, amount: mg(2000) }]
+  changed = reworking.change_request(dosed, wanted)
+  expect changed.sheet.sample_of(2) == 1
+  expect record(changed, 2, mg(2101)).sheet.sample_of(2) == 1
 }

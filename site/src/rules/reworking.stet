@@ -80,13 +80,15 @@ fn judge(take facts: Sheet) -> Plan {
 
   for index in 0..facts.vials.size { demote_if_unfit(edit facts, index) }
   for index in reverse 0..facts.vials.size { reinstate_if_fit(edit facts, index) }
-  for index in reverse 0..facts.done / 2 { promote_if_fit(edit facts, index) }
 
   if facts.done % 2 == 1 and facts.vials[facts.done / 2].purpose is :spare(id) {
     var hopeful = facts
     hopeful.vials[facts.done / 2].purpose = :sample(id)
-    if sizing.size(hopeful, false) is some(sized) { return sized }
+    if sizing.size(hopeful, false) is not none { facts = hopeful }
   }
+
+  // Only now may a vial take over a target that it wasn't begun for.
+  for index in reverse 0..facts.done / 2 { promote_if_fit(edit facts, index) }
 
   sizing.size(facts, false) else panic("readings that don't conflict keep the rules")
 }
