@@ -1,8 +1,9 @@
 import ./afternoons { Move, play }
 import ./audit
 import ./fixtures { LikelyRequest, mg, request_for }
-import ./request { Target }
+import ./request { Bench, Target }
 import ./reworking { Conflict }
+import ./sheet { Vial }
 
 // The plan is 528 mg of stock and 4752 mg of solvent for 1 %, then 20 mg and 1980 mg for an
 // intermediate, and then 53 mg and 5247 mg for 1 ppm.
@@ -123,4 +124,26 @@ test "a vial that's under way keeps its target, though an unwanted one would sui
   changed = reworking.change_request(dosed, wanted)
   expect changed.sheet.sample_of(2) == 1
   expect record(changed, 2, mg(2101)).sheet.sample_of(2) == 1
+}
+
+test "an intermediate isn't made a sample at the cost of those that it was to supply" {
+  var wanted = request_for([0.02, 0.0098, 0.000_98, 0.000_98], amount: mg(2000))
+  wanted.targets[0].amount = mg(500)
+  wanted.stock.weight = mg(250)
+  wanted.bench = Bench { step: mg(10), minimum: mg(200), vial_volume: 4000, density: 789 }
+  wanted.tolerance = 500
+  draft = Sheet {
+    request: wanted,
+    vials: [
+      Vial { source: :stock, purpose: :spare(1), dose: mg(200), solvent: mg(920) },
+      Vial { source: :vial(0), purpose: :intermediate(0.01), dose: mg(1110), solvent: mg(870) },
+      Vial { source: :vial(1), purpose: :sample(3), dose: mg(210), solvent: mg(1940) },
+      Vial { source: :vial(1), purpose: :sample(4), dose: mg(210), solvent: mg(1940) },
+    ],
+    done: 3,
+  }
+
+  // With this much solvent it would do as the second sample, if it gave nothing away.
+  reworked = record(plan.approve(draft) else panic("it keeps the rules"), 3, mg(910))
+  expect reworked.sheet.missing().map(it => it.id) == [1, 2]
 }

@@ -3,7 +3,7 @@ import ./plan { Plan }
 import ./promises { drawn }
 import ./request { Request }
 import ./routing
-import ./sheet { Sheet, Source, has_same_facts }
+import ./sheet { Sheet, Source, has_same_facts, has_samples_of }
 import ./sizing
 
 // Readings that can't all be true.
@@ -42,12 +42,24 @@ pub fn change_request(current: Plan, wanted: Request) -> Plan {
 pub fn rework(draft: Sheet) -> Plan {
   claim if succeeds { has_same_facts(draft, result.sheet) }
   claim succeeds == could_be_true(draft)
+  claim if succeeds and sizing.size(draft, false) returns some(_) {
+    has_samples_of(draft, result.sheet)
+  }
 
   facts = draft.started()
   if find_conflict(facts) is some(conflict) { fail conflict }
-  judged = judge(facts)
+  reworked = plan_the_rest(draft, judge(facts))
 
-  same_tree = Sheet { ..draft, vials: judged.sheet.vials + draft.vials[facts.vials.size..] }
+  // An intermediate that's taken for a sample may have too little left for those it was to supply.
+  if reworked.sheet.drops_a_sample_of(draft) and sizing.size(draft, false) is some(unjudged) {
+    return routing.complete(unjudged)
+  }
+
+  reworked
+}
+
+fn plan_the_rest(draft: Sheet, judged: Plan) -> Plan {
+  same_tree = Sheet { ..draft, vials: judged.sheet.vials + draft.vials[draft.started_count()..] }
   resized = sizing.size(same_tree, true) else sizing.size(same_tree, false)
   kept = routing.complete(resized else return routing.complete(judged))
   if kept.sheet.missing().is_empty() { return kept }

@@ -4,7 +4,7 @@
 import ./ladders
 import ./plan { Plan }
 import ./request { Bench, Target }
-import ./sheet { Sheet, Source, Vial, has_same_facts }
+import ./sheet { Sheet, Source, Vial, extends_tree, has_same_facts }
 import ./sizing
 
 // A roomy plan leaves room for slips, and has few vials and transfers. A frugal one gives that up
@@ -17,6 +17,7 @@ data Route { source: Source, ladder: List<F64> }
 // Adds a sample for each target that has none, as far as that can be done.
 pub fn complete(start: Plan) -> Plan {
   claim has_same_facts(start.sheet, result.sheet)
+  claim extends_tree(start.sheet, result.sheet)
 
   roomy = complete_in(:roomy, start)
   if roomy.sheet.missing().is_empty() { return roomy }
@@ -30,6 +31,7 @@ pub fn better(take first: Plan, take second: Plan) -> Plan {
 
 pub fn complete_in(style: Style, start: Plan) -> Plan {
   claim has_same_facts(start.sheet, result.sheet)
+  claim extends_tree(start.sheet, result.sheet)
 
   var grown = start
   for target in start.sheet.missing().sorted_by(it => -it.strength) {
@@ -42,6 +44,7 @@ pub fn complete_in(style: Style, start: Plan) -> Plan {
 // A route that crowds a vial is passed over, unless the others need more intermediates.
 fn add_sample(base: Sheet, target: Target, style: Style) -> Plan? {
   claim if result is some(larger) { has_same_facts(base, larger.sheet) }
+  claim if result is some(larger) { extends_tree(base, larger.sheet) }
 
   var crowded: Plan? = none
   for route in routes_to(base, target, style) {

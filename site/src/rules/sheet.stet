@@ -132,3 +132,21 @@ pub spec fn has_same_facts(before: Sheet, after: Sheet) -> Bool {
           or after.vials[index].solvent == before.vials[index].solvent)
     }
 }
+
+// The second sheet begins with the first one's vials, though their weights may differ.
+pub spec fn extends_tree(before: Sheet, after: Sheet) -> Bool {
+  before.vials.size <= after.vials.size and every index, vial in before.vials {
+    after.vials[index].source == vial.source and identical(after.vials[index].purpose, vial.purpose)
+  }
+}
+
+// Every target that has a sample in the first sheet has one in the second.
+pub spec fn has_samples_of(before: Sheet, after: Sheet) -> Bool {
+  every target in before.request.targets {
+    if has_sample(before, target) { has_sample(after, target) }
+  }
+}
+
+pub spec fn has_sample(made: Sheet, target: Target) -> Bool {
+  any vial in made.vials { vial.purpose == :sample(target.id) }
+}

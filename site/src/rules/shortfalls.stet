@@ -3,14 +3,10 @@ import ./plan { Plan }
 import ./request { Request, Stock, Target }
 import ./reworking
 import ./routing { Style }
-import ./sheet { Sheet }
+import ./sheet { Sheet, has_sample }
 import ./weights { SomeWeight, max_weight }
 
 pub type Reason = too_strong | too_large | short_of_stock(needed: SomeWeight) | out_of_reach
-
-spec fn has_sample(made: Sheet, target: Target) -> Bool {
-  any vial in made.vials { vial.purpose == :sample(target.id) }
-}
 
 spec fn would_do(current: Plan, weight: SomeWeight, target: Target) -> Bool {
   wanted = current.sheet.request

@@ -1,7 +1,7 @@
 // Fills in the weights of a sheet whose tree is already chosen.
 import ./dosing { Order }
 import ./plan { Plan }
-import ./sheet { Purpose, Sheet, dose_position, has_same_facts }
+import ./sheet { Purpose, Sheet, dose_position, extends_tree, has_same_facts }
 import ./weights { Weight }
 
 // An intermediate needn't hit its strength, since what's drawn from it goes by what it really is.
@@ -13,6 +13,7 @@ const sample_surplus_divisor = 20
 // Returns none if it finds no weights that keep the rules. Readings are left as they are.
 pub fn size(take draft: Sheet, has_surplus: Bool) -> Plan? {
   claim if result is some(sized) { has_same_facts(old draft, sized.sheet) }
+  claim if result is some(sized) { extends_tree(old draft, sized.sheet) }
 
   // A vial's dose depends on its source's true strength, and the source's weight depends on that
   // dose. So the needs are raised until they cover the doses. They never fall, so this ends.
@@ -51,7 +52,7 @@ fn raise_needs(draft: Sheet, edit needs: List<Int>) -> Bool {
 
 fn size_vial(edit draft: Sheet, index: Size, need: Int, has_surplus: Bool) -> Bool {
   require index >= draft.done / 2
-  claim has_same_facts(old draft, draft)
+  claim has_same_facts(old draft, draft) and extends_tree(old draft, draft)
 
   if dose_position(index) < draft.done {
     draft.vials[index].solvent = solvent_after_reading(draft, index, need) else return false
