@@ -1,7 +1,8 @@
 // Takes in what the balance really showed.
 import ./plan { Plan }
 import ./reworking
-import ./sheet { Purpose, Sheet, Source, is_dose }
+import ./sheet { Purpose, Sheet, Source, has_samples_of, is_dose }
+import ./sizing
 import ./weights { Weight }
 
 // A light reading is refused because it can be mended, by adding a little more.
@@ -51,6 +52,12 @@ pub fn record(current: Plan, position: Size, reading: Weight) -> Plan {
   // No weighing that was only planned is passed off as a reading.
   claim if succeeds {
     every skipped in current.sheet.done..position { weighed(result.sheet, skipped) == 0 }
+  }
+
+  // No sample is lost while weights can still be found for the same tree.
+  claim if succeeds
+      and sizing.size(current.sheet.with_reading(position, reading), false) returns some(_) {
+    has_samples_of(current.sheet, result.sheet)
   }
 
   bench = current.sheet.request.bench

@@ -99,7 +99,12 @@ pub fn Sheet.weighings(self) -> List<Size> {
   List.filled_by(2 * @vials.size, position => Size(position)).filter(it => @weight_at(it) > 0)
 }
 
-pub fn Sheet.next_weighing(self) -> Size? { @weighings().first_where(it => it >= @done) }
+pub fn Sheet.next_weighing(self) -> Size? {
+  claim if result is some(next) { @done <= next < 2 * @vials.size and @weight_at(next) > 0 }
+  claim every skipped in @done..(result else (2 * @vials.size)) { @weight_at(skipped) == 0 }
+
+  @weighings().first_where(it => it >= @done)
+}
 
 pub fn Sheet.last_reading(self) -> Size? {
   spec end = min(@done, 2 * @vials.size)
