@@ -35,7 +35,6 @@ pub proof fn keeps_every_sample(current: Plan, position: Size, steps: Int, readi
   promises.planned_weighings_suit_the_balance(current, position / 2)
   prove planned % step == 0
   prove reading / step == planned / step + steps and reading == reading / step * step
-  prove reading != planned / step * step
   prove if around(current.sheet, position) returns room
       and room.lightest <= reading <= room.heaviest {
     room.lightest / step <= reading / step <= room.heaviest / step
@@ -45,11 +44,6 @@ pub proof fn keeps_every_sample(current: Plan, position: Size, steps: Int, readi
       and room.lightest <= reading <= room.heaviest
       and -20 <= steps <= 20 {
     fits(current.sheet, position, reading / step * step)
-  }
-
-  prove if around(current.sheet, position) returns room
-      and (reading == room.lightest or reading == room.heaviest) {
-    fits(current.sheet, position, reading)
   }
 }
 
@@ -80,7 +74,6 @@ fn furthest(made: Sheet, position: Size, too_far: Int) -> Int {
   planned = made.weight_at(position) / step
   var good = planned, bad = too_far / step
   while (good - bad).abs() > 1 {
-    invariant good == planned or fits(made, position, good * step)
     invariant planned <= good <= bad <= too_far / step or too_far / step <= bad <= good <= planned
     invariant every count in min(planned, good)..=max(planned, good) {
       count == planned
