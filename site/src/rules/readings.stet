@@ -103,12 +103,33 @@ pub fn take_back(current: Plan) -> Plan {
 // What a reading does to the rest of the plan, from the worst to the best.
 pub type Effect = loses_sample | spoils(vial: Size) | changes_tree | keeps_tree
 
+// A vial that's been begun, and was a target's sample, is no longer that.
+spec fn is_spoiled(before: Sheet, after: Sheet, index: Int) -> Bool {
+  0 <= index < min(min(before.vials.size, after.vials.size), (after.done + 1) / 2)
+    and before.vials[index].purpose is :sample(id)
+    and after.vials[index].purpose != :sample(id)
+}
+
 pub fn effect(before: Sheet, after: Sheet) -> Effect {
+  require after.request.targets == before.request.targets
+
+  // She's warned of every sample that's lost and every vial that's spoiled, and never falsely.
+  claim (result == :loses_sample) == not has_samples_of(before, after)
+  claim if result is :spoils(vial) { is_spoiled(before, after, vial) }
+  claim if result is :changes_tree | :keeps_tree {
+    every index, _ in after.vials { not is_spoiled(before, after, index) }
+  }
+
+  claim if result == :keeps_tree {
+    after.vials.size == before.vials.size and every index, vial in before.vials {
+      after.vials[index].source == vial.source and after.vials[index].purpose == vial.purpose
+    }
+  }
+
   if after.drops_a_sample_of(before) { return :loses_sample }
   for index in 0..after.started_count() {
-    if before.vials[index].purpose is :sample(_) and after.vials[index].purpose is :spare(_) {
-      return :spoils(index)
-    }
+    purpose = before.vials[index].purpose
+    if purpose is :sample(_) and after.vials[index].purpose != purpose { return :spoils(index) }
   }
 
   if tree_of(before) == tree_of(after) { :keeps_tree } else { :changes_tree }

@@ -147,3 +147,10 @@ test "an intermediate isn't made a sample at the cost of those that it was to su
   reworked = record(plan.approve(draft) else panic("it keeps the rules"), 3, mg(910))
   expect reworked.sheet.missing().map(it => it.id) == [1, 2]
 }
+
+test "a vial that misses is said to, even if it will do for another target" {
+  // The first vial is meant to be 1 %, and comes out at 0.8 %.
+  dosed = record(reworking.start(request_for([0.01, 0.008])), 0, mg(528))
+  after = record(dosed, 1, mg(6072)).sheet
+  expect after.sample_of(2) == 0 and effect(dosed.sheet, after) == :spoils(0)
+}
