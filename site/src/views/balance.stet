@@ -2,11 +2,14 @@
 import icons { Icon }
 import ../rules/leeway
 import ../rules/names
-import ../rules/readings
+import ../rules/readings { Effect }
 import ../rules/sheet { Sheet, is_dose }
 import ../rules/weights
 import ../session
 import ../wording
+
+const plan_has_changed =
+  "The plan has just changed, so nothing was recorded. Check the weight again."
 
 pub view Balance(made: Sheet) {
   weighings = made.weighings()
@@ -80,12 +83,27 @@ view ReadingForm(made: Sheet, position: Size, planned: Str) {
   var typed = ""
   var problem: Text? = none
   var pressed_for = ""
+  var effect_at_press: Effect? = none
+
+  live trial = session.try_reading(position, @typed)
+  live effect: Effect = if @trial is :accepted(reworked) {
+    readings.effect(made, reworked.sheet)
+  } else {
+    :keeps_tree
+  }
 
   // What was typed for one weighing mustn't be recorded for another.
   task start_afresh {
     restart on position, wording.ingredient(made, position)
 
     @typed = ""
+    @problem = none
+  }
+
+  // What was wrong with a reading may not be once the plan has changed.
+  task drop_problem {
+    restart on made
+
     @problem = none
   }
 
@@ -97,13 +115,20 @@ view ReadingForm(made: Sheet, position: Size, planned: Str) {
   // Pressing the button leaves a field, which may change the plan before the click comes.
   fn record_as_planned(is_by_pointer: Bool) {
     if is_by_pointer and @pressed_for != wording.instruction(made, position) {
-      @problem = "The plan has just changed, so nothing was recorded. Check the weight again."
+      @problem = plan_has_changed
     } else {
       record(planned)
     }
   }
 
-  <form on.submit={record(@typed)}>
+  // In the same way, the click may come with a warning that she hasn't seen.
+  fn record_typed() {
+    seen = @effect_at_press else @effect
+    @effect_at_press = none
+    if seen == @effect { record(@typed) } else { @problem = plan_has_changed }
+  }
+
+  <form on.submit={record_typed()}>
     <span class="input">
       <input
         aria-label="Actual weight"
@@ -112,11 +137,14 @@ view ReadingForm(made: Sheet, position: Size, planned: Str) {
         inputmode="decimal"
         autocomplete="off"
         value={edit @typed}
-        on.input={@problem = none}
+        on.input={
+          @problem = none
+          @effect_at_press = none
+        }
       />
       <span aria-hidden="true">"g"</span>
     </span>
-    <button class="primary">"Record"</button>
+    <button class="primary" on.pointerdown={@effect_at_press = @effect}>"Record"</button>
     <button
       type="button"
       on.pointerdown={@pressed_for = wording.instruction(made, position)}
@@ -127,14 +155,12 @@ view ReadingForm(made: Sheet, position: Size, planned: Str) {
     </button>
   </form>
   <div class="outcome" role="status">
-    if @problem is some(sentence) {
-      <p class="problem">{sentence}</p>
-    } else if session.try_reading(position, @typed) is :accepted(reworked) {
-      effect = readings.effect(made, reworked.sheet)
-      <p class="forecast" class.warning={effect != :keeps_tree}>
-        {wording.forecast(effect, reworked.sheet)}
+    if @problem is some(sentence) { <p class="problem">{sentence}</p> }
+    if @trial is :accepted(reworked) {
+      <p class="forecast" class.warning={@effect != :keeps_tree}>
+        {wording.forecast(@effect, reworked.sheet)}
       </p>
-    } else {
+    } else if @problem is none {
       <p class="hint">"Type what the balance shows, and the steps that follow are reworked."</p>
     }
   </div>

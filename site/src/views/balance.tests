@@ -1,4 +1,7 @@
+import json
 import test_tabs { css, open_tab }
+import ../rules/fixtures { coarse_request }
+import ../rules/reworking
 import ../steps { enter, instruction, problems, recipes, titles, weigh }
 
 with test_tabs
@@ -32,6 +35,76 @@ test "she's told what a reading will do before she records it" {
   expect tab.texts(css(".forecast"))
     == ["With that, vial B misses its target, and the sample is made again."]
   expect tab.texts(css(".count")) == ["2 of 14 weighed"]
+}
+
+test "on a coarse balance she's warned of every dose that would spoil the vial, and no other" {
+  set_time_limit(120s)
+  tab = open_tab("/")
+  tab.store(:unsent, "plan", json.encode(reworking.start(coarse_request()).sheet))
+  tab.reload()
+  expect tab.texts(css(".leeway")) == ["no leeway"]
+
+  for centigrams in 39..=62 {
+    // The solvent should be half of the dose. Up to 0.59 g, half a step is more than the tolerance.
+    is_bad = centigrams % 2 == 1 and centigrams <= 59
+    tab.type("Actual weight", "0.{centigrams}")
+    expect tab.texts(css(".forecast.warning")).join("")
+      == if is_bad {
+        "With that, vial A misses its target, and the sample is made again."
+      } else {
+        ""
+      }
+
+    tab.press("enter")
+    expect tab.value("Dose in vial A") == "0.{centigrams}"
+      and tab.is_visible(css(".miss")) == is_bad
+    tab.click("Undo")
+  }
+}
+
+test "she's warned before a reading costs her a sample" {
+  tab = open_tab("/")
+  for _ in 0..5 { tab.click("Remove sample 2") }
+  enter(tab, "Strength of sample 1", "0.8 %")
+  weigh(tab, ["0.420"])
+  tab.type("Actual weight", "7")
+  expect tab.texts(css(".forecast.warning")) == ["With that, a sample drops out of the plan."]
+}
+
+test "a refused reading gets its warning once a setting lets it in" {
+  tab = open_tab("/")
+  weigh(tab, ["0.020", "1.980", "0.010"])
+  expect problems(tab).size == 1
+  enter(tab, "Reliable minimum", "0.01")
+  expect problems(tab).is_empty() and tab.value("Actual weight") == "0.010"
+  expect tab.texts(css(".forecast.warning"))
+    == ["With that, vial B misses its target, and the sample is made again."]
+}
+
+test "a message about the other button doesn't hide the warning" {
+  tab = open_tab("/")
+  weigh(tab, ["0.020", "1.980"])
+  tab.type("Actual weight", "0.090")
+  tab.type("Amount of sample 1", "4")
+  tab.click("Exactly as planned")
+  expect problems(tab).size == 1 and tab.count(css(".forecast.warning")) == 1
+}
+
+test "a click on Record waits if the field that it left has brought a warning" {
+  // A dose of 0.060 g makes 6 g, which is enough for 5.1 g but not for 7 g.
+  (amount, count) = each(("5.1", "3 of 14 weighed"), ("7", "2 of 14 weighed"))
+  tab = open_tab("/")
+  weigh(tab, ["0.020", "1.980"])
+  tab.type("Actual weight", "0.060")
+  tab.type("Amount of sample 1", amount)
+  tab.click("Record")
+  expect tab.texts(css(".count")) == [count]
+  if amount == "7" {
+    expect problems(tab) == [plan_has_changed] and tab.count(css(".forecast.warning")) == 1
+    tab.click("Record")
+  }
+
+  expect tab.value("Dose in vial B") == "0.060"
 }
 
 test "the tree says when a sample is a little off" {
