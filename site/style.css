@@ -66,7 +66,8 @@ main { display: grid; grid-template-columns: minmax(0, 1fr); gap: 1rem; align-co
 
 @media print {
   html, body { background: none; }
-  .page { display: block; padding: 0; }
+  /* The worksheet's box reaches a little past its panel, and has to stay on the paper. */
+  .page { display: block; padding: 0 0.75rem; }
   .page .screen-only { display: none !important; }
   main { display: block; }
   .panel { padding: 0.75rem 0; border: 0; }

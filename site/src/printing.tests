@@ -1,0 +1,69 @@
+import test_tabs { BoundingBox, BrowserTab, css, open_tab }
+import ./steps { enter, recipes, titles, weigh }
+
+with test_tabs
+
+// A4 paper with margins of 15 mm, in pixels.
+const paper_width = 680
+const paper_height = 1009
+
+fn print(tab: BrowserTab) {
+  tab.resize(paper_width, paper_height)
+  tab.set_printing(true)
+}
+
+fn is_inside(inner: BoundingBox, outer: BoundingBox) -> Bool {
+  inner.width > 0.0
+    and inner.x >= outer.x - 1.0
+    and inner.y >= outer.y - 1.0
+    and inner.x + inner.width <= outer.x + outer.width + 1.0
+    and inner.y + inner.height <= outer.y + outer.height + 1.0
+}
+
+test "the printed sheet has the tree, the worksheet and the notices, and no controls" {
+  tab = open_tab("/")
+  for _ in 0..3 { tab.click("Remove sample 4") }
+  enter(tab, "Amount of sample 3", "9")
+  weigh(tab, ["0.020", "1.980", "0.060", "6.190"])
+  controls = ["Print", "Stock strength", "Actual weight", "Accept vial B as it is"]
+  expect controls.all(it => tab.is_visible(it))
+
+  print(tab)
+  expect not controls.any(it => tab.is_visible(it))
+  expect titles(tab)
+    == ["10 % Stock", "0.1 % Intermediate", "9.6 ppm Spare", "1 ppm Sample", "10 ppm Sample"]
+  expect recipes(tab)[2] == "0.060 g of vial A + 6.190 g solvent"
+  expect tab.bounding_boxes(css(".glass")).size == 5
+    and tab.bounding_boxes(css(".branch")).size == 4
+
+  expect tab.texts(css("thead th"))
+    == ["Vial", "Drawn from", "Dose", "Solvent", "Strength", "Left at the end"]
+  expect tab.texts(css(".cell-vial")) == ["A Intermediate", "B Spare", "C Sample 2", "D Sample 1"]
+  expect tab.is_visible("Solvent in vial B") and tab.value("Solvent in vial B") == "6.190"
+  expect tab.texts(css(".cell-dose"))[2..] == ["0.547 g", "0.053 g"]
+
+  expect tab.texts(css(".miss strong")) == ["Vial B missed sample 1 (10 ppm)."]
+  expect tab.texts(css(".shortfall strong")) == ["Left out of the plan: sample 3 (100 ppb)."]
+}
+
+test "the longest row prints whole, with nothing off the paper or cut off by its panel" {
+  tab = open_tab("/")
+  tab.click("Fill in a series")
+  tab.type("Divide each time by", "2")
+  tab.type("How many", "30")
+  tab.click("Replace the samples")
+  weigh(tab, ["0.020", "1.980"])
+  (captions, cells) = (tab.texts(css(".caption")), tab.texts(css(".cell")))
+  expect captions.size == 32 and cells.size == 31 * 6
+
+  print(tab)
+  expect tab.texts(css(".caption")) == captions and tab.texts(css(".cell")) == cells
+  expect not tab.overflows_horizontally(css("html"))
+
+  page = tab.bounding_box(css("body"))
+  [tree, worksheet] = tab.bounding_boxes(css("main .panel")) else panic("two panels should print")
+  expect is_inside(tree, page) and is_inside(worksheet, page)
+  expect worksheet.y >= tree.y + tree.height - 1.0
+  expect tab.bounding_boxes(css(".glass, .caption")).all(it => is_inside(it, tree))
+  expect tab.bounding_boxes(css(".cell")).all(it => is_inside(it, worksheet))
+}
