@@ -1,6 +1,7 @@
 import ./afternoons
 import ./fixtures { LikelyRequest, mg, request_for }
 import ./readings
+import ./request { Bench }
 import ./settings
 
 expect explain(reworking.start(request_for([0.01]))).size == 0
@@ -57,7 +58,29 @@ test "every target is planned or named just once, before and after readings" (se
   }
 }
 
-test "the reason is true after readings too, and more stock costs no sample" (seed: u32) {
+// The search is greedy, so a sample that comes in can change the route to a weaker one.
+fn can_be_missed_on_any_stock(current: Plan, target: Target) -> Bool {
+  var facts = current.sheet.started()
+  facts.request.stock.weight = max_weight
+  endless = plan.approve(facts) else panic("more stock breaks no rule")
+  Style.all.any(style => routing.complete_in(style, endless).sheet.sample_of(target.id) is none)
+}
+
+test "a sample that the stock that would do pushes out is named in its turn" {
+  var wanted = request_for([0.1, 1e-4, 3e-9], amount: mg(250))
+  wanted.targets[1].amount = mg(1000)
+  wanted.targets[2].amount = mg(500)
+  wanted.stock.weight = mg(250)
+  wanted.bench = Bench { step: mg(10), minimum: mg(200), vial_volume: 1500, density: 789 }
+  wanted.tolerance = 10
+  short = reworking.start(wanted)
+  expect explain(short).get(:short_of_stock(mg(450))) == [wanted.targets[0]]
+  expect explain(with_stock(short, "0.45")).values() == [[wanted.targets[1]]]
+}
+
+test "the reason is true after readings too, and the stock that would do covers the rest" (
+  seed: u32,
+) {
   set_time_limit(120s)
   for current in afternoons.plans(seed) {
     (stock, bench) = (current.sheet.request.stock, current.sheet.request.bench)
@@ -73,7 +96,8 @@ test "the reason is true after readings too, and more stock costs no sample" (se
         :short_of_stock(needed) => {
           restocked = with_stock(current, bench.show(needed)).sheet
           expect targets.all(it => restocked.sample_of(it.id) is not none)
-          expect restocked.missing().all(it => current.sheet.sample_of(it.id) is none)
+          lost = restocked.missing().filter(it => current.sheet.sample_of(it.id) is not none)
+          expect lost.all(it => can_be_missed_on_any_stock(current, it))
         }
       }
     }
