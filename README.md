@@ -17,9 +17,9 @@ server, and the plan is saved in your browser.
 1. Enter your stock, balance and vials, and then the samples, one by one or as a series. Strengths
    are by weight and need a unit: %, ppm, ppb or ppt. A decimal comma works as well as a point.
 2. Follow **At the balance**. Each vial gets its dose and then its solvent, so that the solvent can
-   make up for a slip. The *leeway* says how far you can miss and still keep the tree.
+   make up for a slip. The *leeway* says how far you can miss and still keep every sample.
 3. Type each actual weight. The page says what it will do before you record it. You can take a
-   reading back, or correct an earlier one in the worksheet.
+   reading back, or correct an earlier one in the worksheet, where the change is made at once.
 4. Print the plan, or download it as CSV.
 
 Some things that you'll notice:
@@ -29,7 +29,11 @@ Some things that you'll notice:
 - A vial that misses its strength or amount becomes a *spare*, which can still be drawn from, and
   its sample is planned again. If you accept it as it is, the target is changed to fit it.
 - A sample that can't be planned is left out, with the reason. If the stock is short, the strongest
-  samples get first call on it, and you're told how much would do.
+  samples get first call on it, and you're told how much would do. Like the stock on hand, that
+  figure includes what you've already drawn.
+- The leeway stops short of any weight within twenty steps that would round badly, so a coarse
+  balance may have none. Further out, a rare weight inside it can still spoil the vial or lose a
+  sample, and any may change the tree. You're warned of all three as you type the weight.
 - A reading is refused if it's under the minimum, between two steps, or more than the source or the
   vial could hold. So is a setting that your readings contradict.
 - A vial holds its volume times the density that you give. Evaporation, what clings to a pipette
@@ -45,23 +49,47 @@ and **the rules are checked on every proposal**, and on a saved plan as it's rea
 - No vial overflows.
 - Whenever a dose is drawn, its source has already been made, and still has that much in it. That
   goes for the stock too.
-- Each sample in the plan keeps at least its requested amount after supplying weaker ones.
+- No two targets share an id, every sample is for a target, and no target has two samples.
+- Each sample keeps at least its target's amount after supplying weaker ones.
+- Each sample is within the tolerance of its target's strength, as that's worked out from the
+  weights in floating point. That the floats are close to the truth is only tested, against a
+  separate model that pours each plan one weighing at a time.
 
-It's also proved that a reading that's accepted is recorded as it was given, and that neither it nor
-a change of settings alters any other reading.
+These are proved of the functions that change and explain a plan:
 
-Two more rules are checked on every plan: a target has at most one sample, and that's within the
-tolerance of its strength. The arithmetic of strengths is in floating point, and is only tested,
-against a separate model that pours each plan one weighing at a time.
+- **Readings** ([readings.stet](site/src/rules/readings.stet)). One that's accepted is recorded as
+  it was given. Recording or correcting one, taking one back and changing a setting all leave every
+  other reading with its weight and its source. Taking back forgets the latest, and only that.
+- **Refusals.** A reading that's under the minimum or between steps is refused. Any other weight,
+  or a setting that's in range, is refused only if by the readings a vial would overflow or a source
+  would give more than it held.
+- **Samples left out** ([shortfalls.stet](site/src/rules/shortfalls.stet)). Every target either has
+  a sample or is listed as left out, and never both. The stock that "would do" is more than you
+  have, and entering it brings in the samples that it was given for, with or without readings.
+- **Warnings.** A reading is classed as losing a sample exactly when it does. If it loses none, it's
+  classed as spoiling a vial exactly when it does.
+- **The leeway** ([leeway.stet](site/src/rules/leeway.stet)). No sample is lost by a slip to either
+  end of it, or by one of up to twenty steps inside it.
+
+The proofs are about calls that return, so they don't rule out a panic. They also stop at the files
+in rules/, and say nothing of how typed text is read or of what's drawn.
 
 These are only tested:
 
 - That the search finds a plan. One that left out every sample would pass the proofs. It's greedy,
-  so it may use more vials or stock than it has to, or miss a plan that only just fits.
-- Which readings are refused, taking one back, the leeway, and the reasons for leaving a sample out.
-  On a coarse balance, a weight inside the leeway can still round badly, which the page says before
-  you record it.
-- Reading and writing numbers, saving, undo, the CSV, and everything that's drawn.
+  so it may use more vials or stock than it has to, or miss a plan that only just fits. Rarely, the
+  stock that would do for one sample pushes another out, which is then named in its turn.
+- That the right reason is given for a refusal or for a sample that's left out, and that a vial you
+  accept becomes the sample.
+- How wide the leeway is, and that the planned weight, the leeway's ends and the twenty steps each
+  way spoil no vial. Nothing in it spoils a vial on a fine balance, which is one whose step is
+  within the tolerance of every sample's amount.
+- That the page shows each warning before the reading can be recorded, and names what's left out.
+- That the print styles keep the whole tree, the worksheet and the notices, within the width of A4.
+- Reading and writing numbers, saving, undo, the CSV, and everything else that's drawn.
+
+Nothing tests where a printout breaks between sheets, or that the Print button opens the browser's
+dialog.
 
 ## The code
 
