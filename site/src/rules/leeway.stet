@@ -75,6 +75,8 @@ fn furthest(made: Sheet, position: Size, too_far: Int) -> Int {
   var good = planned, bad = too_far / step
   while (good - bad).abs() > 1 {
     invariant planned <= good <= bad <= too_far / step or too_far / step <= bad <= good <= planned
+
+    // Every step so far that's near the planned weight has been tried, and fits.
     invariant every count in min(planned, good)..=max(planned, good) {
       count == planned
         or (count - planned).abs() > steps_tried_singly
