@@ -163,6 +163,17 @@ test "taking a reading back drops what was half typed for the next" {
   expect tab.value("Actual weight") == "" and tab.is_disabled("Take back a reading")
 }
 
+test "a dose that's taken back is asked for again, from the vial that she drew it from" {
+  tab = open_tab("/")
+
+  // Vial B comes out weak, so its sample is to be made again at the end, from vial A.
+  weigh(tab, ["0.020", "1.980", "0.060", "6.190"])
+  expect instruction(tab) == "Weigh 0.547 g of vial B into vial C."
+  weigh(tab, ["5.470"])
+  tab.click("Take back a reading")
+  expect instruction(tab) == "Weigh 0.547 g of vial B into vial C."
+}
+
 test "the row can be made as planned, and then extended" {
   tab = open_tab("/")
   planned = recipes(tab)
