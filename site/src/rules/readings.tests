@@ -79,6 +79,25 @@ test "taking a reading back restores the plan" {
   expect take_back(weighed([])) == weighed([])
 }
 
+test "any reading that's taken back is asked for again, from the same source" (seed: u32) {
+  set_time_limit(120s)
+  for current in afternoons.plans(seed) {
+    position = current.sheet.next_weighing() else continue
+    (begun, step) = (current.sheet.vials[position / 2], current.sheet.request.bench.step)
+    for percent in [60, 103, 1000] {
+      mistyped = current.sheet.weight_at(position) * percent / 100 / step * step
+      again = take_back(record(current, position, mistyped) catch _ { continue }).sheet
+      expect again.next_weighing() == position
+      expect again.vials[position / 2].source == begun.source
+
+      // A vial that has only its dose is still meant for its target, unless that has been made.
+      if is_dose(position) and begun.purpose is :sample(id) {
+        expect again.sample_of(id) is some(sample) and sample <= position / 2
+      }
+    }
+  }
+}
+
 test "a new request keeps the readings, unless it contradicts them" {
   var wanted = request_for([0.01, 0.001])
   changed = reworking.change_request(weighed([600, 5400]), wanted)
