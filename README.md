@@ -26,6 +26,9 @@ Some things that you'll notice:
 
 - Where there's room and stock, a sample is made about 5 % larger than it needs to be, so that a
   light dose still makes enough. It may be made larger still if that saves an intermediate.
+- A weighing that you take back is asked for again, from the same source, unless you've since
+  changed the settings against it. The vials after it may be planned differently, and rarely with a
+  sample fewer. Undo brings back the very same plan.
 - A vial that misses its strength or amount becomes a *spare*, which can still be drawn from, and
   its sample is planned again. If you accept it as it is, the target is changed to fit it.
 - A sample that can't be planned is left out, with the reason. If the stock is short, the strongest
@@ -81,6 +84,7 @@ These are only tested:
   stock that would do for one sample pushes another out, which is then named in its turn.
 - That the right reason is given for a refusal or for a sample that's left out, and that a vial you
   accept becomes the sample.
+- That a weighing you take back is asked for again, from the same source.
 - How wide the leeway is, and that the planned weight, the leeway's ends and the twenty steps each
   way spoil no vial. Nothing in it spoils a vial on a fine balance, which is one whose step is
   within the tolerance of every sample's amount.

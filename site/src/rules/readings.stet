@@ -72,7 +72,8 @@ pub fn record(current: Plan, position: Size, reading: Weight) -> Plan {
   reworking.rework(draft)
 }
 
-// Forgets the latest reading.
+// Forgets the latest reading, and asks for that weighing again. It may be in the vial already, and
+// only have been mistyped.
 pub fn take_back(current: Plan) -> Plan {
   claim identical(result.sheet.request, current.sheet.request)
   claim result.sheet.done <= current.sheet.done
@@ -88,8 +89,8 @@ pub fn take_back(current: Plan) -> Plan {
   }
 
   var draft = current.sheet
-  draft.done = draft.last_reading() else return current
-  spec latest = draft.done
+  latest = draft.last_reading() else return current
+  draft.done = latest
 
   // A vial before this one that was left neat can have solvent again.
   draft.done = if draft.last_reading() is some(earlier) { earlier + 1 } else { 0 }
@@ -97,7 +98,16 @@ pub fn take_back(current: Plan) -> Plan {
     (weighed(current.sheet, other) > 0) == (other == latest)
   }
 
-  reworking.rework(draft) catch _ { panic("fewer readings can't conflict") }
+  reworked = reworking.rework(draft) catch _ { panic("fewer readings can't conflict") }
+  if asks_again(current.sheet, reworked.sheet, latest) { return reworked }
+  reworking.reopen(current.sheet, latest) else reworked
+}
+
+fn asks_again(before: Sheet, after: Sheet, position: Size) -> Bool {
+  if after.next_weighing() != position { return false }
+
+  (begun, planned) = (before.vials[position / 2], after.vials[position / 2])
+  planned.source == begun.source and planned.purpose == begun.purpose.aim()
 }
 
 // What a reading does to the rest of the plan, from the worst to the best.

@@ -8,6 +8,9 @@ pub type Source = stock | vial(Size)
 // A spare was begun as a sample, but didn't come out as one, or is no longer wanted.
 pub type Purpose = sample(target_id: Int) | intermediate(strength: F64) | spare(target_id: Int)
 
+// What a vial was meant to be.
+pub fn Purpose.aim(self) -> Purpose { if self is :spare(id) { :sample(id) } else { self } }
+
 // A vial gets two weighings: a dose from its source, and then solvent. The dose goes first so that
 // the solvent can make up for a slip in it. If `solvent` is 0, there's no second weighing.
 pub data Vial { source: Source, purpose: Purpose, dose: Weight = 0, solvent: Weight = 0 }
