@@ -20,6 +20,15 @@ test "a vial that holds less than two weighings can dilute nothing" {
   expect explain(reworking.start(wanted)).keys() == [:out_of_reach]
 }
 
+test "the vials aren't blamed where more stock would do" {
+  var wanted = request_for([0.007, 1e-5], amount: mg(1000))
+  wanted.stock.weight = mg(250)
+  wanted.bench = Bench { step: mg(100), minimum: mg(500), vial_volume: 2000, density: 800 }
+  short = reworking.start(wanted)
+  expect explain(short).keys() == [:short_of_stock(mg(800))]
+  expect with_stock(short, "0.8").sheet.missing() == []
+}
+
 test "the stock that's said to be needed is enough" (likely: LikelyRequest) {
   set_time_limit(120s)
   var wanted = likely.request()
