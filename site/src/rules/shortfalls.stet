@@ -36,6 +36,13 @@ pub fn explain(current: Plan) -> Map<Reason, List<Target>> {
     }
   }
 
+  // She's never sent to change her vials or her samples where more stock would have done.
+  claim every reason, group in result {
+    if reason is not :short_of_stock(_) and wanted.stock.weight < max_weight {
+      every target in group { not would_do(current, max_weight, target) }
+    }
+  }
+
   var groups = Map<Reason, List<Target>>()
   made = current.sheet
   missing = made.missing()
