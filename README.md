@@ -69,6 +69,7 @@ These are proved of the functions that change and explain a plan:
 - **Samples left out** ([shortfalls.stet](site/src/rules/shortfalls.stet)). Every target either has
   a sample or is listed as left out, and never both. The stock that "would do" is more than you
   have, and entering it brings in the samples that it was given for, with or without readings.
+  No other reason is given for a sample that the search would find with an endless stock.
 - **Warnings.** A reading is classed as losing a sample exactly when it does. If it loses none, it's
   classed as spoiling a vial exactly when it does.
 - **The leeway** ([leeway.stet](site/src/rules/leeway.stet)). No sample is lost by a slip to either

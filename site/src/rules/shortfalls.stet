@@ -2,7 +2,7 @@
 import ./plan { Plan }
 import ./request { Request, Stock, Target }
 import ./reworking
-import ./routing { Style }
+import ./routing
 import ./sheet { Sheet, has_sample }
 import ./weights { SomeWeight, max_weight }
 
@@ -48,7 +48,7 @@ pub fn explain(current: Plan) -> Map<Reason, List<Target>> {
   missing = made.missing()
   if missing.is_empty() { return groups }
 
-  restocked = with_enough_stock(current, :frugal) else with_enough_stock(current, :roomy)
+  restocked = with_enough_stock(current)
   for at, target in missing {
     invariant every named in missing[..at] {
       groups.get(reason_for(made, named, restocked)) is some(group) and group.has(named)
@@ -71,19 +71,60 @@ fn reason_for(made: Sheet, target: Target, restocked: Sheet?) -> Reason {
   :out_of_reach
 }
 
-// Sees how much a plan would use of an endless stock, and then plans with just that much, so that
-// the figure she's given is one that works when she types it.
-fn with_enough_stock(current: Plan, style: Style) -> Sheet? {
-  var endless = current.sheet.started()
-  endless.request.stock.weight = max_weight
-  ideal = routing.complete_in(style, try plan.approve(endless)).sheet
+// A plan with more stock, which has every sample that an endless stock would give her. It's planned
+// from the figure that she'll be given, so that the figure works when she types it.
+fn with_enough_stock(current: Plan) -> Sheet? {
+  spec wanted = current.sheet.request
+  claim if result is some(richer) {
+    richer.request.stock.weight > wanted.stock.weight and every target in wanted.targets {
+      if has_sample(richer, target) { would_do(current, richer.request.stock.weight, target) }
+    }
+  }
+
+  claim every target in wanted.targets {
+    if wanted.stock.weight < max_weight and would_do(current, max_weight, target) {
+      has_sample(current.sheet, target) or (result is some(richer) and has_sample(richer, target))
+    }
+  }
+
+  (on_hand, step) = (current.sheet.request.stock.weight, current.sheet.request.bench.step)
+  if on_hand == max_weight { return none }
+
+  endless = with_stock_of(current, max_weight)
+  if not current.sheet.drops_a_sample_of(endless) { return none }
+
+  // The search is greedy, so a plan can fail on just the stock that it ought to use.
+  var weight = max(frugal_use(current.sheet), on_hand + step)
+  while weight < max_weight {
+    restocked = with_stock_of(current, weight)
+    if not restocked.drops_a_sample_of(endless) { return restocked }
+    weight = if weight < endless.given(:stock) { endless.given(:stock) } else { 2 * weight }
+  }
+
+  endless
+}
+
+fn with_stock_of(current: Plan, weight: SomeWeight) -> Sheet {
+  require weight > current.sheet.request.stock.weight
+  claim result.request.stock.weight == weight
+    and result.request.targets == current.sheet.request.targets
+  claim every target in current.sheet.request.targets {
+    has_sample(result, target) == would_do(current, weight, target)
+  }
 
   var wanted = copy current.sheet.request
-  if ideal.given(:stock) <= wanted.stock.weight { return none }
-  wanted.stock.weight = ideal.given(:stock)
+  wanted.stock.weight = weight
   restocked = reworking.change_request(current, wanted) catch _ {
     panic("more stock can't conflict")
   }
 
-  if restocked.sheet.drops_a_sample_of(ideal) { none } else { restocked.sheet }
+  restocked.sheet
+}
+
+// How much a frugal plan would take from an endless stock.
+fn frugal_use(made: Sheet) -> Int {
+  var facts = made.started()
+  facts.request.stock.weight = max_weight
+  endless = plan.approve(facts) else panic("more stock breaks no rule")
+  routing.complete_in(:frugal, endless).sheet.given(:stock)
 }

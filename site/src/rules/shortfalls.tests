@@ -2,6 +2,7 @@ import ./afternoons
 import ./fixtures { LikelyRequest, mg, request_for }
 import ./readings
 import ./request { Bench }
+import ./routing { Style }
 import ./settings
 
 expect explain(reworking.start(request_for([0.01]))).size == 0
@@ -75,7 +76,7 @@ fn can_be_missed_on_any_stock(current: Plan, target: Target) -> Bool {
   Style.all.any(style => routing.complete_in(style, endless).sheet.sample_of(target.id) is none)
 }
 
-test "a sample that the stock that would do pushes out is named in its turn" {
+test "the stock that would do for one sample is enough to keep the others" {
   var wanted = request_for([0.1, 1e-4, 3e-9], amount: mg(250))
   wanted.targets[1].amount = mg(1000)
   wanted.targets[2].amount = mg(500)
@@ -83,8 +84,8 @@ test "a sample that the stock that would do pushes out is named in its turn" {
   wanted.bench = Bench { step: mg(10), minimum: mg(200), vial_volume: 1500, density: 789 }
   wanted.tolerance = 10
   short = reworking.start(wanted)
-  expect explain(short).get(:short_of_stock(mg(450))) == [wanted.targets[0]]
-  expect explain(with_stock(short, "0.45")).values() == [[wanted.targets[1]]]
+  expect explain(short).get(:short_of_stock(mg(470))) == [wanted.targets[0]]
+  expect with_stock(short, "0.47").sheet.missing() == []
 }
 
 test "the reason is true after readings too, and the stock that would do covers the rest" (
