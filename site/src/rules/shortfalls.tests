@@ -88,6 +88,24 @@ test "the stock that would do for one sample is enough to keep the others" {
   expect with_stock(short, "0.47").sheet.missing() == []
 }
 
+test "more stock doesn't cost her the samples that she has" {
+  // The first sample would take all of 4 g, and fill its vial with nothing over for the others.
+  var wanted = request_for([0.05, 5e-4, 1e-5])
+  wanted.targets[0].amount = mg(8000)
+  short = reworking.start(wanted)
+  expect short.sheet.missing().map(it => it.id) == [1]
+  expect with_stock(short, "4").sheet.missing().map(it => it.id) == [1]
+}
+
+test "the stock that's said to do pushes no sample out, though a new tree would" {
+  var wanted = request_for([0.01, 2e-4], amount: mg(1000))
+  wanted.stock.weight = mg(500)
+  wanted.bench = Bench { step: mg(100), minimum: mg(500), vial_volume: 2000, density: 800 }
+  short = reworking.start(wanted)
+  [:short_of_stock(needed)] = explain(short).keys() else panic("only the stock should be short")
+  expect with_stock(short, wanted.bench.show(needed)).sheet.missing() == []
+}
+
 test "the reason is true after readings too, and the stock that would do covers the rest" (
   seed: u32,
 ) {
