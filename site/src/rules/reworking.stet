@@ -35,6 +35,13 @@ pub fn change_request(current: Plan, wanted: Request) -> Plan {
 
   claim succeeds == could_be_true(Sheet { ..current.sheet, request: wanted })
 
+  // More stock, or any other setting that her plan already meets, never costs her a sample.
+  claim if succeeds
+      and wanted.targets == current.sheet.request.targets
+      and plan.approve(Sheet { ..current.sheet, request: wanted }) returns some(_) {
+    has_samples_of(current.sheet, result.sheet)
+  }
+
   rework(Sheet { ..current.sheet.started(), request: wanted })
 }
 

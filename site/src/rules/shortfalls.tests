@@ -2,7 +2,6 @@ import ./afternoons
 import ./fixtures { LikelyRequest, mg, request_for }
 import ./readings
 import ./request { Bench }
-import ./routing { Style }
 import ./settings
 
 expect explain(reworking.start(request_for([0.01]))).size == 0
@@ -68,14 +67,6 @@ test "every target is planned or named just once, before and after readings" (se
   }
 }
 
-// The search is greedy, so a sample that comes in can change the route to a weaker one.
-fn can_be_missed_on_any_stock(current: Plan, target: Target) -> Bool {
-  var facts = current.sheet.started()
-  facts.request.stock.weight = max_weight
-  endless = plan.approve(facts) else panic("more stock breaks no rule")
-  Style.all.any(style => routing.complete_in(style, endless).sheet.sample_of(target.id) is none)
-}
-
 test "the stock that would do for one sample is enough to keep the others" {
   var wanted = request_for([0.1, 1e-4, 3e-9], amount: mg(250))
   wanted.targets[1].amount = mg(1000)
@@ -125,7 +116,7 @@ test "the reason is true after readings too, and the stock that would do covers 
           restocked = with_stock(current, bench.show(needed)).sheet
           expect targets.all(it => restocked.sample_of(it.id) is not none)
           lost = restocked.missing().filter(it => current.sheet.sample_of(it.id) is not none)
-          expect lost.all(it => can_be_missed_on_any_stock(current, it))
+          expect lost == []
         }
       }
     }
