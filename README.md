@@ -33,7 +33,8 @@ Some things that you'll notice:
   its sample is planned again. If you accept it as it is, the target is changed to fit it.
 - A sample that can't be planned is left out, with the reason. If the stock is short, the strongest
   samples get first call on it, and you're told how much would do. Like the stock on hand, that
-  figure includes what you've already drawn.
+  figure includes what you've already drawn. More stock never trades a sample that's planned for a
+  stronger one, though **Start again** or a change to the samples may.
 - The leeway stops short of any weight within twenty steps that would round badly, so a coarse
   balance may have none. Further out, a rare weight inside it can still spoil the vial or lose a
   sample, and any may change the tree. You're warned of all three as you type the weight.
@@ -66,6 +67,8 @@ These are proved of the functions that change and explain a plan:
 - **Refusals.** A reading that's under the minimum or between steps is refused. Any other weight,
   or a setting that's in range, is refused only if by the readings a vial would overflow or a source
   would give more than it held.
+- **Settings** ([reworking.stet](site/src/rules/reworking.stet)). No sample is lost by more stock,
+  or by any other change to the stock, bench or tolerance that the plan as it stands already meets.
 - **Samples left out** ([shortfalls.stet](site/src/rules/shortfalls.stet)). Every target either has
   a sample or is listed as left out, and never both. The stock that "would do" is more than you
   have, and entering it brings in the samples that it was given for, with or without readings.
@@ -81,10 +84,9 @@ in rules/, and say nothing of how typed text is read or of what's drawn.
 These are only tested:
 
 - That the search finds a plan. One that left out every sample would pass the proofs. It's greedy,
-  so it may use more vials or stock than it has to, or miss a plan that only just fits. Rarely, the
-  stock that would do for one sample pushes another out, which is then named in its turn.
-- That the right reason is given for a refusal or for a sample that's left out, and that a vial you
-  accept becomes the sample.
+  so it may use more vials or stock than it has to, or miss a plan that only just fits.
+- Which reason is given for a refusal, or for a sample that more stock wouldn't bring in, and that a
+  vial you accept becomes the sample.
 - That a weighing you take back is asked for again, from the same source.
 - How wide the leeway is, and that the planned weight, the leeway's ends and the twenty steps each
   way spoil no vial. Nothing in it spoils a vial on a fine balance, which is one whose step is

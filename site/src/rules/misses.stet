@@ -1,4 +1,5 @@
 // Vials that were meant as samples, and didn't come out as asked.
+import ./plan
 import ./request { Target }
 import ./sheet { Sheet }
 import ./strengths { Strength }
@@ -12,6 +13,9 @@ pub fn find(made: Sheet) -> List<Miss> {
   facts = made.started()
   facts.missing().filter_map(target => {
     vial = try facts.vials.find_last_where(it => it.purpose == :spare(target.id))
+
+    // One that would now do is still a spare if other samples need what's in it.
+    if plan.suits(facts, vial, target) { return none }
     Miss { vial, target, as_made: as_made(facts, vial, target) }
   })
 }

@@ -35,6 +35,14 @@ test "a neat vial that she accepts is the sample, though an earlier try would su
   expect miss.vial == 1 and accept(current, miss).sample_of(1) == 1
 }
 
+test "a spare that a wider tolerance would let in isn't said to have missed" {
+  // It's meant to be 1 %, and comes out 2 % weak.
+  var made = copy weighed([0.01], [528, 4860]).sheet
+  expect find(made).map(it => it.vial) == [0]
+  made.request.tolerance = 300
+  expect find(made) == []
+}
+
 test "any vial that she accepts becomes the sample, and spoils no other" (seed: u32) {
   set_time_limit(120s)
   for current in afternoons.plans(seed) {

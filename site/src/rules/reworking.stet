@@ -26,7 +26,8 @@ pub fn start(wanted: Request) -> Plan {
   routing.complete(plan.approve(Sheet { request: wanted }) else panic("no vials break no rules"))
 }
 
-// What has been weighed is kept, and the rest of the tree is chosen afresh.
+// What has been weighed is kept, and the rest of the tree is chosen afresh, unless that would lose a
+// sample needlessly.
 pub fn change_request(current: Plan, wanted: Request) -> Plan {
   require wanted.has_distinct_ids()
   claim if succeeds {
@@ -42,7 +43,14 @@ pub fn change_request(current: Plan, wanted: Request) -> Plan {
     has_samples_of(current.sheet, result.sheet)
   }
 
-  rework(Sheet { ..current.sheet.started(), request: wanted })
+  fresh = rework(Sheet { ..current.sheet.started(), request: wanted })
+  if wanted.targets == current.sheet.request.targets
+      and fresh.sheet.drops_a_sample_of(current.sheet)
+      and plan.approve(Sheet { ..current.sheet, request: wanted }) is some(standing) {
+    return routing.complete(standing)
+  }
+
+  fresh
 }
 
 // The draft's tree is kept if that loses no sample, so that a small slip changes only the weights.

@@ -75,8 +75,8 @@ test "the stock that would do for one sample is enough to keep the others" {
   wanted.bench = Bench { step: mg(10), minimum: mg(200), vial_volume: 1500, density: 789 }
   wanted.tolerance = 10
   short = reworking.start(wanted)
-  expect explain(short).get(:short_of_stock(mg(470))) == [wanted.targets[0]]
-  expect with_stock(short, "0.47").sheet.missing() == []
+  expect explain(short).get(:short_of_stock(mg(450))) == [wanted.targets[0]]
+  expect with_stock(short, "0.45").sheet.missing() == []
 }
 
 test "more stock doesn't cost her the samples that she has" {
