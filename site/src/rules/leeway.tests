@@ -3,7 +3,7 @@ import ./examples
 import ./fixtures { LikelyRequest, coarse_request, mg, request_for }
 import ./plan { Plan }
 import ./readings
-import ./request { Request, Stock }
+import ./request { Bench, Request, Stock }
 import ./reworking
 
 test "a dose must make enough and fit the vial, and its solvent must be within the tolerance" {
@@ -68,6 +68,17 @@ test "the leeway stops short of a weight that would leave too little to share ou
   dosed = readings.record(reworking.start(wanted), 0, mg(30))
   expect loses_a_sample(dosed, 1, mg(271))
   expect around(dosed.sheet, 1) == Leeway { lightest: mg(270), heaviest: mg(270) }
+}
+
+test "the leeway stops short of a weight that loses a sample, however far out that is" {
+  // The intermediate is to get 1.80 g of solvent. With 2.02 g, no dose of it gives the sample.
+  var wanted = request_for([0.01], amount: mg(500))
+  wanted.stock = Stock { strength: 1.0, weight: mg(250) }
+  wanted.bench = Bench { step: mg(10), minimum: mg(200), vial_volume: 4000, density: 789 }
+  wanted.tolerance = 10
+  dosed = readings.record(reworking.start(wanted), 0, mg(200))
+  expect loses_a_sample(dosed, 1, mg(2020))
+  expect around(dosed.sheet, 1).heaviest == mg(2010)
 }
 
 test "on any balance, the leeway's ends and the twenty steps each way are harmless" (seed: u32) {
