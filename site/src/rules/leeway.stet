@@ -17,7 +17,7 @@ spec fn fits(made: Sheet, position: Size, reading: Int) -> Bool {
     and sizing.size(made.with_reading(position, weight), false) is not none
 }
 
-// Neither end of the leeway loses a sample, and nor does a slip of up to twenty steps inside it.
+// No slip inside the leeway loses a sample.
 pub proof fn keeps_every_sample(current: Plan, position: Size, steps: Int, reading: Weight) {
   require current.sheet.next_weighing() == position
   require steps != 0
@@ -25,7 +25,6 @@ pub proof fn keeps_every_sample(current: Plan, position: Size, steps: Int, readi
 
   claim if around(current.sheet, position) returns room
       and room.lightest <= reading <= room.heaviest
-      and (-20 <= steps <= 20 or reading == room.lightest or reading == room.heaviest)
       and readings.record(current, position, reading) returns reworked {
     has_samples_of(current.sheet, reworked.sheet)
   }
