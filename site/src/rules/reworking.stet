@@ -26,8 +26,8 @@ pub fn start(wanted: Request) -> Plan {
   routing.complete(plan.approve(Sheet { request: wanted }) else panic("no vials break no rules"))
 }
 
-// What has been weighed is kept, and the rest of the tree is chosen afresh, unless that would lose a
-// sample needlessly.
+// What has been weighed is kept, and the rest of the tree is chosen afresh, unless that would lose
+// a sample needlessly.
 pub fn change_request(current: Plan, wanted: Request) -> Plan {
   require wanted.has_distinct_ids()
   claim if succeeds {

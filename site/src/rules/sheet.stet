@@ -9,7 +9,9 @@ pub type Source = stock | vial(Size)
 pub type Purpose = sample(target_id: Int) | intermediate(strength: F64) | spare(target_id: Int)
 
 // What a vial was meant to be.
-pub fn Purpose.aim(self) -> Purpose { if self is :spare(id) { :sample(id) } else { self } }
+pub fn Purpose.aim(self) -> Purpose {
+  if self is :spare(id) { :sample(id) } else { self }
+}
 
 // A vial gets two weighings: a dose from its source, and then solvent. The dose goes first so that
 // the solvent can make up for a slip in it. If `solvent` is 0, there's no second weighing.
