@@ -35,9 +35,9 @@ Some things that you'll notice:
   samples get first call on it, and you're told how much would do. Like the stock on hand, that
   figure includes what you've already drawn. More stock never trades a sample that's planned for a
   stronger one, though **Start again** or a change to the samples may.
-- The leeway stops short of any weight within twenty steps that would round badly, so a coarse
-  balance may have none. Further out, a rare weight inside it can still spoil the vial or lose a
-  sample, and any may change the tree. You're warned of all three as you type the weight.
+- The leeway stops short of the first weight that would round badly, so a coarse balance may have
+  none. It also stops after about 30,000 steps divided by the number of vials, and then says "maybe
+  wider". A weight inside it may still change the tree, which you're told as you type it.
 - A reading is refused if it's under the minimum, between two steps, or more than the source or the
   vial could hold. So is a setting that your readings contradict.
 - A vial holds its volume times the density that you give. Evaporation, what clings to a pipette
@@ -75,8 +75,7 @@ These are proved of the functions that change and explain a plan:
   No other reason is given for a sample that the search would find with an endless stock.
 - **Warnings.** A reading is classed as losing a sample exactly when it does. If it loses none, it's
   classed as spoiling a vial exactly when it does.
-- **The leeway** ([leeway.stet](site/src/rules/leeway.stet)). No sample is lost by a slip to either
-  end of it, or by one of up to twenty steps inside it.
+- **The leeway** ([leeway.stet](site/src/rules/leeway.stet)). No sample is lost by any slip inside it.
 
 The proofs are about calls that return, so they don't rule out a panic. They also stop at the files
 in rules/, and say nothing of how typed text is read or of what's drawn.
@@ -88,9 +87,8 @@ These are only tested:
 - Which reason is given for a refusal, or for a sample that more stock wouldn't bring in, and that a
   vial you accept becomes the sample.
 - That a weighing you take back is asked for again, from the same source.
-- How wide the leeway is, and that the planned weight, the leeway's ends and the twenty steps each
-  way spoil no vial. Nothing in it spoils a vial on a fine balance, which is one whose step is
-  within the tolerance of every sample's amount.
+- How wide the leeway is, that nothing in it spoils a vial, and that the planned weight itself does
+  no harm.
 - That the page shows each warning before the reading can be recorded, and names what's left out.
 - That the print styles keep the whole tree, the worksheet and the notices, within the width of A4.
 - Reading and writing numbers, saving, undo, the CSV, and everything else that's drawn.

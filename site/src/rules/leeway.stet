@@ -6,10 +6,12 @@ import ./sheet { Sheet, has_samples_of }
 import ./sizing
 import ./weights { Weight }
 
-// Weights that round badly lie among good ones, so those that she's likeliest to hit are all tried.
-const steps_tried_singly = 20
+// Each try sizes every vial, and the page has to stay quick. So a leeway stops after this many
+// vials have been sized each way.
+const max_vials_sized = 30_000
 
-pub data Leeway { lightest: Int, heaviest: Int }
+// If it's cut short, weights beyond it may work too, but weren't tried.
+pub data Leeway { lightest: Int, heaviest: Int, is_cut_short: Bool = false }
 
 // After this reading, weights can still be found for the same tree.
 spec fn fits(made: Sheet, position: Size, reading: Int) -> Bool {
@@ -40,53 +42,45 @@ pub proof fn keeps_every_sample(current: Plan, position: Size, steps: Int, readi
   }
 
   prove if around(current.sheet, position) returns room
-      and room.lightest <= reading <= room.heaviest
-      and -20 <= steps <= 20 {
+      and room.lightest <= reading <= room.heaviest {
     fits(current.sheet, position, reading / step * step)
   }
 }
 
-// Both ends are known to work, and so are the weights near the planned one. The rest are too many
-// to try, and one of them may still round badly.
+// Weights that round badly lie among good ones, so every weight in it is tried.
 pub fn around(made: Sheet, position: Size) -> Leeway {
   bench = made.request.bench
-  brim = weights.round_down(bench.capacity(), bench.step)
+  planned = made.weight_at(position) / bench.step
+  reach = max_vials_sized / made.vials.size
+  lightest = furthest(made, position, max(planned - reach, bench.lightest() / bench.step))
+  heaviest = furthest(made, position, min(planned + reach, bench.capacity() / bench.step))
   Leeway {
-    lightest: furthest(made, position, bench.lightest() - bench.step),
-    heaviest: furthest(made, position, brim + bench.step),
+    lightest: lightest * bench.step,
+    heaviest: heaviest * bench.step,
+    is_cut_short: max(planned - lightest, heaviest - planned) == reach,
   }
 }
 
-// Steps away from the planned weight, and then bisects toward one that's known to be too far.
-fn furthest(made: Sheet, position: Size, too_far: Int) -> Int {
+// Goes from the planned weight toward `limit` for as long as the tree fits. This counts in steps.
+fn furthest(made: Sheet, position: Size, limit: Int) -> Int {
   spec unit = made.request.bench.step
   spec from = made.weight_at(position) / unit
-  claim result == from * unit or fits(made, position, result)
-  claim every count in min(from, result / unit)..=max(from, result / unit) {
-    count == from or (count - from).abs() > steps_tried_singly or fits(made, position, count * unit)
+  claim every count in min(from, result)..=max(from, result) {
+    count == from or fits(made, position, count * unit)
   }
-
-  claim result % unit == 0
-    and min(from, too_far / unit) <= result / unit <= max(from, too_far / unit)
 
   step = made.request.bench.step
   planned = made.weight_at(position) / step
-  var good = planned, bad = too_far / step
-  while (good - bad).abs() > 1 {
-    invariant planned <= good <= bad <= too_far / step or too_far / step <= bad <= good <= planned
-
-    // Every step so far that's near the planned weight has been tried, and fits.
+  var good = planned
+  while good != limit {
     invariant every count in min(planned, good)..=max(planned, good) {
-      count == planned
-        or (count - planned).abs() > steps_tried_singly
-        or fits(made, position, count * step)
+      count == planned or fits(made, position, count * step)
     }
 
-    is_near = (good - planned).abs() < steps_tried_singly
-    next = if is_near { good + (bad - good).clamp(-1, 1) } else { (good + bad) / 2 }
-    resized = sizing.size(made.with_reading(position, next * step), false)
-    if resized is none { bad = next } else { good = next }
+    next = if good < limit { good + 1 } else { good - 1 }
+    if sizing.size(made.with_reading(position, next * step), false) is none { break }
+    good = next
   }
 
-  good * step
+  good
 }

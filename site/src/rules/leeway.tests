@@ -3,7 +3,7 @@ import ./examples
 import ./fixtures { LikelyRequest, coarse_request, mg, request_for }
 import ./plan { Plan }
 import ./readings
-import ./request { Bench, Request, Stock }
+import ./request { Bench, Stock }
 import ./reworking
 
 test "a dose must make enough and fit the vial, and its solvent must be within the tolerance" {
@@ -95,16 +95,10 @@ test "on any balance, the leeway's ends and the twenty steps each way are harmle
   }
 }
 
-// A balance is fine if one step is within the tolerance of every sample's amount.
-fn is_fine(wanted: Request) -> Bool {
-  wanted.targets.all(it => wanted.bench.step * 10_000 <= it.amount * wanted.tolerance)
-}
-
-test "on a fine balance, nothing in the leeway spoils a vial" (seed: u32) {
+test "on any balance, nothing in the leeway spoils a vial" (seed: u32) {
   set_time_limit(120s)
   current = afternoons.one_plan(seed)
   position = current.sheet.next_weighing() else return
-  if not is_fine(current.sheet.request) { return }
 
   // A leeway of over a hundred steps is tried at odd strides, since bad steps tend to alternate.
   room = around(current.sheet, position)

@@ -56,6 +56,7 @@ view Weighing(made: Sheet, position: Size) {
           "no leeway"
         } else {
           "leeway {bench.show(room.lightest)} to {bench.show(room.heaviest)}"
+          if room.is_cut_short { ", maybe wider" }
         }
       </p>
     </div>

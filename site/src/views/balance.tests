@@ -123,6 +123,15 @@ test "each weighing shows its leeway" {
   expect tab.texts(css(".leeway")) == ["leeway 5.881 g to 6.000 g"]
 }
 
+test "a leeway that has too many steps to try says that it may be wider" {
+  tab = open_tab("/")
+  enter(tab, "Balance step", "0.00001")
+  weigh(tab, ["0.020"])
+
+  // With seven vials, 4285 steps are tried each way from 1.98 g.
+  expect tab.texts(css(".leeway")) == ["leeway 1.93715 g to 2.02285 g, maybe wider"]
+}
+
 test "a reading that can't be right is refused, with the reason" {
   (reading, reason) = each(
     ("", "Type the balance's reading, in grams."),
