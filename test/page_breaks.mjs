@@ -9,9 +9,9 @@ import http from "node:http";
 import os from "node:os";
 import path from "node:path";
 
-// A4 paper with margins of 15 mm, in pixels.
+// In pixels. The heights run from US Letter to A4, so that a break falls at every place in a row.
 const paperWidth = 680;
-const paperHeights = [1009];
+const paperHeights = Array.from({ length: 100 }, (_, index) => 930 + index);
 
 // This runs in the page. It fills in the longest row, and returns what's torn on each paper.
 async function findTorn(width, heights) {
