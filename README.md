@@ -9,6 +9,7 @@ server, and the plan is saved in your browser.
 
     stet run --watch    # serves the page
     stet test           # runs the tests, of which those of the page need Chromium
+    stet test --scripts # also checks the printout's page breaks
     stet prove          # proves the claims
     stet release        # writes the site to site/dist
 
@@ -91,10 +92,11 @@ These are only tested:
   no harm.
 - That the page shows each warning before the reading can be recorded, and names what's left out.
 - That the print styles keep the whole tree, the worksheet and the notices, within the width of A4.
+  [A script](test/page_breaks.mjs) checks that no vial's caption or row is torn between two sheets.
 - Reading and writing numbers, saving, undo, the CSV, and everything else that's drawn.
 
-Nothing tests where a printout breaks between sheets, or that the Print button opens the browser's
-dialog.
+Nothing tests that the Print button opens the browser's dialog. On paper, a branch that crosses to
+another sheet can stop short of its source, which the vial's caption still names.
 
 ## The code
 

@@ -71,4 +71,5 @@ main { display: grid; grid-template-columns: minmax(0, 1fr); gap: 1rem; align-co
   .page .screen-only { display: none !important; }
   main { display: block; }
   .panel { padding: 0.75rem 0; border: 0; }
+  tr, .alert { break-inside: avoid; }
 }

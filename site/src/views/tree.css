@@ -24,7 +24,9 @@
 .tick.unlabeled span { display: none; }
 
 ol { margin: 0; padding: 0; list-style: none; }
-.node { position: relative; height: var(--row-height); margin: 0; break-inside: avoid; }
+
+/* On paper, containment keeps a row in one piece. `break-inside` doesn't hold its caption. */
+.node { position: relative; height: var(--row-height); margin: 0; contain: size; }
 
 .branch {
   position: absolute;
