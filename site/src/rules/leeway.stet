@@ -1,6 +1,5 @@
 // How far a weighing can miss, and still leave the same tree with every sample in it.
 import ./plan { Plan }
-import ./promises
 import ./readings
 import ./sheet { Sheet, has_samples_of }
 import ./sizing
@@ -32,15 +31,6 @@ pub proof fn keeps_every_sample(current: Plan, position: Size, steps: Int, readi
   }
 
   spec step = current.sheet.request.bench.step
-  spec planned = current.sheet.weight_at(position)
-  promises.planned_weighings_suit_the_balance(current, position / 2)
-  prove planned % step == 0
-  prove reading / step == planned / step + steps and reading == reading / step * step
-  prove if around(current.sheet, position) returns room
-      and room.lightest <= reading <= room.heaviest {
-    room.lightest / step <= reading / step <= room.heaviest / step
-  }
-
   prove if around(current.sheet, position) returns room
       and room.lightest <= reading <= room.heaviest {
     fits(current.sheet, position, reading / step * step)
@@ -73,10 +63,6 @@ fn furthest(made: Sheet, position: Size, limit: Int) -> Int {
   planned = made.weight_at(position) / step
   var good = planned
   while good != limit {
-    invariant every count in min(planned, good)..=max(planned, good) {
-      count == planned or fits(made, position, count * step)
-    }
-
     next = if good < limit { good + 1 } else { good - 1 }
     if sizing.size(made.with_reading(position, next * step), false) is none { break }
     good = next
