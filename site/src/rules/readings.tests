@@ -79,6 +79,11 @@ test "taking a reading back restores the plan" {
   expect take_back(weighed([])) == weighed([])
 }
 
+test "a dose that's taken back isn't asked for again if its sample has been removed" {
+  removed = afternoons.with_targets(weighed([528]), [])
+  expect take_back(removed).sheet.vials == []
+}
+
 test "any reading that's taken back is asked for again, from the same source" (seed: u32) {
   set_time_limit(120s)
   for current in afternoons.plans(seed) {
