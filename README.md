@@ -27,9 +27,9 @@ Some things that you'll notice:
 
 - Where there's room and stock, a sample is made about 5 % larger than it needs to be, so that a
   light dose still makes enough. It may be made larger still if that saves an intermediate.
-- A weighing that you take back is asked for again, from the same source, unless you've since
-  changed the settings against it. The vials after it may be planned differently, and rarely with a
-  sample fewer. Undo brings back the very same plan.
+- A weighing that you take back is asked for again, from the same source, unless a later change
+  has left no use or no room for its vial. The vials after it may be planned differently, and rarely
+  with a sample fewer. Undo brings back the very same plan.
 - A vial that misses its strength or amount becomes a *spare*, which can still be drawn from, and
   its sample is planned again. If you accept it as it is, the target is changed to fit it.
 - A sample that can't be planned is left out, with the reason. If the stock is short, the strongest
@@ -43,6 +43,19 @@ Some things that you'll notice:
   vial could hold. So is a setting that your readings contradict.
 - A vial holds its volume times the density that you give. Evaporation, what clings to a pipette
   and the balance's own error aren't counted, so a strength is only as good as the readings.
+
+## Open questions
+
+SPEC.md doesn't settle these.
+
+- **Who gets a short stock?** The strongest samples do, even where leaving one out would save many
+  faint ones. The search could instead make as many samples as it can.
+- **Should a correction, or accepting a vial, ask first?** Both are made at once, and either can
+  cost another sample. That's then named, and Undo brings it back.
+- **Should the next weighing stay put when a setting or an earlier reading changes?** Its source can
+  change, and what was typed for it is then cleared. If she had already poured it, she has to undo,
+  record it, and make the change afterward.
+- **Should the CSV suit a French spreadsheet?** It has commas between fields and decimal points.
 
 ## The rules, and how they're kept
 
@@ -68,8 +81,8 @@ These are proved of the functions that change and explain a plan:
 - **Refusals.** A reading that's under the minimum or between steps is refused. Any other weight,
   or a setting that's in range, is refused only if by the readings a vial would overflow or a source
   would give more than it held.
-- **Settings** ([reworking.stet](site/src/rules/reworking.stet)). No sample is lost by more stock,
-  or by any other change to the stock, bench or tolerance that the plan as it stands already meets.
+- **Settings** ([reworking.stet](site/src/rules/reworking.stet)). No sample is lost by a change to
+  the stock, bench or tolerance that the plan as it stands already meets, such as more stock.
 - **Samples left out** ([shortfalls.stet](site/src/rules/shortfalls.stet)). Every target either has
   a sample or is listed as left out, and never both. The stock that "would do" is more than you
   have, and entering it brings in the samples that it was given for, with or without readings.
