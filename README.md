@@ -89,7 +89,7 @@ These are proved of the functions that change and explain a plan:
   No other reason is given for a sample that the search would find with an endless stock.
 - **Warnings.** A reading is classed as losing a sample exactly when it does. If it loses none, it's
   classed as spoiling a vial exactly when it does.
-- **The leeway** ([leeway.stet](site/src/rules/leeway.stet)). No sample is lost by any slip inside it.
+- **The leeway** ([leeway.stet](site/src/rules/leeway.stet)). No slip inside it loses a sample.
 
 The proofs are about calls that return, so they don't rule out a panic. They also stop at the files
 in rules/, and say nothing of how typed text is read or of what's drawn.
