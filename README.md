@@ -21,7 +21,8 @@ server, and the plan is saved in your browser.
    make up for a slip. The *leeway* says how far you can miss and still keep every sample.
 3. Type each actual weight. The page says what it will do before you record it. You can take a
    reading back, or correct an earlier one in the worksheet, where the change is made at once.
-4. Print the plan, or download it as CSV.
+4. Print the plan, or download it as CSV. **CSV (French)** differs only in having semicolons
+   between fields, and decimal commas.
 
 Some things that you'll notice:
 
@@ -32,10 +33,15 @@ Some things that you'll notice:
   with a sample fewer. Undo brings back the very same plan.
 - A vial that misses its strength or amount becomes a *spare*, which can still be drawn from, and
   its sample is planned again. If you accept it as it is, the target is changed to fit it.
-- A sample that can't be planned is left out, with the reason. If the stock is short, the strongest
-  samples get first call on it, and you're told how much would do. Like the stock on hand, that
-  figure includes what you've already drawn. More stock never trades a sample that's planned for a
-  stronger one, though **Start again** or a change to the samples may.
+- A sample that can't be planned is left out, with the reason. If the stock is short, you're told
+  how much would do. Like the stock on hand, that figure includes what you've already drawn.
+- A short stock doesn't always go to the strongest samples. They're tried from the strongest down,
+  each with its 5 % extra, and one that doesn't fit is passed over. A second try, which saves stock
+  and has no extra, is used only if it makes more samples. So with 0.52 g of 10 % stock, and 5 g
+  each of 1 % and 0.5 %, the 1 % is left out, though alone it's planned.
+- Removing a sample frees its stock for the others, apart from what you've already weighed. More
+  stock never trades a sample that's planned for a stronger one, though **Start again** or a change
+  to the samples may.
 - The leeway stops short of the first weight that would round badly, so a coarse balance may have
   none. It also stops after about 30,000 steps divided by the number of vials, and then says "maybe
   wider". A weight inside it may still change the tree, which you're told as you type it.
@@ -43,19 +49,6 @@ Some things that you'll notice:
   vial could hold. So is a setting that your readings contradict.
 - A vial holds its volume times the density that you give. Evaporation, what clings to a pipette
   and the balance's own error aren't counted, so a strength is only as good as the readings.
-
-## Open questions
-
-SPEC.md doesn't settle these.
-
-- **Who gets a short stock?** The strongest samples do, even where leaving one out would save many
-  faint ones. The search could instead make as many samples as it can.
-- **Should a correction, or accepting a vial, ask first?** Both are made at once, and either can
-  cost another sample. That's then named, and Undo brings it back.
-- **Should the next weighing stay put when a setting or an earlier reading changes?** Its source can
-  change, and what was typed for it is then cleared. If she had already poured it, she has to undo,
-  record it, and make the change afterward.
-- **Should the CSV suit a French spreadsheet?** It has commas between fields and decimal points.
 
 ## The rules, and how they're kept
 

@@ -101,3 +101,16 @@ test "a wider tolerance takes in a vial that missed" {
   expect titles(tab)[2] == "10 ppm Sample, 4.00 % weak"
     and tab.value("Tolerance on strength") == "4"
 }
+
+test "a short stock may go to a weaker sample, and removing that one frees it" {
+  tab = open_tab("/")
+  for _ in 0..4 { tab.click("Remove sample 3") }
+  enter(tab, "Stock on hand", "0.52")
+  enter(tab, "Strength of sample 1", "1 %")
+  enter(tab, "Strength of sample 2", "0.5 %")
+  expect titles(tab) == ["10 % Stock", "0.5 % Sample"]
+  expect tab.texts(css(".shortfall strong")) == ["Left out of the plan: sample 1 (1 %)."]
+
+  tab.click("Remove sample 2")
+  expect titles(tab) == ["10 % Stock", "1 % Sample"] and tab.count(css(".shortfall")) == 0
+}
