@@ -15,3 +15,9 @@ pub fn weigh(tab: BrowserTab, readings: [Str]) {
 }
 
 pub fn instruction(tab: BrowserTab) -> Text { tab.texts(css(".instruction")).join("") }
+
+pub fn question(tab: BrowserTab) -> Text { tab.texts(css(".question")).join("") }
+
+pub fn can_record(tab: BrowserTab) -> Bool {
+  ["Actual weight", "Record", "Exactly as planned"].any(it => tab.is_visible(it))
+}
