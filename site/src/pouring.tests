@@ -1,6 +1,14 @@
 // The question that's asked when a change swaps the weighing that she may have poured already.
+import json
+import random { Rng }
 import test_tabs { BrowserTab, css, open_tab }
+import ./rules/examples
+import ./rules/names
+import ./rules/reworking
+import ./rules/sheet { Sheet }
+import ./rules/weights
 import ./steps { can_record, enter, instruction, question, recipes, weigh }
+import ./wording
 
 with test_tabs
 
@@ -67,4 +75,91 @@ test "a change in the weight alone doesn't ask" {
   enter(tab, "Solvent in vial A", "1.890")
   expect question(tab) == "" and can_record(tab)
   expect instruction(tab) == "Weigh 0.057 g of vial A into vial B."
+}
+
+fn saved(tab: BrowserTab) -> Sheet {
+  json.decode<Sheet>(tab.stored(:unsent, "plan") else panic("a plan is stored at the start"))
+}
+
+// What goes into which vial next, such as "vial B into vial C".
+fn next_pour(made: Sheet) -> Text? {
+  wording.instruction(made, try made.next_weighing()).cut_text(" g of ").1.map(it => Text(it))
+}
+
+fn pick(edit rng: Rng, choices: [Str]) -> Text { choices[rng.below(choices.size)] }
+
+fn click_if_offered(tab: BrowserTab, label: Str) {
+  if tab.is_visible(label) and tab.is_enabled(label) { tab.click(label) }
+}
+
+// A weight that's right, or else a twentieth too heavy, which spoils a sample.
+fn any_reading(made: Sheet, position: Size, edit rng: Rng) -> Text {
+  percent = if rng.below(3) == 0 { 105 } else { 100 }
+  weights.digits(
+    weights.round_up(made.weight_at(position) * percent / 100, made.request.bench.step)
+  )
+}
+
+fn do_anything(tab: BrowserTab, edit rng: Rng) {
+  made = saved(tab)
+  sample = "sample {1 + rng.below(max(1, made.request.targets.size))}"
+  readings = made.weighings().filter(it => it < made.done)
+  match rng.below(15) {
+    0..=2 if can_record(tab) and made.next_weighing() is some(position) =>
+      weigh(tab, [any_reading(made, position, edit rng)])
+    3 | 4 if not made.request.targets.is_empty() =>
+      enter(tab, "Strength of {sample}", pick(edit rng, ["0.5 %", "100 ppm", "1 ppm", "20 ppb"]))
+    5 if not made.request.targets.is_empty() =>
+      enter(tab, "Amount of {sample}", pick(edit rng, ["1", "7", "9"]))
+    6 => click_if_offered(tab, pick(edit rng, ["Remove {sample}", "Add a sample"]))
+    7 => enter(tab, "Tolerance on strength", pick(edit rng, ["0.1", "1", "10"]))
+    8 => enter(tab, "Reliable minimum", pick(edit rng, ["0.005", "0.02", "0.2"]))
+    9 if not readings.is_empty() => {
+      position = readings[rng.below(readings.size)]
+      label =
+        "{if position % 2 == 0 { "Dose" } else { "Solvent" }} in vial {names.letter(position / 2)}"
+      enter(tab, label, any_reading(made, position, edit rng))
+    }
+    10 | 11 => click_if_offered(tab, "Undo")
+    12 => click_if_offered(tab, "Redo")
+    13 => click_if_offered(tab, "Take back a reading")
+    else => click_if_offered(tab, "Accept vial {names.letter(rng.below(4))} as it is")
+  }
+}
+
+test "whatever she does, a swapped weighing is asked about before it can be recorded" (seed: u32) {
+  set_time_limit(120s)
+  var rng = random.new(seed)
+  tab = open_tab("/")
+  tab.store(:unsent, "plan", json.encode(reworking.start(examples.threshold_row).sheet))
+  for _ in 0..2 + rng.below(6) { tab.click("Exactly as planned") }
+
+  // This is the plan whose next weighing she has yet to answer for.
+  var unanswered: Sheet? = none
+  for _ in 0..30 {
+    before = saved(tab)
+    if unanswered is some(earlier) and rng.below(3) == 0 {
+      had_poured = rng.below(2) == 0
+      tab.click(if had_poured { "I had poured it" } else { "I hadn't poured it" })
+      expect saved(tab) == if had_poured { earlier } else { before }
+      unanswered = none
+    } else {
+      do_anything(tab, edit rng)
+      after = saved(tab)
+      if after.done != before.done {
+        unanswered = none
+      } else if unanswered is some(earlier) {
+        if next_pour(after) == next_pour(earlier) { unanswered = none }
+      } else if next_pour(before) is some(was) and next_pour(after) is some(now) and now != was {
+        unanswered = before
+      }
+    }
+
+    if unanswered is some(earlier) and earlier.next_weighing() is some(position) {
+      expect question(tab) == "Had you already poured {wording.instruction(earlier, position)}?"
+      expect not can_record(tab)
+    } else {
+      expect question(tab) == "" and can_record(tab) == (saved(tab).next_weighing() is not none)
+    }
+  }
 }
