@@ -28,6 +28,14 @@ Some things that you'll notice:
 
 - Where there's room and stock, a sample is made about 5 % larger than it needs to be, so that a
   light dose still makes enough. It may be made larger still if that saves an intermediate.
+- If a change to a setting or the samples, a correction or accepting a vial alters what goes into
+  which vial next, the change is made, and **At the balance** asks whether you had poured the
+  weighing that it was asking for. Nothing can be recorded there until you answer. "I hadn't poured
+  it" keeps the change. "I had poured it" brings back the plan from before that change and any later
+  ones, corrections included. Undoing or redoing a change asks too, and so does one in another tab.
+- A change in the weight alone doesn't ask, and nor does one with nothing to weigh before it or
+  after it. The question goes if that weighing becomes the next again, if you take back, undo or
+  redo a reading, or if you start again or reload.
 - A weighing that you take back is asked for again, from the same source, unless a later change
   has left no use or no room for its vial. The vials after it may be planned differently, and rarely
   with a sample fewer. Undo brings back the very same plan.
@@ -76,6 +84,10 @@ These are proved of the functions that change and explain a plan:
   would give more than it held.
 - **Settings** ([reworking.stet](site/src/rules/reworking.stet)). No sample is lost by a change to
   the stock, bench or tolerance that the plan as it stands already meets, such as more stock.
+- **A swapped weighing** ([swaps.stet](site/src/rules/swaps.stet)). When a plan follows one with the
+  same weighings read, and the next has another source or vial, a question stands. It keeps the
+  very plan from before the first such change, until it's answered or that weighing is the next
+  again. That plan has as many readings as the current one, from the same sources.
 - **Samples left out** ([shortfalls.stet](site/src/rules/shortfalls.stet)). Every target either has
   a sample or is listed as left out, and never both. The stock that "would do" is more than you
   have, and entering it brings in the samples that it was given for, with or without readings.
@@ -94,6 +106,8 @@ These are only tested:
 - Which reason is given for a refusal, or for a sample that more stock wouldn't bring in, and that a
   vial you accept becomes the sample.
 - That a weighing you take back is asked for again, from the same source.
+- That every plan is checked for a swap, that the page shows the question in place of the reading's
+  field, and what each answer does.
 - How wide the leeway is, that nothing in it spoils a vial, and that the planned weight itself does
   no harm.
 - That the page shows each warning before the reading can be recorded, and names what's left out.
@@ -109,7 +123,7 @@ another sheet can stop short of its source, which the vial's caption still names
 | In site/src | |
 |-|-|
 | rules/ | Everything with no vars or views. `routing` and `ladders` choose the tree, `sizing` and `dosing` fill in its weights, and `readings` and `reworking` plan again from what was weighed |
-| session.stet | The state: one saved plan, and its history |
+| session.stet | The state: one saved plan, its history, and any question about a swapped weighing |
 | wording.stet | The sentences that explain the rules' answers |
 | views/ | The parts of the page, with their styles and page tests |
 

@@ -77,6 +77,96 @@ test "a change in the weight alone doesn't ask" {
   expect instruction(tab) == "Weigh 0.057 g of vial A into vial B."
 }
 
+test "a correction that swaps the weighing is undone by her having poured it, as are later ones" {
+  tab = open_tab("/")
+  weigh(tab, ["0.020", "1.980", "0.060"])
+  enter(tab, "Solvent in vial A", "1.990")
+  expect question(tab) == "" and instruction(tab) == "Weigh 5.910 g of solvent into vial B."
+
+  // No solvent can bring this dose to its strength, so vial B is left as it is.
+  enter(tab, "Dose in vial B", "0.090")
+  enter(tab, "Dose in vial A", "0.021")
+  expect question(tab) == "Had you already poured 5.910 g of solvent into vial B?"
+  tab.click("I had poured it")
+  expect ["Dose in vial A", "Solvent in vial A", "Dose in vial B"].map(it => tab.value(it))
+    == ["0.020", "1.990", "0.060"]
+}
+
+test "accepting a vial asks, if it swaps the weighing" {
+  tab = open_tab("/")
+  for _ in 0..4 { tab.click("Remove sample 3") }
+  weigh(tab, ["0.020", "1.980", "0.060", "6.190"])
+  enter(tab, "Tolerance on strength", "2")
+  tab.click("I hadn't poured it")
+  expect instruction(tab) == "Weigh 0.053 g of vial A into vial C."
+  tab.click("Accept vial B as it is")
+  expect question(tab) == "Had you already poured 0.053 g of vial A into vial C?"
+}
+
+test "undoing or redoing a change asks, as making it does" {
+  tab = open_tab("/")
+  swap_source(tab)
+  tab.click("I hadn't poured it")
+  tab.click("Undo")
+  expect question(tab) == "Had you already poured 0.525 g of vial A into vial C?"
+  tab.click("I hadn't poured it")
+  tab.click("Redo")
+  expect question(tab) == b_into_c
+}
+
+test "nothing to weigh raises no question, and ends none" {
+  tab = open_tab("/")
+  for _ in 0..4 { tab.click("Remove sample 3") }
+  weigh(tab, ["0.020", "1.980", "0.059", "5.841"])
+  tab.click("Remove sample 2")
+  expect question(tab) == "" and not can_record(tab)
+  tab.click("Add a sample")
+  expect question(tab) == "" and instruction(tab) == "Weigh 0.525 g of vial B into vial C."
+
+  enter(tab, "Strength of sample 2", "100 ppm")
+  tab.click("Remove sample 2")
+  expect question(tab) == b_into_c
+}
+
+test "the question goes if she takes back a reading" {
+  tab = open_tab("/")
+  swap_source(tab)
+  tab.click("Take back a reading")
+  expect question(tab) == "" and instruction(tab) == "Weigh 5.841 g of solvent into vial B."
+  expect tab.value("Strength of sample 6") == "100 ppm"
+}
+
+test "the question goes if she starts again" {
+  tab = open_tab("/")
+  swap_source(tab)
+  tab.click("Start again")
+  tab.click("With the same samples")
+  tab.click("Clear them")
+  expect question(tab) == "" and instruction(tab).ends_with("of stock into vial A.")
+}
+
+test "a press that leaves a changed field neither records nor answers" {
+  button = each("Record", "Exactly as planned")
+  is_by_finger = each(false, true)
+  tab = open_tab("/")
+  weigh(tab, ["0.020", "1.980", "0.059", "5.841"])
+  tab.type("Actual weight", "0.525")
+  tab.type("Strength of sample 6", "100 ppm")
+  if is_by_finger { tab.tap(button) } else { tab.double_click(button) }
+  expect question(tab) == b_into_c and tab.texts(css(".count"))[0].starts_with("4 of")
+}
+
+test "a swap in another tab asks in both, and neither answer can erase the other's reading" {
+  (first, second) = (open_tab("/"), open_tab("/"))
+  swap_source(second)
+  expect question(first) == b_into_c and question(second) == b_into_c
+
+  second.click("I hadn't poured it")
+  expect question(first) == b_into_c
+  weigh(second, ["0.525"])
+  expect question(first) == "" and first.value("Dose in vial C") == "0.525"
+}
+
 fn saved(tab: BrowserTab) -> Sheet {
   json.decode<Sheet>(tab.stored(:unsent, "plan") else panic("a plan is stored at the start"))
 }
@@ -127,9 +217,9 @@ fn do_anything(tab: BrowserTab, edit rng: Rng) {
   }
 }
 
-test "whatever she does, a swapped weighing is asked about before it can be recorded" (seed: u32) {
+test "whatever she does, a swapped weighing is asked about before it can be recorded" {
   set_time_limit(120s)
-  var rng = random.new(seed)
+  var rng = random.new(each(0..12))
   tab = open_tab("/")
   tab.store(:unsent, "plan", json.encode(reworking.start(examples.threshold_row).sheet))
   for _ in 0..2 + rng.below(6) { tab.click("Exactly as planned") }

@@ -12,6 +12,7 @@ import ./rules/rows
 import ./rules/settings { Setting }
 import ./rules/sheet { Sheet }
 import ./rules/shortfalls
+import ./rules/swaps { Watch }
 import ./rules/weights
 import ./wording
 
@@ -19,19 +20,23 @@ const first_sheet = reworking.start(examples.threshold_row).sheet
 
 var history = History<Plan>.new(max_steps: 200)
 
-// Undo mustn't erase what was done in another tab.
 live saved = storage.slot(
   "plan",
   first_sheet,
   from_text: read_saved,
   area: :unsent,
-  on.outside_change: @history.clear(),
+  on.outside_change: follow_other_tab(),
 )
 
 live current = plan.approve(@saved.value) else panic("only an approved sheet is saved or read")
+var watch = Watch(@current)
+
+// No plan reaches the page unwatched.
+tested claim @watch.latest == @current
 
 pub live sheet = @current.sheet
 pub live missing = shortfalls.explain(@current)
+pub live interrupted = @watch.interrupted?.sheet
 pub live can_add_target = @sheet.request.targets.size < max_targets
 pub live is_save_unreadable = @saved.is_unreadable
 pub live can_undo = @history.can_undo()
@@ -40,20 +45,37 @@ pub live can_redo = @history.can_redo()
 // Saved text may have been changed by hand, so it has to pass the rules again.
 fn read_saved(text: Str) -> Sheet? { plan.approve(try json.try_decode<Sheet>(text))?.sheet }
 
+// Undo mustn't erase what was done in another tab.
+fn follow_other_tab() {
+  @history.clear()
+  @watch.follow(@current)
+}
+
+fn save(next: Plan) {
+  @watch.follow(next)
+  @saved.set(next.sheet)
+}
+
 fn adopt(next: Plan) {
   if next == @current { return }
   @history.record(@current)
-  @saved.set(next.sheet)
+  save(next)
 }
 
 pub fn undo() {
   var restored = copy @current
-  if @history.undo(edit restored) { @saved.set(restored.sheet) }
+  if @history.undo(edit restored) { save(restored) }
 }
 
 pub fn redo() {
   var restored = copy @current
-  if @history.redo(edit restored) { @saved.set(restored.sheet) }
+  if @history.redo(edit restored) { save(restored) }
+}
+
+// Answers whether she had poured the weighing that a change interrupted.
+pub fn answer(had_poured: Bool) {
+  earlier = @watch.interrupted else return
+  if had_poured { adopt(earlier) } else { @watch.dismiss() }
 }
 
 // Begins again with empty vials.

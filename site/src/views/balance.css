@@ -3,6 +3,7 @@
 progress { width: 7rem; }
 
 .weighing { display: grid; grid-template-columns: minmax(15rem, auto) minmax(0, 1fr); gap: 0.75rem 1.5rem; }
+.asking { display: grid; grid-template-columns: minmax(0, 1fr); gap: 0.5rem; }
 
 /* This is drawn as a balance's display, so it's dark in both color schemes. */
 .readout {
@@ -21,7 +22,7 @@ progress { width: 7rem; }
 .leeway { color: #d9bd98; font-size: 0.8rem; font-variant-numeric: tabular-nums; }
 
 .orders { display: grid; gap: 0.3rem; align-content: start; }
-.instruction { font-size: 1.2rem; font-weight: 600; line-height: 1.3; }
+.instruction, .question { font-size: 1.2rem; font-weight: 600; line-height: 1.3; }
 form { display: flex; flex-flow: row wrap; gap: 0.5rem; margin-top: 0.3rem; }
 form .input { flex: 1 1 8rem; max-width: 12rem; }
 .outcome { min-height: 1.25rem; font-size: 0.8rem; }

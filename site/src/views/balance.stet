@@ -31,7 +31,9 @@ pub view Balance(made: Sheet) {
         "Take back a reading"
       </button>
     </header>
-    if made.next_weighing() is some(position) {
+    if session.interrupted is some(earlier) and earlier.next_weighing() is some(position) {
+      <Question weighing={wording.instruction(earlier, position)}/>
+    } else if made.next_weighing() is some(position) {
       <Weighing made={made} position={position}/>
     } else if weighings.is_empty() {
       <p class="muted">"There's nothing to weigh until the plan has a sample."</p>
@@ -41,6 +43,24 @@ pub view Balance(made: Sheet) {
       <p class="alert warning">"There's nothing more to weigh, but not every sample is made."</p>
     }
   </section>
+}
+
+view Question(weighing: Str) {
+  // The second half of a double click may land here, on a button that she hasn't seen.
+  fn answer(had_poured: Bool, click_count: Int) {
+    if click_count < 2 { session.answer(had_poured) }
+  }
+
+  <div class="alert warning asking" role="alert">
+    <p class="question">"Had you already poured {weighing}?"</p>
+    <p>
+      "Your change has altered what goes into which vial next. If you had poured it, the plan goes back to how it was, so that you can record it and make your change afterward."
+    </p>
+    <div class="row">
+      <button on.click={answer(true, event.click_count)}>"I had poured it"</button>
+      <button on.click={answer(false, event.click_count)}>"I hadn't poured it"</button>
+    </div>
+  </div>
 }
 
 view Weighing(made: Sheet, position: Size) {

@@ -21,6 +21,7 @@ test "a sample that's already made counts toward a new series" {
   tab.click("Fill in a series")
   tab.click("Replace the samples")
   expect titles(tab).filter(it => it.starts_with("10 ppm")) == ["10 ppm Sample"]
+  tab.click("I hadn't poured it")
   expect instruction(tab).ends_with("into vial C.")
 }
 

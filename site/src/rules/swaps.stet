@@ -1,0 +1,68 @@
+// A change may swap the next weighing for another, when she has already poured it. The page can't
+// know whether she has, so it keeps the plan from before the change until she says.
+import ./plan { Plan }
+import ./sheet { Sheet, Source }
+
+// `interrupted` is the plan whose next weighing she has yet to answer for.
+pub type Watch { pub readonly latest: Plan, pub readonly interrupted: Plan? }
+  // Going back to it neither adds a reading nor drops one, and gives none another source.
+  claim if @interrupted is some(earlier) { is_as_far_on(earlier.sheet, @latest.sheet) }
+
+  // The question is about a real weighing, which is no longer the next.
+  claim if @interrupted is some(earlier) {
+    next_pour(earlier.sheet) is not none and next_pour(earlier.sheet) != next_pour(@latest.sheet)
+  }
+
+pub fn Watch.new(take first: Plan) -> Watch { Watch { latest: first, interrupted: none } }
+
+// Takes note of a new plan, however it came about.
+pub fn Watch.follow(edit self, take next: Plan) {
+  spec before = (old @latest).sheet
+  spec after = (old next).sheet
+  claim identical(@latest, old next)
+
+  // She's never left free to record from another source, or into another vial, than she was told.
+  spec told = ((old @interrupted) else (old @latest)).sheet
+  claim if @interrupted is none
+      and is_as_far_on(told, after)
+      and told.next_weighing() is some(asked)
+      and after.next_weighing() is some(offered) {
+    offered == asked and after.vials[offered / 2].source == told.vials[asked / 2].source
+  }
+
+  // However many changes there are, the question is about the very plan from before the first.
+  claim if @interrupted is some(earlier) { identical(earlier.sheet, told) }
+
+  // It doesn't come with nothing left to weigh, but one that stands isn't dropped for that.
+  claim if after.next_weighing() is none {
+    (@interrupted is not none) == ((old @interrupted) is not none and is_as_far_on(before, after))
+  }
+
+  earlier = @interrupted else @latest
+  is_swapped = is_as_far_on(earlier.sheet, next.sheet)
+    and next_pour(earlier.sheet) is not none
+    and next_pour(earlier.sheet) != next_pour(next.sheet)
+    and (@interrupted is not none or next_pour(next.sheet) is not none)
+  @interrupted = if is_swapped { earlier } else { none }
+  @latest = next
+}
+
+// She hadn't poured it.
+pub fn Watch.dismiss(edit self) {
+  claim @interrupted is none and identical(@latest, old @latest)
+
+  @interrupted = none
+}
+
+// The same weighings have been read in both, though one may have been corrected.
+fn is_as_far_on(first: Sheet, second: Sheet) -> Bool {
+  first.done == second.done and sources_begun(first) == sources_begun(second)
+}
+
+fn sources_begun(made: Sheet) -> List<Source> { made.started().vials.map(it => it.source) }
+
+// What goes into which vial next, whatever its weight. The position tells solvent from a dose.
+fn next_pour(made: Sheet) -> (Size, Source)? {
+  position = try made.next_weighing()
+  (position, made.vials[position / 2].source)
+}
