@@ -1,0 +1,43 @@
+import test_tabs { BrowserTab, open_tab, wait }
+import ../steps { enter, problems, recipes, weigh }
+
+with test_tabs
+
+// The reading that stood in the way of a smaller stock has been taken back.
+fn outlive_refusal(tab: BrowserTab) {
+  weigh(tab, ["0.050"])
+  enter(tab, "Stock on hand", "0.04")
+  expect problems(tab)
+    == ["By your readings, the stock would give more than it holds. The plan still uses 0.5 g."]
+  tab.click("Take back a reading")
+}
+
+test "a refused setting is offered once its cause has gone" {
+  tab = open_tab("/")
+  outlive_refusal(tab)
+  expect problems(tab) == ["Press Enter to use this. The plan still uses 0.5 g."]
+
+  tab.press_in("Stock on hand", "enter")
+  expect problems(tab).is_empty() and recipes(tab)[0] == "gives 0.020 g of its 0.040 g"
+}
+
+test "what's offered isn't used by waiting, or by leaving its field" {
+  tab = open_tab("/")
+  outlive_refusal(tab)
+  tab.focus("Stock on hand")
+  tab.press("tab")
+  wait(1s)
+  expect problems(tab) == ["Press Enter to use this. The plan still uses 0.5 g."]
+  expect recipes(tab)[0] == "gives 0.020 g of its 0.500 g"
+}
+
+test "a refused correction is offered once a finer balance could show it" {
+  tab = open_tab("/")
+  weigh(tab, ["0.020"])
+  enter(tab, "Dose in vial A", "0.0205")
+  enter(tab, "Balance step", "0.0001")
+  expect problems(tab) == ["Press Enter to use this. The plan still uses 0.0200 g."]
+
+  tab.press_in("Dose in vial A", "enter")
+  expect problems(tab).is_empty() and recipes(tab)[0] == "gives 0.0205 g of its 0.5000 g"
+}
