@@ -41,3 +41,45 @@ test "a refused correction is offered once a finer balance could show it" {
   tab.press_in("Dose in vial A", "enter")
   expect problems(tab).is_empty() and recipes(tab)[0] == "gives 0.0205 g of its 0.5000 g"
 }
+
+test "after any change, a refused field says just what Enter would now do" {
+  (label, text) = each(
+    ("Stock on hand", "0.04"),
+    ("Vial size", "5"),
+    ("Density", "0.5"),
+    ("Dose in vial A", "0.010"),
+    ("Dose in vial A", "0.6"),
+    ("Solvent in vial A", "9"),
+    ("Solvent in vial A", "5.9405"),
+  )
+  (other, change) = each(
+    ("Stock on hand", "2"),
+    ("Balance step", "0.0001"),
+    ("Balance step", "0.002"),
+    ("Reliable minimum", "0.005"),
+    ("Reliable minimum", "0.7"),
+    ("Vial size", "20"),
+    ("Dose in vial A", "0.030"),
+    ("Solvent in vial A", "2"),
+  )
+  if other == label { return }
+
+  tab = open_tab("/")
+  weigh(tab, ["0.060", "5.940"])
+  enter(tab, label, text)
+  expect problems(tab).size == 1
+  enter(tab, other, change)
+  (said, planned) = (problems(tab), recipes(tab))
+  expect said.size == 1 and tab.value(label) == text
+
+  tab.press_in(label, "enter")
+  if said[0].starts_with("Press Enter to use this. The plan still uses ") {
+    expect problems(tab).is_empty()
+    tab.click("Undo")
+    expect tab.value(label) != text
+  } else {
+    expect problems(tab) == said
+  }
+
+  expect recipes(tab) == planned
+}
