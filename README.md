@@ -55,6 +55,8 @@ Some things that you'll notice:
   wider". A weight inside it may still change the tree, which you're told as you type it.
 - A reading is refused if it's under the minimum, between two steps, or more than the source or the
   vial could hold. So is a setting that your readings contradict.
+- A refused setting or correction stays in its field. Once it would be accepted, its message reads
+  "Press Enter to use this." It's never applied by itself, or by leaving the field.
 - A vial holds its volume times the density that you give. Evaporation, what clings to a pipette
   and the balance's own error aren't counted, so a strength is only as good as the readings.
 
@@ -108,6 +110,7 @@ These are only tested:
 - That a weighing you take back is asked for again, from the same source.
 - That every plan is checked for a swap, that the page shows the question in place of the reading's
   field, and what each answer does.
+- That a refused field's message says what Enter would now do.
 - How wide the leeway is, that nothing in it spoils a vial, and that the planned weight itself does
   no harm.
 - That the page shows each warning before the reading can be recorded, and names what's left out.

@@ -81,24 +81,35 @@ pub fn answer(had_poured: Bool) {
 // Begins again with empty vials.
 pub fn start(wanted: Request) { adopt(reworking.start(wanted)) }
 
-pub fn change_setting(setting: Setting, text: Str) -> Text? {
-  change_request(
-    settings.with_text(@sheet.request, setting, text) else return settings.advice(setting)
-  )
-}
+// What a change to the current plan would do.
+pub type Trial = accepted(Plan) | refused(Text)
 
-fn change_request(wanted: Request) -> Text? {
-  if wanted == @sheet.request { return none }
-  changed = reworking.change_request(@current, wanted) catch found {
-    return wording.conflict(found)
+pub fn carry_out(trial: Trial) -> Text? {
+  match trial {
+    :accepted(next) => adopt(next)
+    :refused(reason) => return reason
   }
 
-  adopt(changed)
   none
 }
 
+// Works out what a typed setting would do, without doing it.
+pub fn try_setting(setting: Setting, text: Str) -> Trial {
+  wanted = settings.with_text(@sheet.request, setting, text)
+  try_request(wanted else return :refused(settings.advice(setting)))
+}
+
+fn try_request(wanted: Request) -> Trial {
+  if wanted == @sheet.request { return :accepted(@current) }
+  changed = reworking.change_request(@current, wanted) catch found {
+    return :refused(wording.conflict(found))
+  }
+
+  :accepted(changed)
+}
+
 pub fn set_targets(targets: [Target]) {
-  if change_request(Request { ..@sheet.request, targets }) is not none {
+  if carry_out(try_request(Request { ..@sheet.request, targets })) is not none {
     panic("a target can't conflict with a reading")
   }
 }
@@ -117,8 +128,6 @@ pub fn remove_target(id: Int) {
   set_targets(@sheet.request.targets.filter(it => it.id != id))
 }
 
-pub type Trial = accepted(Plan) | refused(Text)
-
 // Works out what a typed reading would do, without doing it.
 pub fn try_reading(position: Size, text: Str) -> Trial {
   reading = weights.parse(text) else return :refused("Type the balance's reading, in grams.")
@@ -132,13 +141,6 @@ pub fn try_reading(position: Size, text: Str) -> Trial {
   :accepted(reworked)
 }
 
-pub fn record(position: Size, text: Str) -> Text? {
-  match try_reading(position, text) {
-    :accepted(reworked) => adopt(reworked)
-    :refused(reason) => return reason
-  }
-
-  none
-}
+pub fn record(position: Size, text: Str) -> Text? { carry_out(try_reading(position, text)) }
 
 pub fn take_back() { adopt(readings.take_back(@current)) }

@@ -1,23 +1,35 @@
-// A field that hands over its text on Enter, or when it's left. If its owner then sets `problem`,
-// the text stays to be mended, and Escape brings back the value that's in use.
+// A field that hands over its text on Enter, or when it's left. Text that's refused stays to be
+// mended, until Enter gets it accepted or Escape brings back the value that's in use.
 import page
+import ../rules/numbers
+import ../session { Trial }
 
-pub view Entry(label: Str, in_use: Str, unit: Str, edit problem: Text?, on.commit: Text) {
+pub view Entry(label: Str, in_use: Str, unit: Str, attempt: fn(Str) -> Trial) {
   var typed: Text? = none
+  var was_refused = false
   var problem_id = page.uuid()
 
+  // It's tried again as the plan changes, since the cause of the refusal may go.
+  live problem: Text? = if @was_refused
+      and @typed is some(text)
+      and attempt(text) is :refused(reason) {
+    reason
+  } else {
+    none
+  }
+
   fn commit() {
-    on.commit(@typed else return)
-    if @problem is none { @typed = none }
+    @was_refused = session.carry_out(attempt(@typed else return)) is not none
+    if not @was_refused { @typed = none }
   }
 
   fn revert() {
     @typed = none
-    @problem = none
+    @was_refused = false
   }
 
   task follow_value {
-    restart on in_use
+    restart on unpadded(in_use)
 
     revert()
   }
@@ -40,22 +52,28 @@ pub view Entry(label: Str, in_use: Str, unit: Str, edit problem: Text?, on.commi
       value={@typed else in_use}
       on.input={
         @typed = value
-        @problem = none
+        @was_refused = false
       }
       on.keydown.enter={commit()}
       on.keydown.escape={revert()}
       on.blur={
-        if @problem is not none { return }
+        if @was_refused { return }
         commit()
-        if @problem is not none { hold_message() }
+        if @was_refused { hold_message() }
       }
     />
     if not unit.is_empty() { <span aria-hidden="true">{unit}</span> }
   </span>
-  if @problem is some(sentence) and not hold_message.running {
+  if @was_refused and not hold_message.running {
+    sentence = @problem else "Press Enter to use this."
     value_in_use = "{in_use} {unit}"
     <small id="problem-{@problem_id}" class="problem" role="alert">
       "{sentence} The plan still uses {value_in_use.trim()}."
     </small>
   }
+}
+
+// A weight is written with more zeros for a finer balance, but it's still the same weight.
+fn unpadded(shown: Str) -> Text {
+  numbers.parse(shown).map(it => numbers.show_scaled(it.digits, it.places)) else shown
 }

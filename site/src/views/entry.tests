@@ -42,6 +42,27 @@ test "a refused correction is offered once a finer balance could show it" {
   expect problems(tab).is_empty() and recipes(tab)[0] == "gives 0.0205 g of its 0.5000 g"
 }
 
+test "an offer is a refusal again if its cause comes back" {
+  tab = open_tab("/")
+  outlive_refusal(tab)
+  tab.click("Undo")
+  expect problems(tab)
+    == ["By your readings, the stock would give more than it holds. The plan still uses 0.5 g."]
+}
+
+test "a refused correction goes with its reading" {
+  tab = open_tab("/")
+  weigh(tab, ["0.020", "1.980", "0.059", "5.841"])
+  enter(tab, "Solvent in vial B", "9")
+  expect problems(tab).size == 1
+  tab.click("Start again")
+  tab.click("Example: A part per trillion on a pocket scale")
+  tab.click("Clear them")
+  expect problems(tab).is_empty()
+  tab.click("Undo")
+  expect problems(tab).is_empty() and tab.value("Solvent in vial B") == "5.841"
+}
+
 test "after any change, a refused field says just what Enter would now do" {
   (label, text) = each(
     ("Stock on hand", "0.04"),

@@ -89,13 +89,10 @@ view LabeledField(label: Str, setting: Setting) {
 }
 
 view Field(label: Str, setting: Setting) {
-  var problem: Text? = none
-
   <Entry
     label={label}
     in_use={settings.text_of(session.sheet.request, setting)}
     unit={settings.unit(setting)}
-    problem={edit @problem}
-    on.commit={@problem = session.change_setting(setting, value)}
+    attempt={text => session.try_setting(setting, text)}
   />
 }

@@ -64,8 +64,6 @@ view Cell(made: Sheet, index: Size, heading: Heading) {
 }
 
 view WeightCell(made: Sheet, position: Size, heading: Heading) {
-  var problem: Text? = none
-
   weight = made.weight_at(position)
   bench = made.request.bench
 
@@ -78,8 +76,7 @@ view WeightCell(made: Sheet, position: Size, heading: Heading) {
       label="{heading.label} in vial {names.letter(position / 2)}"
       in_use={weights.digits(weight, step: bench.step)}
       unit="g"
-      problem={edit @problem}
-      on.commit={@problem = session.record(position, value)}
+      attempt={text => session.try_reading(position, text)}
     />
   }
 }
