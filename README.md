@@ -99,7 +99,7 @@ These are proved of the functions that change and explain a plan:
 - **The leeway** ([leeway.stet](site/src/rules/leeway.stet)). No slip inside it loses a sample.
 
 The proofs are about calls that return, so they don't rule out a panic. They also stop at the files
-in rules/, and say nothing of how typed text is read or of what's drawn.
+in rules/ and printer.stet, and say nothing of how typed text is read or of what's drawn.
 
 These are only tested:
 
@@ -114,12 +114,14 @@ These are only tested:
 - How wide the leeway is, that nothing in it spoils a vial, and that the planned weight itself does
   no harm.
 - That the page shows each warning before the reading can be recorded, and names what's left out.
+- That a press of Print asks [the printer](site/src/printer.stet) for its dialog, once. That the real
+  one then calls the browser's print is proved.
 - That the print styles keep the whole tree, the worksheet and the notices, within the width of A4.
   [A script](test/page_breaks.mjs) checks that no vial's caption or row is torn between two sheets.
 - Reading and writing numbers, saving, undo, the CSV, and everything else that's drawn.
 
-Nothing tests that the Print button opens the browser's dialog. On paper, a branch that crosses to
-another sheet can stop short of its source, which the vial's caption still names.
+On paper, a branch that crosses to another sheet can stop short of its source, which the vial's
+caption still names.
 
 ## The code
 
@@ -128,6 +130,7 @@ another sheet can stop short of its source, which the vial's caption still names
 | rules/ | Everything with no vars or views. `routing` and `ladders` choose the tree, `sizing` and `dosing` fill in its weights, and `readings` and `reworking` plan again from what was weighed |
 | session.stet | The state: one saved plan, its history, and any question about a swapped weighing |
 | wording.stet | The sentences that explain the rules' answers |
+| printer.stet | The browser's print dialog, behind a port that a test can replace |
 | views/ | The parts of the page, with their styles and page tests |
 
 The page uses Stet's look, icons, data table, dialogs, menus and undo. It leaves these parts:

@@ -1,3 +1,4 @@
+import ./printer { BrowserPrinter, Printer }
 import ./session
 import ./views/balance { Balance }
 import ./views/notices { Notices }
@@ -5,6 +6,8 @@ import ./views/setup { Setup }
 import ./views/toolbar { Toolbar }
 import ./views/tree { Tree }
 import ./views/worksheet { Totals, Worksheet }
+
+with Printer = BrowserPrinter {}
 
 view Page() {
   <div class="page">

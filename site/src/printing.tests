@@ -1,4 +1,5 @@
 import test_tabs { BoundingBox, BrowserTab, css, open_tab }
+import ./printer { Printer }
 import ./steps { enter, recipes, titles, weigh }
 
 with test_tabs
@@ -18,6 +19,19 @@ fn is_inside(inner: BoundingBox, outer: BoundingBox) -> Bool {
     and inner.y >= outer.y - 1.0
     and inner.x + inner.width <= outer.x + outer.width + 1.0
     and inner.y + inner.height <= outer.y + outer.height + 1.0
+}
+
+type FakePrinter {}
+
+FakePrinter is Printer {
+  fn open_dialog(self) {}
+}
+
+test "Print asks the browser to print, once" with Printer = FakePrinter {} {
+  tab = open_tab("/")
+  expect Printer.open_dialog.calls.size == 0
+  tab.click("Print")
+  expect Printer.open_dialog.calls.size == 1
 }
 
 test "the printed sheet has the tree, the worksheet and the notices, and no controls" {

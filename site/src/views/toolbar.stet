@@ -3,6 +3,7 @@ import browser
 import icons { Icon }
 import widgets/dialog
 import widgets/menus
+import ../printer { Printer }
 import ../rules/examples { Example }
 import ../rules/request { Request }
 import ../session
@@ -39,7 +40,7 @@ pub view Toolbar() {
       <Icon name={icons.redo_2}/>
       "Redo"
     </button>
-    <button class="ghost wide-only" on.click={Window.print()}>
+    <button class="ghost wide-only" on.click={Printer.open_dialog()}>
       <Icon name={icons.printer}/>
       "Print"
     </button>
