@@ -118,6 +118,7 @@ These are only tested:
   one then calls the browser's print is proved.
 - That the print styles keep the whole tree, the worksheet and the notices, within the width of A4.
   [A script](test/page_breaks.mjs) checks that no vial's caption or row is torn between two sheets.
+- That both downloads give the same numbers.
 - Reading and writing numbers, saving, undo, the CSV, and everything else that's drawn.
 
 On paper, a branch that crosses to another sheet can stop short of its source, which the vial's

@@ -6,13 +6,23 @@ import ./rules/strengths
 import ./rules/weights
 import ./wording
 
-pub fn write(made: Sheet) -> Text {
-  var out = csv.Writer.for_people(',')
+pub table Format | label: Str     | file_name: Str     | separator: csv.Separator | decimal_mark: Str {
+  plain          | "CSV"          | "dilutions.csv"    | ','                      | "."
+  french         | "CSV (French)" | "dilutions-fr.csv" | ';'                      | ","
+}
+
+pub fn write(made: Sheet, format: Format) -> Text {
+  // A writer for people would quote every row that has a decimal comma. No cell holds text that she
+  // typed, so none can run as a formula.
+  var out = csv.Writer.for_programs(format.separator)
   out.write_row([
     "Vial", "Purpose", "Drawn from", "Dose (g)", "Solvent (g)", "Weighed", "Target (ppm)",
     "Strength (ppm)", "Left (g)",
   ])
-  for index in 0..made.vials.size { out.write_row(row_for(made, index)) }
+  for index in 0..made.vials.size {
+    // Only the numbers have points in them.
+    out.write_row(row_for(made, index).map(it => it.replace(".", format.decimal_mark)))
+  }
 
   out.take_text()
 }

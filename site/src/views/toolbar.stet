@@ -7,7 +7,7 @@ import ../printer { Printer }
 import ../rules/examples { Example }
 import ../rules/request { Request }
 import ../session
-import ../spreadsheet
+import ../spreadsheet { Format }
 
 // Undo doesn't outlast a reload, and readings can't be taken again, so this asks first.
 action start(wanted: Request) {
@@ -26,8 +26,8 @@ action start(wanted: Request) {
   session.start(wanted)
 }
 
-fn download() {
-  Files.download(File([spreadsheet.write(session.sheet)], "dilutions.csv"))
+fn download(format: Format) {
+  Files.download(File([spreadsheet.write(session.sheet, format)], format.file_name))
 }
 
 pub view Toolbar() {
@@ -44,7 +44,12 @@ pub view Toolbar() {
       <Icon name={icons.printer}/>
       "Print"
     </button>
-    <button class="ghost" on.click={download()}><Icon name={icons.download}/>"CSV"</button>
+    for format in Format.all {
+      <button class="ghost" on.click={download(format)}>
+        <Icon name={icons.download}/>
+        {format.label}
+      </button>
+    }
     <menus.Menu>
       view label() { "Start again" <Icon name={icons.chevron_down}/> }
       <menus.MenuItem disabled={session.sheet.done == 0} on.click={start(session.sheet.request)}>

@@ -39,3 +39,16 @@ test "the download has the readings, and says which weights are only planned" {
     "C,Sample 2,vial B,0.525,4.725,no,1,1,5.250",
   ]
 }
+
+test "the French download has semicolons and decimal commas" {
+  tab = open_tab("/")
+  tab.click("CSV")
+  tab.click("CSV (French)")
+  [plain, french] = tab.downloads() else panic("there should be two downloads")
+  expect plain.name == "dilutions.csv" and french.name == "dilutions-fr.csv"
+
+  lines = french.text().lines()
+  expect lines.size == 8 and lines[0].starts_with("Vial;Purpose;Drawn from;Dose (g)")
+  expect lines[1] == "A;Intermediate;stock;0,020;1,980;no;;1000;1,941"
+  expect lines[7] == "G;Sample 6;vial F;0,525;4,725;no;0,0001;0,0001;5,250"
+}

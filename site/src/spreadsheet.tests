@@ -1,0 +1,9 @@
+import ./rules/afternoons
+
+test "the downloads differ only in their separators and decimal marks" (seed: u32) {
+  for current in afternoons.plans(seed) {
+    french = write(current.sheet, :french)
+    expect not french.has('.')
+    expect french.replace(",", ".").replace(";", ",") == write(current.sheet, :plain)
+  }
+}
