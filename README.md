@@ -86,10 +86,10 @@ These are proved of the functions that change and explain a plan:
   would give more than it held.
 - **Settings** ([reworking.stet](site/src/rules/reworking.stet)). No sample is lost by a change to
   the stock, bench or tolerance that the plan as it stands already meets, such as more stock.
-- **A swapped weighing** ([swaps.stet](site/src/rules/swaps.stet)). When a plan follows one with the
-  same weighings read, and the next has another source or vial, a question stands. It keeps the
-  very plan from before the first such change, until it's answered or that weighing is the next
-  again. That plan has as many readings as the current one, from the same sources.
+- **A swapped weighing** ([swaps.stet](site/src/rules/swaps.stet)). If a new plan is as far on as
+  the last, but its next weighing has another source or vial, a question is raised. Through further
+  changes it keeps the very plan from before the first, unless that weighing is the next again.
+  While it stands, that plan is as far on as the current one, with each dose from the same source.
 - **Samples left out** ([shortfalls.stet](site/src/rules/shortfalls.stet)). Every target either has
   a sample or is listed as left out, and never both. The stock that "would do" is more than you
   have, and entering it brings in the samples that it was given for, with or without readings.

@@ -1,6 +1,8 @@
 // The browser's print dialog. A page test can't see calls of Window, but can see those of a port.
 
-pub port Printer { open_dialog() }
+pub port Printer {
+  open_dialog()
+}
 
 pub data BrowserPrinter {}
 

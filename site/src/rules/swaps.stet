@@ -56,6 +56,12 @@ pub fn Watch.dismiss(edit self) {
 
 // The same weighings have been read in both, though one may have been corrected.
 fn is_as_far_on(first: Sheet, second: Sheet) -> Bool {
+  require first.done <= 2 * first.vials.size and second.done <= 2 * second.vials.size
+  claim result
+    == (first.done == second.done and every index in 0..(first.done + 1) / 2 {
+      first.vials[index].source == second.vials[index].source
+    })
+
   first.done == second.done and sources_begun(first) == sources_begun(second)
 }
 
