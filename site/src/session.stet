@@ -141,6 +141,14 @@ pub fn try_reading(position: Size, text: Str) -> Trial {
   :accepted(reworked)
 }
 
-pub fn record(position: Size, text: Str) -> Text? { carry_out(try_reading(position, text)) }
+// Records the next weighing.
+pub fn record(position: Size, text: Str) -> Text? {
+  // A press could arrive before the question has been drawn in its button's place.
+  if @interrupted is not none {
+    return "First say whether you had poured the earlier weighing."
+  }
+
+  carry_out(try_reading(position, text))
+}
 
 pub fn take_back() { adopt(readings.take_back(@current)) }
