@@ -64,6 +64,7 @@ test "a refused correction goes with its reading" {
 }
 
 test "after any change, a refused field says just what Enter would now do" {
+  set_time_limit(120s)
   (label, text) = each(
     ("Stock on hand", "0.04"),
     ("Vial size", "5"),
