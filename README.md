@@ -34,8 +34,9 @@ Some things that you'll notice:
   it" keeps the change. "I had poured it" brings back the plan from before that change and any later
   ones, corrections included. Undoing or redoing a change asks too, and so does one in another tab.
 - A change in the weight alone doesn't ask, and nor does one with nothing to weigh before it or
-  after it. The question goes if that weighing becomes the next again, if you take back, undo or
-  redo a reading, or if you start again or reload.
+  after it. So removing the last unmade sample and then adding another doesn't. The question goes
+  if that weighing becomes the next again, if you take back, undo or redo a reading, or if you start
+  again or reload.
 - A weighing that you take back is asked for again, from the same source, unless a later change
   has left no use or no room for its vial. The vials after it may be planned differently, and rarely
   with a sample fewer. Undo brings back the very same plan.
@@ -57,8 +58,32 @@ Some things that you'll notice:
   vial could hold. So is a setting that your readings contradict.
 - A refused setting or correction stays in its field. Once it would be accepted, its message reads
   "Press Enter to use this." It's never applied by itself, or by leaving the field.
-- A vial holds its volume times the density that you give. Evaporation, what clings to a pipette
-  and the balance's own error aren't counted, so a strength is only as good as the readings.
+- A vial holds its volume times the density that you give.
+
+## How sure a strength is
+
+The **balance error** is how far any one weighing may be from its reading. Left empty, it's half the
+balance step. A vial's *uncertainty* is 1 + error ÷ dose, multiplied together for each dose from the
+stock down to that vial, less 1. A dose that gets no solvent is skipped. It's shown rounded up.
+
+**That's a worst case,** in which every weighing is off by the whole error, and all in the same
+direction of strength. **It takes the stock's strength as exact.** It doesn't count evaporation, what
+clings to a pipette or a vial, poor mixing, or an impure solvent. It's measured from the strength
+that the weights give, so any miss of the target comes on top. The tolerance, the amounts and
+overflow go by the readings alone.
+
+With an **uncertainty limit**:
+
+- No sample is over it, and exactly at it will do. The plan gets there by heavier doses and more
+  intermediates. Where there's room and stock, every dose could be a step light.
+- A weighed sample that goes over it becomes a spare, which can't be accepted as it is, and is the
+  sample again if it later fits.
+- No weight in the leeway takes a sample over it, and you're warned of one that would.
+- A sample that can't be planned within it is left out. You're told how much stock would do, if any
+  would, and otherwise that the limit is the reason, if it is.
+- Raising or clearing it, or lowering the error, never costs you a sample.
+
+Neither setting changes a reading, or is refused because of one.
 
 ## The rules, and how they're kept
 
