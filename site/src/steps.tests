@@ -21,3 +21,5 @@ pub fn question(tab: BrowserTab) -> Text { tab.texts(css(".question")).join("") 
 pub fn can_record(tab: BrowserTab) -> Bool {
   ["Actual weight", "Record", "Exactly as planned"].any(it => tab.is_visible(it))
 }
+
+pub fn uncertainties(tab: BrowserTab) -> List<Text> { tab.texts(css(".uncertainty")) }

@@ -9,6 +9,11 @@ pub type Microliters = Int where 1 <= it <= 5_000_000
 pub type Density = Int where 500 <= it <= 2000   // This is in milligrams per milliliter.
 pub type Tolerance = Int where 10 <= it <= 2000  // This is in hundredths of a percent.
 
+// This is in nanograms, since half a step may be less than a microgram.
+pub type BalanceError = Int where 1 <= it <= 1_000_000_000
+pub const error_places = 9
+pub const nanograms_per_microgram = 1000
+
 pub data Stock { strength: Strength, weight: SomeWeight }
 
 pub data Bench {
@@ -17,6 +22,7 @@ pub data Bench {
   minimum: SomeWeight,
   vial_volume: Microliters,
   density: Density,
+  stated_error: BalanceError? = none,
 }
 
 // A sample to make. `amount` is what has to be left of it once it has supplied weaker ones.
@@ -34,6 +40,13 @@ pub fn Bench.lightest(self) -> Int {
   claim @can_weigh(result) and result - @step < @minimum
 
   weights.round_up(@minimum, @step)
+}
+
+// How far a weighing may be from its reading, in nanograms.
+pub fn Bench.error(self) -> Int {
+  claim result > 0
+
+  @stated_error else (@step * nanograms_per_microgram / 2)
 }
 
 pub fn Bench.show(self, weight: Int) -> Text { weights.show(weight, step: @step) }

@@ -1,7 +1,7 @@
 // Plans what's left to do, from what has really been weighed.
 import ./plan { Plan }
 import ./promises { drawn }
-import ./request { Request }
+import ./request { Bench, Request }
 import ./routing
 import ./sheet { Purpose, Sheet, Source, Vial, has_same_facts, has_samples_of }
 import ./sizing
@@ -44,6 +44,11 @@ pub fn change_request(current: Plan, wanted: Request) -> Plan {
   }
 
   fresh = rework(Sheet { ..current.sheet.started(), request: wanted })
+  if changes_only_figures(current.sheet.request, wanted)
+      and plan.approve(Sheet { ..current.sheet, request: wanted }) is some(untouched) {
+    return untouched
+  }
+
   if wanted.targets == current.sheet.request.targets
       and fresh.sheet.drops_a_sample_of(current.sheet)
       and plan.approve(Sheet { ..current.sheet, request: wanted }) is some(standing) {
@@ -51,6 +56,12 @@ pub fn change_request(current: Plan, wanted: Request) -> Plan {
   }
 
   fresh
+}
+
+// The balance's error has no bearing on the weights.
+fn changes_only_figures(before: Request, after: Request) -> Bool {
+  after != before
+    and after == Request { ..before, bench: Bench { ..before.bench, stated_error: after.bench.stated_error } }
 }
 
 // The draft's tree is kept if that loses no sample, so that a small slip changes only the weights.

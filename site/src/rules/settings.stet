@@ -1,6 +1,6 @@
 // The parts of a request that are typed, and how each is read and written.
 import ./numbers
-import ./request { Density, Microliters, Request, Tolerance }
+import ./request { BalanceError, Density, Microliters, Request, Tolerance, error_places }
 import ./strengths
 import ./weights
 
@@ -9,6 +9,7 @@ pub type Setting =
   | stock_weight
   | step
   | minimum
+  | balance_error
   | vial_volume
   | density
   | tolerance
@@ -31,6 +32,7 @@ pub const weight_advice = "Type a weight in grams, such as 0.25."
 // What to say when a setting can't be read.
 pub table advice(setting: Setting) -> Str {
   :stock_strength or :target_strength(_) => strength_advice
+  :balance_error => "Type an error above 0 and up to 1 g, with up to nine decimals, or leave it empty."
   :vial_volume                           => "Type a volume from 0.001 to 5000 mL."
   :density                               => "Type a density from 0.5 to 2, with up to three decimals."
   :tolerance                             => "Type a tolerance from 0.1 to 20 %, with up to two decimals."
@@ -43,12 +45,19 @@ pub fn text_of(wanted: Request, setting: Setting) -> Text {
     :stock_weight => weights.digits(wanted.stock.weight)
     :step => weights.digits(wanted.bench.step)
     :minimum => weights.digits(wanted.bench.minimum, step: wanted.bench.step)
+    :balance_error => wanted.bench.stated_error.map(it => numbers.show_scaled(it, error_places)) else ""
     :vial_volume => numbers.show_scaled(wanted.bench.vial_volume, 3)
     :density => numbers.show_scaled(wanted.bench.density, 3)
     :tolerance => numbers.show_scaled(wanted.tolerance, 2)
     :target_strength(id) => wanted.target(id).map(it => strengths.show(it.strength)) else ""
     :target_amount(id) => wanted.target(id).map(it => weights.digits(it.amount)) else ""
   }
+}
+
+// What an empty field means, if it's allowed.
+pub table when_empty(setting: Setting) -> Str? {
+  :balance_error => "half a step"
+  else => none
 }
 
 // Returns none if the text isn't a value that the setting can have.
@@ -59,6 +68,9 @@ pub fn with_text(take wanted: Request, setting: Setting, text: Str) -> Request? 
     :stock_weight => wanted.stock.weight = try weights.parse(text)
     :step => wanted.bench.step = try weights.parse(text)
     :minimum => wanted.bench.minimum = try weights.parse(text)
+    :balance_error if text.is_blank() => wanted.bench.stated_error = none
+    :balance_error =>
+      wanted.bench.stated_error = try BalanceError.of(try numbers.parse_scaled(number, error_places))
     :vial_volume =>
       wanted.bench.vial_volume = try Microliters.of(try numbers.parse_scaled(number, 3))
     :density => wanted.bench.density = try Density.of(try numbers.parse_scaled(number, 3))

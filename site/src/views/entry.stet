@@ -4,7 +4,8 @@ import page
 import ../rules/numbers
 import ../session { Trial }
 
-pub view Entry(label: Str, in_use: Str, unit: Str, attempt: fn(Str) -> Trial) {
+// A field that may be left empty says what that means in `when_empty`.
+pub view Entry(label: Str, in_use: Str, unit: Str, attempt: fn(Str) -> Trial, when_empty: Str? = none) {
   var typed: Text? = none
   var was_refused = false
   var problem_id = page.uuid()
@@ -49,6 +50,7 @@ pub view Entry(label: Str, in_use: Str, unit: Str, attempt: fn(Str) -> Trial) {
       inputmode={if unit.is_empty() { "text" } else { "decimal" }}
       autocomplete="off"
       autocapitalize="off"
+      placeholder={when_empty}
       value={@typed else in_use}
       on.input={
         @typed = value
@@ -66,7 +68,7 @@ pub view Entry(label: Str, in_use: Str, unit: Str, attempt: fn(Str) -> Trial) {
   </span>
   if @was_refused and not hold_message.running {
     sentence = @problem else "Press Enter to use this."
-    value_in_use = "{in_use} {unit}"
+    value_in_use = if in_use.is_empty() and when_empty is some(meaning) { meaning } else { "{in_use} {unit}" }
     <small id="problem-{@problem_id}" class="problem" role="alert">
       "{sentence} The plan still uses {value_in_use.trim()}."
     </small>

@@ -26,6 +26,7 @@ view Equipment() {
       <LabeledField label="Reliable minimum" setting={:minimum}/>
       <LabeledField label="Vial size" setting={:vial_volume}/>
       <LabeledField label="Density" setting={:density}/>
+      <LabeledField label="Balance error" setting={:balance_error}/>
     </div>
     <p class="hint">
       <span>"A vial holds {weights.show(capacity)}."</span>
@@ -93,6 +94,7 @@ view Field(label: Str, setting: Setting) {
     label={label}
     in_use={settings.text_of(session.sheet.request, setting)}
     unit={settings.unit(setting)}
+    when_empty={settings.when_empty(setting)}
     attempt={text => session.try_setting(setting, text)}
   />
 }

@@ -15,7 +15,7 @@ test "the worksheet lists each vial, and what's left of it" {
 
   // Vial C is 9.95025 ppm × 0.528 / 5.254, which is 0.999949 ppm.
   expect tab.texts(css(".cell-strength"))
-    == ["0.1 %", "9.95 ppm 0.50 % weak", "999.9 ppb 0.01 % weak"]
+    == ["0.1 % ±2.50 %", "9.95 ppm ±3.36 % 0.50 % weak", "999.9 ppb ±3.46 % 0.01 % weak"]
   expect tab.texts(css(".cell-left")) == ["1.940 g", "5.502 g", "5.254 g"]
   expect tab.texts(css(".totals"))
     == ["2 samples from 3 vials, 0.020 g of stock and 12.676 g of solvent"]

@@ -1,0 +1,67 @@
+// How sure each strength is, and the settings that bear on that.
+import test_tabs { css, open_tab }
+import ./steps { enter, problems, question, recipes, uncertainties, weigh }
+
+with test_tabs
+
+const first_figures: List<Text> = [
+  "±2.50 %", "±3.37 %", "±3.47 %", "±4.25 %", "±4.35 %", "±5.13 %", "±5.23 %",
+]
+
+test "the first screen says how sure each strength is" {
+  tab = open_tab("/")
+  expect tab.value("Balance error") == "" and uncertainties(tab) == first_figures
+}
+
+test "the balance error changes the uncertainties, and no weight" {
+  tab = open_tab("/")
+  planned = recipes(tab)
+  enter(tab, "Balance error", "0.002")
+  expect recipes(tab) == planned
+  expect [0, 1, 6].map(it => uncertainties(tab)[it]) == ["±10.00 %", "±13.73 %", "±22.04 %"]
+
+  enter(tab, "Balance error", "0")
+  expect problems(tab).size == 1 and uncertainties(tab)[0] == "±10.00 %"
+  enter(tab, "Balance error", "")
+  expect problems(tab).is_empty() and uncertainties(tab)[0] == "±2.50 %"
+  weigh(tab, ["0.025"])
+  expect uncertainties(tab)[0] == "±2.00 %"
+}
+
+test "an empty balance error follows the step, and a stated one doesn't" {
+  tab = open_tab("/")
+  enter(tab, "Balance step", "0.0001")
+  expect tab.value("Balance error") == "" and uncertainties(tab)[0] == "±0.25 %"
+  enter(tab, "Balance error", "0,00015 g")
+  enter(tab, "Balance step", "0.001")
+  expect tab.value("Balance error") == "0.00015" and uncertainties(tab)[0] == "±0.75 %"
+}
+
+test "the balance error is above 0 and at most 1 g" {
+  tab = open_tab("/")
+  enter(tab, "Balance error", each("0", "-0.001", "1.000001", "g"))
+  expect problems(tab) == [
+    "Type an error above 0 and up to 1 g, with up to nine decimals, or leave it empty. The plan still uses half a step.",
+  ]
+
+  enter(tab, "Balance error", "1")
+  expect problems(tab).is_empty() and uncertainties(tab)[0] == "±5000.00 %"
+}
+
+test "with no limit, the balance error leaves alone a tree that a slip has shaped" {
+  tab = open_tab("/")
+  for _ in 0..4 { tab.click("Remove sample 3") }
+  weigh(tab, ["0.020", "1.980", "0.060", "6.190"])
+  planned = recipes(tab)
+  enter(tab, "Balance error", "0.002")
+  expect recipes(tab) == planned and question(tab) == ""
+}
+
+test "a vial with no solvent is as sure as its stock" {
+  tab = open_tab("/")
+  enter(tab, "Amount of sample 1", "0.2")
+  enter(tab, "Strength of sample 1", "10 %")
+  expect tab.texts(css(".cell-source"))[0] == "stock"
+    and tab.texts(css(".cell-solvent"))[0] == "none"
+  expect uncertainties(tab)[0] == "±0.00 %"
+}

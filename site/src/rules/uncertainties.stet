@@ -1,0 +1,38 @@
+// How far a vial's true strength may be from the one that its weights give, as a share of that.
+// It's an exact fraction, since a float can't tell a figure that's right on 2.50 % from one that's
+// just over.
+import big { Integer }
+import ./request { nanograms_per_microgram }
+import ./sheet { Sheet, Source }
+
+// The true strength is at most `high` ÷ `nominal` times the one that the weights give.
+pub data Uncertainty { high: Integer, nominal: Integer }
+
+pub fn of(made: Sheet, source: Source) -> Uncertainty {
+  :vial(index) = source
+    else return Uncertainty { high: Integer.from_int(1), nominal: Integer.from_int(1) }
+
+  vial = made.vials[index]
+  inherited = of(made, vial.source)
+  if vial.solvent == 0 { return inherited }
+
+  dose = vial.dose * nanograms_per_microgram
+  Uncertainty {
+    high: inherited.high.mul_int(dose + made.request.bench.error()),
+    nominal: inherited.nominal.mul_int(dose),
+  }
+}
+
+// In hundredths of a percent, rounded up.
+fn Uncertainty.hundredths(self) -> Integer {
+  excess = @high.sub(@nominal).mul_int(10_000)
+  excess.div_rounded(@nominal, :ceiling) else panic("a plan has no dose of nothing")
+}
+
+// The percentage, such as "3.37".
+pub fn Uncertainty.digits(self) -> Text {
+  padded = @hundredths().decimal().pad_start(3, fill: '0')
+  "{padded[..padded.size - 2]}.{padded[padded.size - 2..]}"
+}
+
+pub fn Uncertainty.show(self) -> Text { "±{@digits()} %" }

@@ -1,0 +1,42 @@
+import ./fixtures { mg, request_for }
+import ./request { BalanceError }
+import ./sheet { Vial }
+
+// The figure for the last of a chain of vials, each with these milligrams of dose and solvent.
+fn after(recipes: [(Int, Int)], error: BalanceError? = none) -> Text {
+  var made = Sheet { request: request_for([]) }
+  made.request.bench.stated_error = error
+  var source = Source.stock
+  for index, (dose, solvent) in recipes {
+    made.vials.push(Vial { source, purpose: :spare(1), dose: mg(dose), solvent: mg(solvent) })
+    source = :vial(index)
+  }
+
+  of(made, source).digits()
+}
+
+expect after([]) == "0.00"
+
+test "the errors of a chain multiply, and a dose with no solvent adds none" {
+  // 1.025 × 1.005 is 1.030125.
+  expect after([(20, 1980), (100, 900)]) == "3.02"
+  expect after([(20, 1980), (30, 0), (100, 900)]) == "3.02"
+}
+
+test "a figure is rounded up, but not one that's exact" {
+  // 61/60 × 123/122 is just 1.025, though neither is a round number.
+  expect after([(30, 970), (61, 939)]) == "2.50"
+  expect after([(30, 970), (61, 939)], error: 500_001) == "2.51"
+  expect after([(7000, 20)], error: 1) == "0.01"
+}
+
+test "a figure may be of any size" {
+  expect after(List.filled(30, (1, 9)), error: 9_000_000) == "{"9".repeat(30)}00.00"
+}
+
+test "half of the finest step isn't rounded away" {
+  var made = Sheet { request: request_for([]) }
+  made.request.bench.step = 1
+  made.vials.push(Vial { source: :stock, purpose: :spare(1), dose: 10, solvent: 90 })
+  expect of(made, :vial(0)).digits() == "5.00"
+}
