@@ -6,6 +6,7 @@ import ./views/setup { Setup }
 import ./views/toolbar { Toolbar }
 import ./views/tree { Tree }
 import ./views/worksheet { Totals, Worksheet }
+import ./wording
 
 with Printer = BrowserPrinter {}
 
@@ -32,6 +33,7 @@ view Page() {
       <section class="panel">
         <header>
           <h2>"Worksheet"</h2>
+          <p class="hint basis">{wording.basis(session.sheet.request)}</p>
           <p class="hint screen-only">"Once you've recorded a reading, you can correct it here."</p>
         </header>
         <Worksheet made={session.sheet}/>

@@ -11,6 +11,8 @@ const first_figures: List<Text> = [
 test "the first screen says how sure each strength is" {
   tab = open_tab("/")
   expect tab.value("Balance error") == "" and uncertainties(tab) == first_figures
+  expect tab.texts(css(".least-certain"))
+    == ["The least certain is sample 6 (100 ppt), at ±5.23 %."]
 }
 
 test "the balance error changes the uncertainties, and no weight" {

@@ -1,6 +1,6 @@
 import test_tabs { BoundingBox, BrowserTab, css, open_tab }
 import ./printer { Printer }
-import ./steps { enter, recipes, titles, weigh }
+import ./steps { enter, recipes, titles, uncertainties, weigh }
 
 with test_tabs
 
@@ -55,6 +55,10 @@ test "the printed sheet has the tree, the worksheet and the notices, and no cont
   expect tab.texts(css(".cell-vial")) == ["A Intermediate", "B Spare", "C Sample 2", "D Sample 1"]
   expect tab.is_visible("Solvent in vial B") and tab.value("Solvent in vial B") == "6.190"
   expect tab.texts(css(".cell-dose"))[2..] == ["0.547 g", "0.053 g"]
+
+  expect uncertainties(tab) == ["±2.50 %", "±3.36 %", "±3.45 %", "±3.47 %"]
+  expect tab.is_visible("The least certain is sample 1 (10 ppm), at ±3.47 %.")
+  expect tab.is_visible("Each ± is a worst case, for a balance error of 0.0005 g.")
 
   expect tab.texts(css(".miss strong")) == ["Vial B missed sample 1 (10 ppm)."]
   expect tab.texts(css(".shortfall strong")) == ["Left out of the plan: sample 3 (100 ppb)."]

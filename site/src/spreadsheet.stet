@@ -3,6 +3,7 @@ import csv
 import ./rules/names
 import ./rules/sheet { Sheet }
 import ./rules/strengths
+import ./rules/uncertainties
 import ./rules/weights
 import ./wording
 
@@ -17,7 +18,7 @@ pub fn write(made: Sheet, format: Format) -> Text {
   var out = csv.Writer.for_programs(format.separator)
   out.write_row([
     "Vial", "Purpose", "Drawn from", "Dose (g)", "Solvent (g)", "Weighed", "Target (ppm)",
-    "Strength (ppm)", "Left (g)",
+    "Strength (ppm)", "Left (g)", "Uncertainty (%)",
   ])
   for index in 0..made.vials.size {
     // Only the numbers have points in them.
@@ -40,6 +41,7 @@ fn row_for(made: Sheet, index: Size) -> List<Text> {
     made.target_of(index).map(it => in_ppm(it.strength)) else "",
     in_ppm(made.strength(:vial(index))),
     weights.digits(made.left(:vial(index)), step: step),
+    uncertainties.of(made, :vial(index)).digits(),
   ]
 }
 

@@ -1,8 +1,9 @@
 // The sentences that explain the rules' answers.
 import ./rules/misses { Miss }
 import ./rules/names
+import ./rules/numbers
 import ./rules/readings { Effect, Unweighable }
-import ./rules/request { Bench, Request, Target }
+import ./rules/request { Bench, Request, Target, error_places }
 import ./rules/reworking { Conflict }
 import ./rules/sheet { Sheet, is_dose }
 import ./rules/shortfalls { Reason }
@@ -88,4 +89,10 @@ pub fn purpose(made: Sheet, index: Size) -> Text {
   } else {
     kind
   }
+}
+
+// What the uncertainties go by, which a printout has no other way to show.
+pub fn basis(wanted: Request) -> Text {
+  error = numbers.show_scaled(wanted.bench.error(), error_places)
+  "Each ± is a worst case, for a balance error of {error} g."
 }

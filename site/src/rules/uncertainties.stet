@@ -2,7 +2,7 @@
 // It's an exact fraction, since a float can't tell a figure that's right on 2.50 % from one that's
 // just over.
 import big { Integer }
-import ./request { nanograms_per_microgram }
+import ./request { Target, nanograms_per_microgram }
 import ./sheet { Sheet, Source }
 
 // The true strength is at most `high` ÷ `nominal` times the one that the weights give.
@@ -36,3 +36,19 @@ pub fn Uncertainty.digits(self) -> Text {
 }
 
 pub fn Uncertainty.show(self) -> Text { "±{@digits()} %" }
+
+fn Uncertainty.exceeds(self, other: Uncertainty) -> Bool {
+  @high.mul(other.nominal).compare(other.high.mul(@nominal)) > 0
+}
+
+// Of samples that tie, this is the first in the row.
+pub fn least_certain(made: Sheet) -> (Target, Uncertainty)? {
+  var worst: (Target, Uncertainty)? = none
+  for target in made.request.targets {
+    found = of(made, :vial(made.sample_of(target.id) else continue))
+    if worst is some((_, highest)) and not found.exceeds(highest) { continue }
+    worst = (target, found)
+  }
+
+  worst
+}

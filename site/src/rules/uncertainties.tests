@@ -40,3 +40,20 @@ test "half of the finest step isn't rounded away" {
   made.vials.push(Vial { source: :stock, purpose: :spare(1), dose: 10, solvent: 90 })
   expect of(made, :vial(0)).digits() == "5.00"
 }
+
+test "the least certain sample goes by the exact figures, and isn't a spare" {
+  // Both samples show 0.06 %.
+  (dose, id) = each((899, 2), (900, 1), (901, 1))
+  made = Sheet {
+    request: request_for([0.01, 0.01, 0.01]),
+    vials: [
+      Vial { source: :stock, purpose: :spare(3), dose: mg(20), solvent: mg(180) },
+      Vial { source: :stock, purpose: :sample(2), dose: mg(dose), solvent: mg(7000) },
+      Vial { source: :stock, purpose: :sample(1), dose: mg(900), solvent: mg(7000) },
+    ],
+  }
+
+  expect least_certain(made).map(it => it.0.id) == id
+}
+
+expect least_certain(Sheet { request: request_for([0.01]) }) is none

@@ -92,4 +92,9 @@ pub view Totals(made: Sheet) {
     "{bench.show(made.given(:stock))} of stock "
     "and {bench.show(made.vials.sum(it => Int(it.solvent)))} of solvent"
   </p>
+  if uncertainties.least_certain(made) is some((target, uncertainty)) {
+    <p class="hint least-certain">
+      "The least certain is sample {wording.sample_name(made.request, target)}, at {uncertainty.show()}."
+    </p>
+  }
 }
