@@ -67,3 +67,52 @@ test "a vial with no solvent is as sure as its stock" {
     and tab.texts(css(".cell-solvent"))[0] == "none"
   expect uncertainties(tab)[0] == "±0.00 %"
 }
+
+test "the uncertainty limit is above 0 and at most 100 %" {
+  tab = open_tab("/")
+  planned = recipes(tab)
+  for text in ["0", "100.01", "%"] {
+    enter(tab, "Uncertainty limit", text)
+    expect problems(tab) == [
+      "Type a limit above 0 and up to 100 %, with up to nine decimals, or leave it empty. The plan still uses no limit.",
+    ]
+  }
+
+  enter(tab, "Uncertainty limit", "100 %")
+  expect problems(tab).is_empty() and recipes(tab) == planned
+  expect tab.texts(css(".basis"))
+    == ["Each ± is a worst case, for a balance error of 0.0005 g. Your limit is 100 %."]
+  tab.click("Undo")
+  expect tab.value("Uncertainty limit") == ""
+}
+
+test "a vial that a setting takes over the limit is a spare until it fits again" {
+  tab = open_tab("/")
+  weigh(tab, ["0.020", "1.980", "0.059", "5.841"])
+  enter(tab, "Uncertainty limit", "3")
+  expect tab.texts(css(".cell-vial"))[..2] == ["A Intermediate", "B Spare"]
+  expect tab.texts(css(".miss"))[0].starts_with(
+    "Vial B missed sample 1 (10 ppm). Its uncertainty is ±3.37 %, over your limit of 3 %."
+  )
+  expect not tab.is_visible("Accept vial B as it is")
+  expect ["Dose in vial A", "Solvent in vial A", "Dose in vial B", "Solvent in vial B"].map(
+    it => tab.value(it)
+  ) == ["0.020", "1.980", "0.059", "5.841"]
+
+  enter(tab, "Uncertainty limit", "")
+  expect tab.texts(css(".cell-vial"))[1] == "B Sample 1" and tab.count(css(".miss")) == 0
+}
+
+test "a vial that's both weak and over the limit can be accepted only once it's within it" {
+  tab = open_tab("/")
+  weigh(tab, ["0.020", "1.980", "0.060", "6.190"])
+  enter(tab, "Uncertainty limit", "3")
+  expect tab.has_text(
+    css(".miss"),
+    "It's 9.6 ppm, which is 4.00 % weak. Its uncertainty is ±3.36 %, over your limit of 3 %.",
+  )
+  expect not tab.is_visible("Accept vial B as it is")
+  enter(tab, "Balance error", "0.0004")
+  tab.click("Accept vial B as it is")
+  expect tab.texts(css(".cell-vial"))[1] == "B Sample 1"
+}

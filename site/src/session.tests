@@ -53,3 +53,16 @@ test "a saved plan that breaks a rule isn't shown" {
   expect tab.is_visible("The saved plan couldn't be read, so this is the example.")
   expect instruction(tab) == "Weigh 0.020 g of stock into vial A."
 }
+
+test "a plan that was saved before there were uncertainties opens as it was" {
+  tab = open_tab("/")
+  saved_then = `{"request":{"stock":{"strength":0.1,"weight":500000},`
+    + `"bench":{"step":1000,"minimum":20000,"vial_volume":10000,"density":790},"tolerance":100,`
+    + `"targets":[{"id":1,"strength":0.001,"amount":5000000}]},`
+    + `"vials":[{"source":"stock","purpose":{"sample":1},"dose":60000,"solvent":5940000}],"done":1}`
+  tab.store(:unsent, "plan", saved_then)
+  tab.reload()
+  expect recipes(tab) == ["gives 0.060 g of its 0.500 g", "0.060 g of stock + 5.940 g solvent"]
+  expect instruction(tab) == "Weigh 5.940 g of solvent into vial A."
+  expect tab.value("Balance error") == "" and tab.value("Uncertainty limit") == ""
+}

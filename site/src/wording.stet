@@ -5,6 +5,7 @@ import ./rules/numbers
 import ./rules/readings { Effect, Unweighable }
 import ./rules/request { Bench, Request, Target, error_places }
 import ./rules/reworking { Conflict }
+import ./rules/settings
 import ./rules/sheet { Sheet, is_dose }
 import ./rules/shortfalls { Reason }
 import ./rules/strengths
@@ -69,17 +70,33 @@ pub fn shortfall(wanted: Request, reason: Reason) -> Text {
 
 // What went wrong with a vial.
 pub fn fault(made: Sheet, miss: Miss) -> Text {
-  if made.vials[miss.vial].solvent == 0 and miss.as_made is none {
+  strength = made.strength(:vial(miss.vial))
+  is_near = made.request.is_near(strength, miss.target.strength)
+  is_neat = made.vials[miss.vial].solvent == 0
+  off = "It's {strengths.show(strength)}, which is {strengths.show_error(strength, miss.target.strength)}."
+
+  if miss.over_limit is some(uncertainty) {
+    over = "{uncertainty.show()}, over your limit of {limit(made.request)}."
+    if is_near { return "Its uncertainty is {over}" }
+    return if is_neat { "With solvent, its uncertainty would be {over}" } else { "{off} Its uncertainty is {over}" }
+  }
+
+  if is_neat and miss.as_made is none {
+    if not is_near and misses.could_have_been_diluted(made, miss) {
+      return "It was passed over before it got its solvent."
+    }
+
     return "No weight of solvent that fits would bring its dose to both the strength and the amount."
   }
 
-  strength = made.strength(:vial(miss.vial))
-  if made.request.is_near(strength, miss.target.strength) {
+  if is_near {
     return "It has only {made.request.bench.show(made.started().left(:vial(miss.vial)))} left."
   }
 
-  "It's {strengths.show(strength)}, which is {strengths.show_error(strength, miss.target.strength)}."
+  off
 }
+
+fn limit(wanted: Request) -> Text { "{settings.text_of(wanted, :limit)} %" }
 
 // Such as "Sample 2" or "Intermediate".
 pub fn purpose(made: Sheet, index: Size) -> Text {
@@ -94,5 +111,6 @@ pub fn purpose(made: Sheet, index: Size) -> Text {
 // What the uncertainties go by, which a printout has no other way to show.
 pub fn basis(wanted: Request) -> Text {
   error = numbers.show_scaled(wanted.bench.error(), error_places)
-  "Each ± is a worst case, for a balance error of {error} g."
+  sentence = "Each ± is a worst case, for a balance error of {error} g."
+  if wanted.limit is none { sentence } else { "{sentence} Your limit is {limit(wanted)}." }
 }

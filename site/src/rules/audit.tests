@@ -1,5 +1,5 @@
 // A plain model of the bench, which shares no arithmetic with the planner.
-import ./sheet { Sheet }
+import ./sheet { Sheet, Source }
 
 data Jar { weight: Int, odorant: F64 }
 
@@ -33,5 +33,22 @@ pub fn carry_out(made: Sheet) {
     expect jars[index + 1].weight >= target.amount
     allowed = target.strength * (F64(made.request.tolerance) / 10_000.0 + 1e-9)
     expect (shares[index] - target.strength).abs() <= allowed
+    if made.request.limit is some(limit) {
+      expect uncertainty_of(made, index) <= F64(limit) / 1e11 + 1e-13
+    }
   }
+}
+
+// This is a share, worked out as the ticket words it.
+pub fn uncertainty_of(made: Sheet, index: Size) -> F64 {
+  bench = made.request.bench
+  error = bench.stated_error.map(it => F64(it) / 1000.0) else (F64(bench.step) / 2.0)
+  var product = 1.0, at = Source.vial(index)
+  while at is :vial(above) {
+    vial = made.vials[above]
+    if vial.solvent > 0 { product *= 1.0 + error / F64(vial.dose) }
+    at = vial.source
+  }
+
+  product - 1.0
 }

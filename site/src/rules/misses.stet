@@ -1,12 +1,15 @@
 // Vials that were meant as samples, and didn't come out as asked.
 import ./plan
 import ./request { Target }
-import ./sheet { Sheet }
+import ./sheet { Sheet, Vial, solvent_position }
+import ./sizing
 import ./strengths { Strength }
+import ./uncertainties { Uncertainty }
 import ./weights { SomeWeight }
 
 // `as_made` is the target changed to fit the vial, in case she'd rather keep it than start again.
-pub data Miss { key vial: Size, target: Target, as_made: Target? }
+// `over_limit` is its uncertainty as that sample, if that's too much.
+pub data Miss { key vial: Size, target: Target, as_made: Target?, over_limit: Uncertainty? }
 
 // A miss stops mattering once its target has gone, or another vial has been begun for it.
 pub fn find(made: Sheet) -> List<Miss> {
@@ -16,8 +19,34 @@ pub fn find(made: Sheet) -> List<Miss> {
 
     // One that would now do is still a spare if other samples need what's in it.
     if plan.suits(facts, vial, target) { return none }
-    Miss { vial, target, as_made: as_made(facts, vial, target) }
+    over_limit = excess(facts, vial, target)
+    Miss {
+      vial,
+      target,
+      as_made: if over_limit is none { as_made(facts, vial, target) } else { none },
+      over_limit,
+    }
   })
+}
+
+// A dose that's too light is left neat, so what counts is how it would be with its solvent.
+fn excess(facts: Sheet, vial: Size, target: Target) -> Uncertainty? {
+  limit = try facts.request.limit
+  found = if facts.request.is_near(facts.strength(:vial(vial)), target.strength) {
+    uncertainties.of(facts, :vial(vial))
+  } else {
+    uncertainties.once_diluted(facts, vial)
+  }
+
+  if found.is_within(limit) { none } else { found }
+}
+
+// Whether some weight of solvent would now make a sample of a dose that was passed over.
+pub fn could_have_been_diluted(made: Sheet, miss: Miss) -> Bool {
+  retried = Vial { ..made.vials[miss.vial], purpose: :sample(miss.target.id) }
+  earlier = made.vials[..miss.vial].map(it => Vial { ..it, purpose: :spare(miss.target.id) })
+  stem = Sheet { ..made, vials: earlier + [retried], done: solvent_position(miss.vial) }
+  sizing.size(stem, false) is not none
 }
 
 fn as_made(facts: Sheet, vial: Size, target: Target) -> Target? {

@@ -2,6 +2,7 @@ import ./afternoons { with_targets }
 import ./fixtures { mg, request_for }
 import ./plan { Plan }
 import ./readings
+import ./request { Request }
 import ./reworking
 
 fn weighed(wanted: [Strength], milligrams: [Int]) -> Plan {
@@ -54,4 +55,15 @@ test "any vial that she accepts becomes the sample, and spoils no other" (seed: 
       }
     }
   }
+}
+
+test "a neat vial that's within the limit is the sample again, though solvent would take it over" {
+  // The dose is 0.8 % too strong, which 20 mg of solvent would mend, at ±0.03 %.
+  made = Sheet {
+    request: Request { ..request_for([0.0992], amount: mg(1000)), limit: 5_000_000 },
+    vials: [Vial { source: :stock, purpose: :spare(1), dose: mg(2000) }],
+    done: 1,
+  }
+
+  expect reworking.rework(made).sheet.vials == [Vial { ..made.vials[0], purpose: :sample(1) }]
 }

@@ -2,6 +2,7 @@
 // mistake in the search for a plan can't reach the bench.
 import ./request { Target }
 import ./sheet { Sheet, Source, dose_position, solvent_position }
+import ./uncertainties
 
 pub type Plan { pub readonly sheet: Sheet }
   claim keeps_rules(@sheet)
@@ -54,4 +55,5 @@ fn serves_purpose(draft: Sheet, index: Size) -> Bool {
 pub fn suits(draft: Sheet, index: Size, target: Target) -> Bool {
   draft.left(:vial(index)) >= target.amount
     and draft.request.is_near(draft.strength(:vial(index)), target.strength)
+    and uncertainties.meets_limit(draft, index)
 }

@@ -32,6 +32,20 @@ test "a sheet that's just past a limit is refused" {
   expect not is_approved_after(it => it.vials[0].solvent += 1)
 }
 
+test "a sample may be right on the uncertainty limit, and a spare may be over it" {
+  // The second vial's uncertainty is 1.001 × 1.0251 - 1, or 2.61251 %.
+  (limit, purpose, is_approved) = each(
+    (2_612_510_000, Purpose.sample(2), true),
+    (2_612_509_999, Purpose.sample(2), false),
+    (2_612_509_999, Purpose.spare(2), true),
+  )
+  expect is_approved == is_approved_after(it => {
+    it.request.bench.stated_error = 502_000
+    it.request.limit = limit
+    it.vials[1].purpose = purpose
+  })
+}
+
 test "a sheet that makes no sense is refused" {
   expect not is_approved_after(it => it.vials[1].source = :vial(1))
   expect not is_approved_after(it => it.vials[1].source = :vial(7))

@@ -14,6 +14,11 @@ pub type BalanceError = Int where 1 <= it <= 1_000_000_000
 pub const error_places = 9
 pub const nanograms_per_microgram = 1000
 
+// This is in billionths of a percent.
+pub type Limit = Int where 1 <= it <= 100_000_000_000
+pub const limit_places = 9
+pub const hundred_percent = 100_000_000_000
+
 pub data Stock { strength: Strength, weight: SomeWeight }
 
 pub data Bench {
@@ -28,7 +33,14 @@ pub data Bench {
 // A sample to make. `amount` is what has to be left of it once it has supplied weaker ones.
 pub data Target { key id: Int, strength: Strength, amount: SomeWeight }
 
-pub data Request { stock: Stock, bench: Bench, tolerance: Tolerance, targets: List<Target> }
+pub data Request {
+  stock: Stock,
+  bench: Bench,
+  tolerance: Tolerance,
+  targets: List<Target>,
+  // The most that a sample's uncertainty may be.
+  limit: Limit? = none,
+}
 
 // The weight that fills a vial.
 pub fn Bench.capacity(self) -> SomeWeight { @vial_volume * @density }

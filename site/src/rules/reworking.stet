@@ -58,10 +58,14 @@ pub fn change_request(current: Plan, wanted: Request) -> Plan {
   fresh
 }
 
-// The balance's error has no bearing on the weights.
+// With no limit, the balance's error has no bearing on the weights.
 fn changes_only_figures(before: Request, after: Request) -> Bool {
-  after != before
-    and after == Request { ..before, bench: Bench { ..before.bench, stated_error: after.bench.stated_error } }
+  before.limit is none
+    and after != before
+    and after == Request {
+      ..before,
+      bench: Bench { ..before.bench, stated_error: after.bench.stated_error },
+    }
 }
 
 // The draft's tree is kept if that loses no sample, so that a small slip changes only the weights.

@@ -15,6 +15,16 @@ pub fn size(take draft: Sheet, has_surplus: Bool) -> Plan? {
   claim if result is some(sized) { has_same_facts(old draft, sized.sheet) }
   claim if result is some(sized) { extends_tree(old draft, sized.sheet) }
 
+  if draft.request.limit is none { return plan.approve(try fill(draft, has_surplus)) }
+
+  // A neat sample may be within the limit only for as long as it's given no solvent.
+  plan.approve(try fill(draft, has_surplus)) else plan.approve(draft)
+}
+
+fn fill(take draft: Sheet, has_surplus: Bool) -> Sheet? {
+  claim if result is some(filled) { has_same_facts(old draft, filled) }
+  claim if result is some(filled) { extends_tree(old draft, filled) }
+
   // A vial's dose depends on its source's true strength, and the source's weight depends on that
   // dose. So the needs are raised until they cover the doses. They never fall, so this ends.
   var needs = draft.vials.map(vial => amount_to_keep(draft, vial.purpose))
@@ -23,7 +33,7 @@ pub fn size(take draft: Sheet, has_surplus: Bool) -> Plan? {
       if not size_vial(edit draft, index, needs[index], has_surplus) { return none }
     }
 
-    if not raise_needs(draft, edit needs) { return plan.approve(draft) }
+    if not raise_needs(draft, edit needs) { return draft }
   }
 }
 

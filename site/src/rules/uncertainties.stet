@@ -2,7 +2,7 @@
 // It's an exact fraction, since a float can't tell a figure that's right on 2.50 % from one that's
 // just over.
 import big { Integer }
-import ./request { Target, nanograms_per_microgram }
+import ./request { Limit, Target, hundred_percent, nanograms_per_microgram }
 import ./sheet { Sheet, Source }
 
 // The true strength is at most `high` ÷ `nominal` times the one that the weights give.
@@ -13,14 +13,27 @@ pub fn of(made: Sheet, source: Source) -> Uncertainty {
     else return Uncertainty { high: Integer.from_int(1), nominal: Integer.from_int(1) }
 
   vial = made.vials[index]
-  inherited = of(made, vial.source)
-  if vial.solvent == 0 { return inherited }
+  if vial.solvent == 0 { of(made, vial.source) } else { once_diluted(made, index) }
+}
 
+// What a vial's uncertainty is with solvent in it, whether or not it has any.
+pub fn once_diluted(made: Sheet, index: Size) -> Uncertainty {
+  vial = made.vials[index]
+  inherited = of(made, vial.source)
   dose = vial.dose * nanograms_per_microgram
   Uncertainty {
     high: inherited.high.mul_int(dose + made.request.bench.error()),
     nominal: inherited.nominal.mul_int(dose),
   }
+}
+
+pub fn Uncertainty.is_within(self, limit: Limit) -> Bool {
+  @high.mul_int(hundred_percent).compare(@nominal.mul_int(hundred_percent + limit)) <= 0
+}
+
+pub fn meets_limit(made: Sheet, index: Size) -> Bool {
+  limit = made.request.limit else return true
+  of(made, :vial(index)).is_within(limit)
 }
 
 // In hundredths of a percent, rounded up.
