@@ -116,3 +116,32 @@ test "a vial that's both weak and over the limit can be accepted only once it's 
   tab.click("Accept vial B as it is")
   expect tab.texts(css(".cell-vial"))[1] == "B Sample 1"
 }
+
+test "a dose that's too light is left neat, and gets its solvent if it fits before she goes on" {
+  goes_on = each(false, true)
+  tab = open_tab("/")
+  for _ in 0..4 { tab.click("Remove sample 3") }
+  enter(tab, "Uncertainty limit", "3.4")
+  weigh(tab, ["0.020", "1.980", "0.056"])
+  expect tab.has_text(
+    css(".miss"),
+    "With solvent, its uncertainty would be ±3.42 %, over your limit of 3.4 %.",
+  )
+  expect tab.texts(css(".cell-solvent"))[1] == "none"
+    and not tab.is_visible("Accept vial B as it is")
+
+  if goes_on { tab.click("Exactly as planned") }
+  enter(tab, "Uncertainty limit", "")
+  expect tab.texts(css(".cell-vial"))[1] == if goes_on { "B Spare" } else { "B Sample 1" }
+}
+
+test "both settings outlast a reload, with the reading and every uncertainty" {
+  tab = open_tab("/")
+  enter(tab, "Balance error", "0.001")
+  enter(tab, "Uncertainty limit", "4")
+  tab.click("Exactly as planned")
+  (reading, figures) = (tab.value("Dose in vial A"), uncertainties(tab))
+  tab.reload()
+  expect tab.value("Balance error") == "0.001" and tab.value("Uncertainty limit") == "4"
+  expect tab.value("Dose in vial A") == reading and uncertainties(tab) == figures
+}

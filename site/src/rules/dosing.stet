@@ -1,7 +1,7 @@
 // Works out the two weighings of one vial.
 import ./request { Bench }
 import ./strengths
-import ./weights { Weight, max_weight, round_down, round_up }
+import ./weights { Weight, round_down, round_up, to_weight }
 
 // On a coarse balance the first dose may round to the wrong strength, so its neighbors are tried.
 const neighbors_to_try = 100
@@ -13,6 +13,10 @@ pub data Order {
   slack: F64,
   // The least weight of it that will do.
   need: Int,
+  // The lightest dose that's sure enough.
+  least_dose: Int = 0,
+  // How much too light the dose may be weighed, and still make the mixture.
+  slip: Int = 0,
 }
 
 // The solvent that brings a dose nearest to the order's strength, if that's near enough.
@@ -36,10 +40,11 @@ pub fn solvent_for(bench: Bench, order: Order, dose: Weight) -> Weight? {
 // A dose and its solvent that fill the order, with about `surplus` to spare if there's room.
 pub fn recipe_for(bench: Bench, order: Order, surplus: Int) -> (Weight, Weight)? {
   // No dose outside these bounds is near enough in strength at a weight that will do.
-  lowest = max(bench.lightest(), to_weight(F64(order.need) / order.ratio * (1.0 - order.slack)))
+  for_need = to_weight(F64(order.need) / order.ratio * (1.0 - order.slack))
+  lowest = max(max(bench.lightest(), order.least_dose), for_need)
   highest = to_weight(F64(bench.capacity()) / order.ratio * (1.0 + order.slack))
 
-  first = preferred_dose(bench, order, surplus)
+  first = max(preferred_dose(bench, order, surplus), order.least_dose)
   for direction in [1, -1] {
     for distance in 0..=neighbors_to_try {
       dose = first + direction * distance * bench.step
@@ -47,11 +52,18 @@ pub fn recipe_for(bench: Bench, order: Order, surplus: Int) -> (Weight, Weight)?
         if distance == 0 { continue } else { break }
       }
 
-      if solvent_for(bench, order, dose) is some(solvent) { return (dose, solvent) }
+      solvent = solvent_for(bench, order, dose) else continue
+      if forgives_slip(bench, order, dose) { return (dose, solvent) }
     }
   }
 
-  none
+  if order.slip > 0 { recipe_for(bench, Order { ..order, slip: 0 }, surplus) } else { none }
+}
+
+// A reading under the minimum spoils nothing, since she's told to add a little more.
+fn forgives_slip(bench: Bench, order: Order, dose: Weight) -> Bool {
+  light = dose - order.slip
+  order.slip == 0 or light < bench.minimum or solvent_for(bench, order, light) is not none
 }
 
 // The lightest dose that makes enough, and whose solvent is heavy enough to weigh too.
@@ -67,5 +79,3 @@ fn preferred_dose(bench: Bench, order: Order, surplus: Int) -> Int {
   brimful = round_down(to_weight(F64(bench.capacity()) / max(order.ratio, 1.0) + 0.5), bench.step)
   max(bench.lightest(), min(round_up(max(for_amount, for_solvent), bench.step), brimful))
 }
-
-fn to_weight(micrograms: F64) -> Weight { micrograms.to_int_clamped(low: 0, high: max_weight) }

@@ -40,3 +40,14 @@ test "the solvent makes up for a slip in the dose, while it can" {
   expect solvent_for(bench, order(10.0), mg(807)) == mg(7193)
   expect solvent_for(bench, order(10.0), mg(809)) is none
 }
+
+test "a dose is no lighter than it's told to be" {
+  expect recipe_for(bench, Order { ..order(10.0), least_dose: mg(700) }, 0) == (mg(700), mg(6300))
+  expect recipe_for(bench, Order { ..order(10.0), least_dose: mg(809) }, 0) is none
+}
+
+test "a dose that may slip is heavy enough to make the amount anyway, if there's room" {
+  expect recipe_for(bench, Order { ..order(200.0), slip: mg(1) }, 0) == (mg(26), mg(5174))
+  brimful = order(200.0, need: mg(8000))
+  expect recipe_for(bench, Order { ..brimful, slip: mg(1) }, 0) == (mg(40), mg(7960))
+}

@@ -1,4 +1,5 @@
 // Fills in the weights of a sheet whose tree is already chosen.
+import ./budget
 import ./dosing { Order }
 import ./plan { Plan }
 import ./sheet { Purpose, Sheet, dose_position, extends_tree, has_same_facts }
@@ -10,18 +11,41 @@ const intermediate_slack = 0.1
 // A sample's surplus is a twentieth, so that a dose which is a little light still makes enough.
 const sample_surplus_divisor = 20
 
+data Terms {
+  has_surplus: Bool,
+  // How much too light each dose may be weighed, where there's room to allow for that.
+  slip: Int = 0,
+  // A sample whose source is near enough gets no solvent, which adds no uncertainty.
+  prefers_neat: Bool = false,
+  // There's one for each vial, or else none.
+  least_doses: List<Int> = [],
+}
+
 // Returns none if it finds no weights that keep the rules. Readings are left as they are.
 pub fn size(take draft: Sheet, has_surplus: Bool) -> Plan? {
   claim if result is some(sized) { has_same_facts(old draft, sized.sheet) }
   claim if result is some(sized) { extends_tree(old draft, sized.sheet) }
 
-  if draft.request.limit is none { return plan.approve(try fill(draft, has_surplus)) }
+  terms = Terms { has_surplus }
+  if draft.request.limit is none { return plan.approve(try fill(draft, terms)) }
 
-  // A neat sample may be within the limit only for as long as it's given no solvent.
-  plan.approve(try fill(draft, has_surplus)) else plan.approve(draft)
+  with_slack = size_for_limit(draft, Terms { ..terms, slip: draft.request.bench.step })
+  if with_slack is not none or has_surplus { return with_slack }
+  size_for_limit(draft, Terms { ..terms, prefers_neat: true })
 }
 
-fn fill(take draft: Sheet, has_surplus: Bool) -> Sheet? {
+// The weights that would do with no limit show how much room and stock is left for heavier doses.
+fn size_for_limit(take draft: Sheet, terms: Terms) -> Plan? {
+  claim if result is some(sized) { has_same_facts(old draft, sized.sheet) }
+  claim if result is some(sized) { extends_tree(old draft, sized.sheet) }
+
+  light = try fill(draft, terms)
+  least_doses = budget.doses_for_limit(light, terms.slip)
+  if least_doses == light.vials.map(it => Int(it.dose)) { return plan.approve(light) }
+  plan.approve(try fill(light, Terms { ..terms, least_doses }))
+}
+
+fn fill(take draft: Sheet, terms: Terms) -> Sheet? {
   claim if result is some(filled) { has_same_facts(old draft, filled) }
   claim if result is some(filled) { extends_tree(old draft, filled) }
 
@@ -30,7 +54,7 @@ fn fill(take draft: Sheet, has_surplus: Bool) -> Sheet? {
   var needs = draft.vials.map(vial => amount_to_keep(draft, vial.purpose))
   loop {
     for index in draft.done / 2..draft.vials.size {
-      if not size_vial(edit draft, index, needs[index], has_surplus) { return none }
+      if not size_vial(edit draft, index, needs[index], terms) { return none }
     }
 
     if not raise_needs(draft, edit needs) { return draft }
@@ -60,18 +84,18 @@ fn raise_needs(draft: Sheet, edit needs: List<Int>) -> Bool {
   has_risen
 }
 
-fn size_vial(edit draft: Sheet, index: Size, need: Int, has_surplus: Bool) -> Bool {
+fn size_vial(edit draft: Sheet, index: Size, need: Int, terms: Terms) -> Bool {
   require index >= draft.done / 2
   claim has_same_facts(old draft, draft) and extends_tree(old draft, draft)
 
   if dose_position(index) < draft.done {
-    draft.vials[index].solvent = solvent_after_reading(draft, index, need) else return false
+    draft.vials[index].solvent = solvent_after_reading(draft, index, need, terms) else return false
     return true
   }
 
   bench = draft.request.bench
-  order = order_for(draft, index, need) else return false
-  surplus = if has_surplus { surplus_for(draft, index, need) } else { 0 }
+  order = order_for(draft, index, need, terms) else return false
+  surplus = if terms.has_surplus { surplus_for(draft, index, need) } else { 0 }
   (dose, solvent) = dosing.recipe_for(bench, order, surplus) else return false
   draft.vials[index].dose = dose
   draft.vials[index].solvent = solvent
@@ -80,16 +104,16 @@ fn size_vial(edit draft: Sheet, index: Size, need: Int, has_surplus: Bool) -> Bo
 
 // The dose is already in the vial. A spare is left as it is, and an intermediate will do at any
 // strength.
-fn solvent_after_reading(draft: Sheet, index: Size, need: Int) -> Weight? {
+fn solvent_after_reading(draft: Sheet, index: Size, need: Int, terms: Terms) -> Weight? {
   vial = draft.vials[index]
   if vial.purpose is :spare(_) { return 0 }
 
-  var order = try order_for(draft, index, need)
+  var order = try order_for(draft, index, need, terms)
   if vial.purpose is :intermediate(_) { order.slack = F64.infinity() }
   dosing.solvent_for(draft.request.bench, order, vial.dose)
 }
 
-fn order_for(draft: Sheet, index: Size, need: Int) -> Order? {
+fn order_for(draft: Sheet, index: Size, need: Int, terms: Terms) -> Order? {
   vial = draft.vials[index]
   (aim, slack) = match vial.purpose {
     :sample(id) => (F64((try draft.request.target(id)).strength), draft.request.slack())
@@ -97,7 +121,15 @@ fn order_for(draft: Sheet, index: Size, need: Int) -> Order? {
     :spare(_) => return none
   }
 
-  Order { ratio: draft.strength(vial.source) / aim, slack, need }
+  from = draft.strength(vial.source)
+  is_neat = terms.prefers_neat and vial.purpose is :sample(_) and draft.request.is_near(from, aim)
+  Order {
+    ratio: if is_neat { 1.0 } else { from / aim },
+    slack,
+    need,
+    least_dose: terms.least_doses.get(index) else 0,
+    slip: terms.slip,
+  }
 }
 
 // An intermediate is doubled, since a pipette can't drain a vial. No surplus takes more than half

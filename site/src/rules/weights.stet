@@ -23,6 +23,8 @@ pub fn round_up(weight: Int, step: SomeWeight) -> Int {
   round_down(weight + step - 1, step)
 }
 
+pub fn to_weight(micrograms: F64) -> Weight { micrograms.to_int_clamped(low: 0, high: max_weight) }
+
 // Reads a number of grams, with or without its unit.
 pub fn parse(text: Str) -> SomeWeight? {
   trimmed = text.trim()
