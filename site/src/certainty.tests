@@ -1,6 +1,7 @@
 // How sure each strength is, and the settings that bear on that.
-import test_tabs { css, open_tab }
-import ./steps { enter, problems, question, recipes, uncertainties, weigh }
+import test_tabs { BrowserTab, css, open_tab }
+import ./rules/weights
+import ./steps { can_record, enter, instruction, problems, question, recipes, uncertainties, weigh }
 
 with test_tabs
 
@@ -86,11 +87,44 @@ test "the uncertainty limit is above 0 and at most 100 %" {
   expect tab.value("Uncertainty limit") == ""
 }
 
+fn count_of(tab: BrowserTab, purpose: Str) -> Int {
+  tab.texts(css(".cell-vial")).count(it => it.contains(purpose))
+}
+
+fn has_six_within(tab: BrowserTab, percent: F64) -> Bool {
+  purposes = tab.texts(css(".cell-vial"))
+  var count = 0
+  for index, shown in uncertainties(tab) {
+    figure = shown.replace("±", "").replace(" %", "").to_float() else panic("it's a number")
+    if purposes[index].contains("Sample") and figure <= percent { count += 1 }
+  }
+
+  count == 6
+}
+
+test "with a limit, every dose may be weighed a step light" {
+  tab = open_tab("/")
+  enter(tab, "Uncertainty limit", "2")
+  expect has_six_within(tab, 2.0) and uncertainties(tab).size <= 9
+
+  while can_record(tab) {
+    asked = weights.parse(tab.texts(css(".digits"))[0]) else panic("it's a weight")
+    slip = if instruction(tab).contains("solvent") { 0 } else { weights.milligram }
+    weigh(tab, [weights.digits(asked - slip)])
+    expect problems(tab).is_empty()
+  }
+
+  expect has_six_within(tab, 2.0) and count_of(tab, "Spare") == 0
+}
+
 test "a vial that a setting takes over the limit is a spare until it fits again" {
   tab = open_tab("/")
   weigh(tab, ["0.020", "1.980", "0.059", "5.841"])
   enter(tab, "Uncertainty limit", "3")
+  expect question(tab) == "Had you already poured 0.525 g of vial B into vial C?"
+  tab.click("I hadn't poured it")
   expect tab.texts(css(".cell-vial"))[..2] == ["A Intermediate", "B Spare"]
+  expect has_six_within(tab, 3.0)
   expect tab.texts(css(".miss"))[0].starts_with(
     "Vial B missed sample 1 (10 ppm). Its uncertainty is ±3.37 %, over your limit of 3 %."
   )

@@ -78,7 +78,11 @@ pub fn fault(made: Sheet, miss: Miss) -> Text {
   if miss.over_limit is some(uncertainty) {
     over = "{uncertainty.show()}, over your limit of {limit(made.request)}."
     if is_near { return "Its uncertainty is {over}" }
-    return if is_neat { "With solvent, its uncertainty would be {over}" } else { "{off} Its uncertainty is {over}" }
+    return if is_neat {
+      "With solvent, its uncertainty would be {over}"
+    } else {
+      "{off} Its uncertainty is {over}"
+    }
   }
 
   if is_neat and miss.as_made is none {

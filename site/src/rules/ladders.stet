@@ -10,14 +10,22 @@ const spare_rungs = 1
 pub data Reach { into_intermediate: F64, into_sample: F64 }
 
 // The ladders that are worth trying, shortest first, and of those the roundest first.
-pub fn between(from: F64, to: F64, reach: Reach) -> List<List<F64>> {
+pub fn between(
+  from: F64,
+  to: F64,
+  reach: Reach,
+  is_sure_enough: fn([F64]) -> Bool,
+) -> List<List<F64>> {
   var found = List<List<F64>>()
   for count in 0..=max_rungs {
     if found.first() is some(shortest) and count > shortest.size + spare_rungs { break }
 
     even = List.filled_by(count, rung => from * (to / from).pow(F64(rung + 1) / F64(count + 1)))
+    if not is_sure_enough(even) { continue }
     for ladder in roundings(even) {
-      if is_within(reach, from, ladder, to) and not found.has(ladder) { found.push(ladder) }
+      if is_within(reach, from, ladder, to) and is_sure_enough(ladder) and not found.has(ladder) {
+        found.push(ladder)
+      }
     }
   }
 

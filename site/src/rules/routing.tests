@@ -68,3 +68,30 @@ test "every sample is made if there's stock and room to spare" (likely: fixtures
   wanted.targets.retain(target => target.strength <= wanted.stock.strength / 2.0)
   expect planned(wanted).missing() == []
 }
+
+fn within(hundredths: Int, wanted: Request) -> Sheet {
+  planned(Request { ..wanted, limit: hundredths * 10_000_000 })
+}
+
+test "a tighter limit takes more intermediates" {
+  // Two transfers cost at least 1.25 %, three 0.40 %, and four 0.25 %.
+  expect [300, 100, 50].map(it => within(it, request_for([1e-5])).vials.size) == [2, 3, 4]
+}
+
+test "a strong sample leaves enough of the limit to supply the weak ones" {
+  // Alone, the first would use nearly all of the limit, in two transfers.
+  expect within(200, request_for([1e-5])).vials.size == 2
+  made = within(200, request_for([1e-5, 1e-6, 1e-7, 1e-8, 1e-9, 1e-10]))
+  expect made.missing() == [] and made.vials.size == 8
+}
+
+test "a sample that's beyond the limit doesn't hold up the others" {
+  expect within(30, request_for([1e-5, 1e-6, 1e-17])).missing().map(it => it.id) == [3]
+}
+
+test "a dose that the stock keeps light is made up for by gentler steps" {
+  // The first dose alone costs 1.67 %.
+  var wanted = request_for([1e-5])
+  wanted.stock.weight = mg(30)
+  expect within(200, wanted).missing() == []
+}

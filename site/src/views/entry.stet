@@ -5,7 +5,13 @@ import ../rules/numbers
 import ../session { Trial }
 
 // A field that may be left empty says what that means in `when_empty`.
-pub view Entry(label: Str, in_use: Str, unit: Str, attempt: fn(Str) -> Trial, when_empty: Str? = none) {
+pub view Entry(
+  label: Str,
+  in_use: Str,
+  unit: Str,
+  attempt: fn(Str) -> Trial,
+  when_empty: Str? = none,
+) {
   var typed: Text? = none
   var was_refused = false
   var problem_id = page.uuid()
@@ -68,7 +74,11 @@ pub view Entry(label: Str, in_use: Str, unit: Str, attempt: fn(Str) -> Trial, wh
   </span>
   if @was_refused and not hold_message.running {
     sentence = @problem else "Press Enter to use this."
-    value_in_use = if in_use.is_empty() and when_empty is some(meaning) { meaning } else { "{in_use} {unit}" }
+    value_in_use = if in_use.is_empty() and when_empty is some(meaning) {
+      meaning
+    } else {
+      "{in_use} {unit}"
+    }
     <small id="problem-{@problem_id}" class="problem" role="alert">
       "{sentence} The plan still uses {value_in_use.trim()}."
     </small>
