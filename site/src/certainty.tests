@@ -179,3 +179,38 @@ test "both settings outlast a reload, with the reading and every uncertainty" {
   expect tab.value("Balance error") == "0.001" and tab.value("Uncertainty limit") == "4"
   expect tab.value("Dose in vial A") == reading and uncertainties(tab) == figures
 }
+
+test "a limit that no stock could meet is given as the reason, and clearing it undoes all" {
+  tab = open_tab("/")
+  planned = recipes(tab)
+  enter(tab, "Uncertainty limit", "1")
+  expect has_six_within(tab, 1.0)
+
+  enter(tab, "Uncertainty limit", "0.1")
+  expect tab.texts(css(".shortfall")) == [
+    "Left out of the plan: samples 1 (10 ppm), 2 (1 ppm), 3 (100 ppb), 4 (10 ppb), 5 (1 ppb), 6 (100 ppt). No way was found to keep within your uncertainty limit of 0.1 %. Try a higher limit, larger vials or a finer balance.",
+  ]
+  expect tab.count(css(".least-certain")) == 0
+
+  enter(tab, "Uncertainty limit", "")
+  expect recipes(tab) == planned and uncertainties(tab) == first_figures
+}
+
+test "a sample may be right on the limit, and past that she's told how much stock would do" {
+  tab = open_tab("/")
+  for _ in 0..5 { tab.click("Remove sample 2") }
+  enter(tab, "Amount of sample 1", "1")
+  enter(tab, "Strength of sample 1", "0.1 %")
+  enter(tab, "Stock on hand", "0.02")
+  enter(tab, "Uncertainty limit", "2.5")
+  expect recipes(tab)[1..] == ["0.020 g of stock + 1.980 g solvent"]
+  expect uncertainties(tab) == ["±2.50 %"]
+
+  enter(tab, "Uncertainty limit", "2.49")
+  expect tab.texts(css(".shortfall")) == [
+    "Left out of the plan: sample 1 (0.1 %). There's too little stock. You have 0.020 g, and 0.022 g would do.",
+  ]
+
+  enter(tab, "Stock on hand", "0.022")
+  expect tab.count(css(".shortfall")) == 0 and uncertainties(tab) == ["±2.28 %"]
+}

@@ -63,6 +63,7 @@ pub fn shortfall(wanted: Request, reason: Reason) -> Text {
     :too_strong => "A dilution can't be stronger than its stock, which is {strengths.show(wanted.stock.strength)}."
     :too_large => "A vial takes only {bench.show(weights.round_down(bench.capacity(), bench.step))}. Ask for less, or use larger vials."
     :short_of_stock(needed) => "There's too little stock. You have {bench.show(wanted.stock.weight)}, and {bench.show(needed)} would do."
+    :too_uncertain => "No way was found to keep within your uncertainty limit of {limit(wanted)}. Try a higher limit, larger vials or a finer balance."
     :out_of_reach =>
       "No way was found with this balance and these vials. Try larger vials or a wider tolerance."
   }

@@ -3,7 +3,7 @@ import random { Rng }
 import ./fixtures { LikelyRequest, mg }
 import ./plan { Plan }
 import ./readings
-import ./request { Request, Target }
+import ./request { BalanceError, Limit, Request, Target }
 import ./reworking
 import ./rows
 
@@ -42,16 +42,33 @@ pub fn with_targets(current: Plan, targets: [Target]) -> Plan {
   reworking.change_request(current, Request { ..current.sheet.request, targets })
 }
 
+pub fn with_limit(current: Plan, limit: Limit?) -> Plan {
+  reworking.change_request(current, Request { ..current.sheet.request, limit })
+}
+
+pub fn with_error(current: Plan, error: BalanceError?) -> Plan {
+  var wanted = copy current.sheet.request
+  wanted.bench.stated_error = error
+  reworking.change_request(current, wanted)
+}
+
 // Every plan that she sees in a few afternoons with short rows. This draws evenly from a seed,
 // since generated values lean toward the simple, and seldom give an awkward strength or a tight
-// fit.
-pub fn plans(seed: u32) -> List<Plan> {
+// fit. If she `has_limit`, she changes that or the balance's error now and then.
+pub fn plans(seed: u32, has_limit: Bool) -> List<Plan> {
   var rng = random.new(seed), seen = List<Plan>()
   for _ in 0..4 {
-    seen.push(reworking.start(any_request(edit rng)))
+    var wanted = any_request(edit rng)
+    if has_limit { wanted.limit = any_limit(edit rng) }
+    seen.push(reworking.start(wanted))
     for _ in 0..12 {
       current = seen[seen.size - 1]
-      next = play(current, any_move(edit rng)) catch _ { continue }
+      next = if has_limit and rng.below(6) == 0 {
+        with_any_demand(current, edit rng)
+      } else {
+        play(current, any_move(edit rng)) catch _ { continue }
+      }
+
       if next != current { seen.push(next) }
     }
   }
@@ -60,13 +77,13 @@ pub fn plans(seed: u32) -> List<Plan> {
 }
 
 // One of those, for a test that does a lot with it. It has something left to weigh, if any has.
-pub fn one_plan(seed: u32) -> Plan {
-  seen = plans(seed)
+pub fn one_plan(seed: u32, has_limit: Bool) -> Plan {
+  seen = plans(seed, has_limit)
   unfinished = seen.filter(it => it.sheet.next_weighing() is not none)
   if unfinished.is_empty() { seen[0] } else { unfinished[Int(seed) % unfinished.size] }
 }
 
-fn any_request(edit rng: Rng) -> Request {
+pub fn any_request(edit rng: Rng) -> Request {
   var wanted = LikelyRequest {
     stock_decades: rng.below(3),
     stock_weight: rng.below(4),
@@ -85,6 +102,15 @@ fn any_request(edit rng: Rng) -> Request {
   }
 
   wanted
+}
+
+pub fn any_limit(edit rng: Rng) -> Limit {
+  [10, 30, 50, 100, 200, 250, 400, 1000][rng.below(8)] * 10_000_000
+}
+
+fn with_any_demand(current: Plan, edit rng: Rng) -> Plan {
+  if rng.below(2) == 0 { return with_limit(current, any_limit(edit rng)) }
+  with_error(current, BalanceError.of([0, 30_000, 700_000, 2_000_000][rng.below(4)]))
 }
 
 fn any_move(edit rng: Rng) -> Move {

@@ -83,7 +83,7 @@ test "the leeway stops short of a weight that loses a sample, however far out th
 
 test "on any balance, the leeway's ends and the twenty steps each way are harmless" (seed: u32) {
   set_time_limit(120s)
-  current = afternoons.one_plan(seed)
+  current = afternoons.one_plan(seed, each(false, true))
   position = current.sheet.next_weighing() else return
   (planned, step) = (current.sheet.weight_at(position), current.sheet.request.bench.step)
   room = around(current.sheet, position)
@@ -97,7 +97,7 @@ test "on any balance, the leeway's ends and the twenty steps each way are harmle
 
 test "on any balance, nothing in the leeway spoils a vial" (seed: u32) {
   set_time_limit(120s)
-  current = afternoons.one_plan(seed)
+  current = afternoons.one_plan(seed, each(false, true))
   position = current.sheet.next_weighing() else return
 
   // A leeway of over a hundred steps is tried at odd strides, since bad steps tend to alternate.

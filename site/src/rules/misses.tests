@@ -46,7 +46,7 @@ test "a spare that a wider tolerance would let in isn't said to have missed" {
 
 test "any vial that she accepts becomes the sample, and spoils no other" (seed: u32) {
   set_time_limit(120s)
-  for current in afternoons.plans(seed) {
+  for current in afternoons.plans(seed, each(false, true)) {
     for miss in find(current.sheet).filter(it => it.as_made is not none) {
       after = accept(current, miss)
       expect after.sample_of(miss.target.id) == miss.vial

@@ -86,7 +86,7 @@ test "a dose that's taken back isn't asked for again if its sample has been remo
 
 test "any reading that's taken back is asked for again, from the same source" (seed: u32) {
   set_time_limit(120s)
-  for current in afternoons.plans(seed) {
+  for current in afternoons.plans(seed, each(false, true)) {
     position = current.sheet.next_weighing() else continue
     (begun, step) = (current.sheet.vials[position / 2], current.sheet.request.bench.step)
     for percent in [60, 103, 1000] {
@@ -136,7 +136,7 @@ test "the rules hold through any afternoon" (likely: LikelyRequest, moves: List<
 }
 
 test "the rules hold for short and awkward rows too" (seed: u32) {
-  for current in afternoons.plans(seed) { audit.carry_out(current.sheet) }
+  for current in afternoons.plans(seed, each(false, true)) { audit.carry_out(current.sheet) }
 }
 
 test "a vial that's under way keeps its target, though an unwanted one would suit it too" {

@@ -6,7 +6,12 @@ import ./routing
 import ./sheet { Sheet, has_sample }
 import ./weights { SomeWeight, max_weight }
 
-pub type Reason = too_strong | too_large | short_of_stock(needed: SomeWeight) | out_of_reach
+pub type Reason =
+  | too_strong
+  | too_large
+  | short_of_stock(needed: SomeWeight)
+  | too_uncertain
+  | out_of_reach
 
 spec fn would_do(current: Plan, weight: SomeWeight, target: Target) -> Bool {
   wanted = current.sheet.request
@@ -49,26 +54,48 @@ pub fn explain(current: Plan) -> Map<Reason, List<Target>> {
   if missing.is_empty() { return groups }
 
   restocked = with_enough_stock(current)
+  unlimited = without_limit(current)
   for at, target in missing {
     invariant every named in missing[..at] {
-      groups.get(reason_for(made, named, restocked)) is some(group) and group.has(named)
+      groups.get(reason_for(made, named, restocked, unlimited)) is some(group) and group.has(named)
     }
 
-    groups.get_or_insert(reason_for(made, target, restocked), []).push(target)
+    groups.get_or_insert(reason_for(made, target, restocked, unlimited), []).push(target)
   }
 
   groups
 }
 
-fn reason_for(made: Sheet, target: Target, restocked: Sheet?) -> Reason {
+fn reason_for(made: Sheet, target: Target, restocked: Sheet?, unlimited: [Sheet]) -> Reason {
   (stock, bench) = (made.request.stock, made.request.bench)
   if restocked is some(richer) and richer.sample_of(target.id) is not none {
     return :short_of_stock(richer.request.stock.weight)
   }
 
+  if unlimited.any(it => it.sample_of(target.id) is not none) { return :too_uncertain }
   if target.strength > stock.strength { return :too_strong }
   if weights.round_up(target.amount, bench.step) > bench.capacity() { return :too_large }
   :out_of_reach
+}
+
+// The plans that she'd get by clearing her limit, with her own stock and with an endless one. If a
+// sample needs both, the limit is what she has to change first.
+fn without_limit(current: Plan) -> List<Sheet> {
+  wanted = current.sheet.request
+  if wanted.limit is none { return [] }
+
+  [cleared(current, wanted.stock.weight), cleared(current, max_weight)]
+}
+
+fn cleared(current: Plan, weight: SomeWeight) -> Sheet {
+  var wanted = copy current.sheet.request
+  wanted.stock.weight = weight
+  wanted.limit = none
+  eased = reworking.change_request(current, wanted) catch _ {
+    panic("neither more stock nor a limit can conflict")
+  }
+
+  eased.sheet
 }
 
 // A plan with more stock, which has every sample that an endless stock would give her. It's planned

@@ -59,7 +59,7 @@ test "the stock that would do counts what a spoiled vial has used" {
 
 test "every target is planned or named just once, before and after readings" (seed: u32) {
   set_time_limit(120s)
-  for current in afternoons.plans(seed) {
+  for current in afternoons.plans(seed, each(false, true)) {
     planned =
       current.sheet.vials.filter_map(it => if it.purpose is :sample(id) { id } else { none })
     named = explain(current).values().flat_map(group => group.map(it => it.id))
@@ -101,16 +101,23 @@ test "the reason is true after readings too, and the stock that would do covers 
   seed: u32,
 ) {
   set_time_limit(120s)
-  for current in afternoons.plans(seed) {
+  for current in afternoons.plans(seed, each(false, true)) {
     (stock, bench) = (current.sheet.request.stock, current.sheet.request.bench)
     brim = bench.vial_volume * bench.density / bench.step * bench.step
     for reason, targets in explain(current) {
       match reason {
         :too_strong => expect targets.all(it => it.strength > stock.strength)
         :too_large => expect targets.all(it => it.amount > brim)
-        :out_of_reach => {
+        :too_uncertain | :out_of_reach => {
           endless = with_stock(current, "100000").sheet
           expect targets.all(it => endless.sample_of(it.id) is none)
+
+          unlimited = afternoons.with_limit(current, none).sheet
+          if reason == :out_of_reach {
+            expect targets.all(it => unlimited.sample_of(it.id) is none)
+          }
+
+          if reason == :too_uncertain { expect current.sheet.request.limit is not none }
         }
         :short_of_stock(needed) => {
           restocked = with_stock(current, bench.show(needed)).sheet
@@ -121,4 +128,18 @@ test "the reason is true after readings too, and the stock that would do covers 
       }
     }
   }
+}
+
+test "the limit is named only where it's in the way, and more stock wouldn't do" {
+  // The last sample would be short of stock even with no limit, and costs at least 0.03 %.
+  var wanted = request_for([0.2, 0.01, 1e-6, 0.02])
+  wanted.targets[1].amount = mg(8001)
+  wanted.stock.weight = mg(500)
+  wanted.limit = 20_000_000
+  groups = explain(reworking.start(wanted))
+  expect groups.keys() == [:too_strong, :too_large, :too_uncertain]
+  expect groups.values().map(group => group.map(it => it.id)) == [[1], [2], [3, 4]]
+
+  wanted.bench.minimum = mg(4001)
+  expect not explain(reworking.start(wanted)).has(:too_uncertain)
 }
