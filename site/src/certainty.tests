@@ -214,3 +214,39 @@ test "a sample may be right on the limit, and past that she's told how much stoc
   enter(tab, "Stock on hand", "0.022")
   expect tab.count(css(".shortfall")) == 0 and uncertainties(tab) == ["±2.28 %"]
 }
+
+test "the leeway stops at the limit, and she's warned of a dose past it" {
+  tab = open_tab("/")
+  for _ in 0..5 { tab.click("Remove sample 2") }
+  enter(tab, "Amount of sample 1", "1")
+  enter(tab, "Uncertainty limit", "2")
+
+  // With the most that vial B can take of it, which costs 0.633 %, vial A needs 0.0368 g.
+  expect tab.texts(css(".leeway"))[0].starts_with("leeway 0.037 g to")
+  tab.type("Actual weight", "0.037")
+  expect tab.count(css(".forecast.warning")) == 0
+  tab.type("Actual weight", "0.036")
+  expect tab.has_text(
+    css(".forecast.warning"),
+    "That would take a sample over your limit of 2 %. That changes the tree.",
+  )
+
+  // Vial A then costs 1 %, so vial B needs 0.0505 g.
+  weigh(tab, ["0.050", "4.950"])
+  expect tab.texts(css(".leeway"))[0].starts_with("leeway 0.051 g to")
+  tab.type("Actual weight", "0.050")
+  expect tab.texts(css(".forecast.warning")) == [
+    "That would take a sample over your limit of 2 %. With that, vial B misses its target, and the sample is made again.",
+  ]
+}
+
+test "a correction that takes a vial over the limit makes it a spare" {
+  tab = open_tab("/")
+  for _ in 0..5 { tab.click("Remove sample 2") }
+  enter(tab, "Uncertainty limit", "2")
+  weigh(tab, ["0.050", "4.950", "0.055", "5.445"])
+  enter(tab, "Dose in vial A", "0.040")
+  enter(tab, "Solvent in vial A", "3.960")
+  expect tab.has_text(css(".miss"), "Its uncertainty is ±2.18 %, over your limit of 2 %.")
+  expect tab.texts(css(".cell-vial"))[1] == "B Spare" and count_of(tab, "Sample") == 1
+}

@@ -52,6 +52,10 @@ pub fn forecast(effect: Effect, after: Sheet) -> Text {
   }
 }
 
+pub fn limit_warning(wanted: Request) -> Text {
+  "That would take a sample over your limit of {limit(wanted)}."
+}
+
 // Such as "2 (1 ppm)", by its place in the row.
 pub fn sample_name(wanted: Request, target: Target) -> Text {
   "{wanted.number_of(target)} ({strengths.show(target.strength)})"

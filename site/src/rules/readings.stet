@@ -146,3 +146,13 @@ pub fn effect(before: Sheet, after: Sheet) -> Effect {
 }
 
 fn tree_of(made: Sheet) -> List<(Source, Purpose)> { made.vials.map(it => (it.source, it.purpose)) }
+
+// Whether it's the uncertainty limit that keeps the tree from taking this reading.
+pub fn breaks_limit(before: Sheet, position: Size, reading: Weight) -> Bool {
+  if before.request.limit is none { return false }
+
+  var draft = before.with_reading(position, reading)
+  if sizing.size(draft, false) is not none { return false }
+  draft.request.limit = none
+  sizing.size(draft, false) is not none
+}

@@ -1,3 +1,6 @@
+import random
+import ./afternoons
+import ./audit
 import ./fixtures { mg, request_for }
 import ./request { BalanceError }
 import ./sheet { Vial }
@@ -57,3 +60,37 @@ test "the least certain sample goes by the exact figures, and isn't a spare" {
 }
 
 expect least_certain(Sheet { request: request_for([0.01]) }) is none
+
+test "however the weighings are off, a vial's true strength is within the figure shown" (
+  seed: u32,
+) {
+  made = afternoons.one_plan(seed, each(false, true)).sheet
+  error = F64(made.request.bench.error()) / 1000.0
+  var rng = random.new(seed)
+
+  // Every dose is heavy and every solvent light, or the reverse, or each is off by chance.
+  for lean in [1.0, -1.0, 0.0] {
+    var truths = List<F64>()
+    for index, vial in made.vials {
+      (dose_off, solvent_off) = if lean == 0.0 {
+        (2.0 * rng.float() - 1.0, 2.0 * rng.float() - 1.0)
+      } else {
+        (lean, -lean)
+      }
+
+      dose = F64(vial.dose) + dose_off * error
+      solvent = if vial.solvent == 0 { 0.0 } else { F64(vial.solvent) + solvent_off * error }
+      from: F64 = if vial.source is :vial(source) {
+        truths[source]
+      } else {
+        made.request.stock.strength
+      }
+
+      truths.push(from * dose / (dose + solvent))
+
+      shown = (of(made, :vial(index)).digits().to_float() else panic("it's a number")) / 100.0
+      expect (truths[index] / made.strength(:vial(index)) - 1.0).abs() <= shown + 1e-12
+      expect shown - audit.uncertainty_of(made, index) < 0.0001 + 1e-12
+    }
+  }
+}
