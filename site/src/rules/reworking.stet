@@ -1,4 +1,5 @@
 // Plans what's left to do, from what has really been weighed.
+import ./easing { differs_only_in_sureness, eases }
 import ./plan { Plan }
 import ./promises { drawn }
 import ./request { Bench, Request }
@@ -16,6 +17,31 @@ pub spec fn could_be_true(made: Sheet) -> Bool {
   drawn(begun, :stock) <= made.request.stock.weight and every index in 0..begun.size {
     poured = begun[index].dose + if 2 * index + 1 < made.done { begun[index].solvent } else { 0 }
     drawn(begun, :vial(index)) <= poured <= bench.vial_volume * bench.density
+  }
+}
+
+proof fn a_plan_could_be_true(approved: Plan) {
+  claim could_be_true(approved.sheet)
+
+  spec vials = approved.sheet.vials
+  spec count = (approved.sheet.done + 1) / 2
+  prove every source: Source {
+    drawn(vials[..count], source)
+      <= vials.sum(vial => if vial.source == source { vial.dose } else { 0 })
+  } by {
+    first_vials_draw_no_more(vials, count, source)
+  }
+
+  prove if count > 0 { drawn(vials[..count], :vial(count - 1)) == 0 }
+}
+
+proof fn first_vials_draw_no_more(vials: [Vial], count: Size, source: Source) {
+  require count <= vials.size
+  claim drawn(vials[..count], source)
+    <= vials.sum(vial => if vial.source == source { vial.dose } else { 0 })
+
+  if count < vials.size {
+    first_vials_draw_no_more(vials[..vials.size - 1], count, source)
   }
 }
 
@@ -41,6 +67,22 @@ pub fn change_request(current: Plan, wanted: Request) -> Plan {
       and wanted.targets == current.sheet.request.targets
       and plan.approve(Sheet { ..current.sheet, request: wanted }) returns some(_) {
     has_samples_of(current.sheet, result.sheet)
+  }
+
+  // Her readings never cause the balance's error or the uncertainty limit to be refused.
+  claim if differs_only_in_sureness(current.sheet.request, wanted) { succeeds }
+
+  // Raising or clearing the limit, or lowering the error, never costs her a sample.
+  claim if succeeds and eases(current.sheet.request, wanted) {
+    has_samples_of(current.sheet, result.sheet)
+  }
+
+  proof a_plan_could_be_true(current)
+  prove if eases(current.sheet.request, wanted)
+      and plan.approve(Sheet { ..current.sheet, request: wanted }) returns found {
+    found is not none
+  } by {
+    easing.eased_plan_stands(current, wanted)
   }
 
   fresh = rework(Sheet { ..current.sheet.started(), request: wanted })

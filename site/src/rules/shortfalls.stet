@@ -20,6 +20,12 @@ spec fn would_do(current: Plan, weight: SomeWeight, target: Target) -> Bool {
     and has_sample(restocked.sheet, target)
 }
 
+spec fn would_do_unlimited(current: Plan, weight: SomeWeight, target: Target) -> Bool {
+  wanted = current.sheet.request
+  eased = Request { ..wanted, stock: Stock { ..wanted.stock, weight }, limit: none }
+  reworking.change_request(current, eased) returns replanned and has_sample(replanned.sheet, target)
+}
+
 // The missing targets, grouped by what stands in their way.
 pub fn explain(current: Plan) -> Map<Reason, List<Target>> {
   // Every target is either in the plan or named here, and never both.
@@ -47,6 +53,19 @@ pub fn explain(current: Plan) -> Map<Reason, List<Target>> {
       every target in group { not would_do(current, max_weight, target) }
     }
   }
+
+  // If clearing the limit would bring a sample in, she's told of the limit or of the stock.
+  claim every reason, group in result {
+    if wanted.limit is not none and reason is not :short_of_stock(_) {
+      every target in group {
+        (reason == :too_uncertain)
+          == (would_do_unlimited(current, wanted.stock.weight, target)
+            or would_do_unlimited(current, max_weight, target))
+      }
+    }
+  }
+
+  claim if wanted.limit is none { not result.has(:too_uncertain) }
 
   var groups = Map<Reason, List<Target>>()
   made = current.sheet
@@ -88,6 +107,10 @@ fn without_limit(current: Plan) -> List<Sheet> {
 }
 
 fn cleared(current: Plan, weight: SomeWeight) -> Sheet {
+  claim every target in current.sheet.request.targets {
+    has_sample(result, target) == would_do_unlimited(current, weight, target)
+  }
+
   var wanted = copy current.sheet.request
   wanted.stock.weight = weight
   wanted.limit = none

@@ -38,6 +38,11 @@ pub fn meets_limit(made: Sheet, index: Size) -> Bool {
 
 // In hundredths of a percent, rounded up.
 fn Uncertainty.hundredths(self) -> Integer {
+  spec scaled = 10_000 * (@high.value() - @nominal.value())
+  claim if @nominal.value() > 0 {
+    (result.value() - 1) * @nominal.value() < scaled <= result.value() * @nominal.value()
+  }
+
   excess = @high.sub(@nominal).mul_int(10_000)
   excess.div_rounded(@nominal, :ceiling) else panic("a plan has no dose of nothing")
 }

@@ -179,7 +179,8 @@ view ReadingForm(made: Sheet, position: Size, planned: Str) {
     if @problem is some(sentence) { <p class="problem">{sentence}</p> }
     if @trial is :accepted(reworked) {
       <p class="forecast" class.warning={@effect != :keeps_tree}>
-        if @effect != :keeps_tree and readings.breaks_limit(made, position, reworked.sheet.weight_at(position)) {
+        if @effect != :keeps_tree
+            and readings.breaks_limit(made, position, reworked.sheet.weight_at(position)) {
           "{wording.limit_warning(made.request)} "
         }
         {wording.forecast(@effect, reworked.sheet)}
