@@ -30,36 +30,12 @@ pub proof fn eased_plan_stands(approved: Plan, wanted: Request) {
   spec eased = Sheet { ..approved.sheet, request: wanted }
   claim if plan.approve(eased) returns found { found is not none }
 
-  prove every index, _ in eased.vials {
-    if eased.strength(:vial(index)) returns after
-        and approved.sheet.strength(:vial(index)) returns before {
-      identical(after, before)
-    }
-  } by {
-    strength_is_unchanged(approved, wanted, index)
-  }
-
   prove every index, vial in eased.vials {
     if vial.purpose is :sample(_) and uncertainties.meets_limit(eased, index) returns is_met {
       is_met
     }
   } by {
     if vial.purpose is :sample(_) { sample_meets_eased_limit(approved, wanted, index) }
-  }
-}
-
-proof fn strength_is_unchanged(approved: Plan, wanted: Request, index: Size) {
-  require index < approved.sheet.vials.size
-    and identical(wanted.stock, approved.sheet.request.stock)
-  claim if Sheet { ..approved.sheet, request: wanted }.strength(:vial(index)) returns after
-      and approved.sheet.strength(:vial(index)) returns before {
-    identical(after, before)
-  }
-
-  decreases index
-
-  if approved.sheet.vials[index].source is :vial(source) {
-    strength_is_unchanged(approved, wanted, source)
   }
 }
 
@@ -83,7 +59,6 @@ proof fn sample_meets_eased_limit(approved: Plan, wanted: Request, index: Size) 
     )
     product_grows_with_error(eased, made, index, 0, 0)
     product_grows_with_error(made, eased, index, 0, 0)
-    mul_monotonic(limit, raised, product(made, index, 0))
   }
 }
 
@@ -93,10 +68,7 @@ proof fn product_grows_with_error(first: Sheet, second: Sheet, index: Size, less
 
   decreases index
 
-  spec dose = 1000 * first.vials[index].dose
   if first.vials[index].source is :vial(source) and source < index {
     product_grows_with_error(first, second, source, less, more)
-    mul_monotonic(product(first, source, less), product(second, source, more), dose + less)
-    mul_monotonic(dose + less, dose + more, product(second, source, more))
   }
 }

@@ -131,7 +131,6 @@ pub proof fn true_strength_is_within_the_uncertainty(made: Sheet, truths: [Truth
     one_transfer(dose, solvent, truth.dose, truth.solvent, error)
   }
 
-  prove is_as_near(actual, stated, high, nominal)
   if vial.source is :vial(source) and source < index {
     true_strength_is_within_the_uncertainty(made, truths, source)
     nearness_multiplies(
@@ -157,16 +156,6 @@ proof fn one_transfer(dose: Int, solvent: Int, true_dose: Int, true_solvent: Int
     dose + error,
     dose,
   )
-
-  spec total = true_dose + true_solvent
-  mul_monotonic(solvent, true_solvent + error, true_dose)
-  mul_monotonic(true_dose, dose + error, true_solvent)
-  prove true_dose * (dose + solvent) <= (dose + error) * total
-  mul_monotonic(true_solvent - error, solvent, true_dose)
-  mul_monotonic(dose - error, true_dose, true_solvent)
-  prove (dose - error) * total <= true_dose * (dose + solvent)
-  mul_monotonic(true_dose * (dose + solvent), (dose + error) * total, dose)
-  mul_monotonic((dose - error) * total, true_dose * (dose + solvent), dose)
 }
 
 proof fn nearness_multiplies(
@@ -188,10 +177,6 @@ proof fn nearness_multiplies(
     nominal * next_nominal,
   )
 
-  mul_monotonic(nominal, high, stated)
-  mul_monotonic(next_nominal, next_high, next_stated)
-  mul_monotonic(nominal, high, next_nominal)
-  mul_monotonic(next_nominal, next_high, high)
   bounds_multiply(
     actual * nominal,
     nominal * stated,
@@ -217,10 +202,4 @@ proof fn bounds_multiply(
     and next_value + next_top >= 2 * next_middle
   claim value * next_value <= top * next_top
   claim value * next_value + top * next_top >= 2 * (middle * next_middle)
-
-  mul_monotonic(value, top, next_value)
-  mul_monotonic(next_value, next_top, top)
-  mul_nonnegative(top - value, next_top - next_value)
-  mul_monotonic(2 * middle, value + top, next_value + next_top)
-  mul_monotonic(2 * next_middle, next_value + next_top, 2 * middle)
 }
