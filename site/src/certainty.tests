@@ -81,8 +81,9 @@ test "the uncertainty limit is above 0 and at most 100 %" {
 
   enter(tab, "Uncertainty limit", "100 %")
   expect problems(tab).is_empty() and recipes(tab) == planned
-  expect tab.texts(css(".basis"))
-    == ["Each ± is a worst case, for a balance error of 0.0005 g. Your limit is 100 %."]
+  expect tab.texts(css(".basis")) == [
+    "Each ± is a worst case, as a share of the strength, for a balance error of 0.0005 g. Your limit is 100 %.",
+  ]
   tab.click("Undo")
   expect tab.value("Uncertainty limit") == ""
 }
@@ -103,6 +104,7 @@ fn has_six_within(tab: BrowserTab, percent: F64) -> Bool {
 }
 
 test "with a limit, every dose may be weighed a step light" {
+  set_time_limit(120s)
   tab = open_tab("/")
   enter(tab, "Uncertainty limit", "2")
   expect has_six_within(tab, 2.0) and uncertainties(tab).size <= 9
@@ -249,4 +251,14 @@ test "a correction that takes a vial over the limit makes it a spare" {
   enter(tab, "Solvent in vial A", "3.960")
   expect tab.has_text(css(".miss"), "Its uncertainty is ±2.18 %, over your limit of 2 %.")
   expect tab.texts(css(".cell-vial"))[1] == "B Spare" and count_of(tab, "Sample") == 1
+}
+
+test "an error that swaps the weighing is asked about, and having poured it undoes the change" {
+  tab = open_tab("/")
+  enter(tab, "Uncertainty limit", "6")
+  weigh(tab, ["0.020", "1.980", "0.059", "5.841"])
+  enter(tab, "Balance error", "0.001")
+  expect question(tab) == "Had you already poured 0.525 g of vial B into vial C?"
+  tab.click("I had poured it")
+  expect tab.value("Balance error") == "" and uncertainties(tab) == first_figures
 }

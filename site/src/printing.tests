@@ -58,7 +58,9 @@ test "the printed sheet has the tree, the worksheet and the notices, and no cont
 
   expect uncertainties(tab) == ["±2.50 %", "±3.36 %", "±3.45 %", "±3.47 %"]
   expect tab.is_visible("The least certain is sample 1 (10 ppm), at ±3.47 %.")
-  expect tab.is_visible("Each ± is a worst case, for a balance error of 0.0005 g.")
+  expect tab.is_visible(
+    "Each ± is a worst case, as a share of the strength, for a balance error of 0.0005 g."
+  )
 
   expect tab.texts(css(".miss strong")) == ["Vial B missed sample 1 (10 ppm)."]
   expect tab.texts(css(".shortfall strong")) == ["Left out of the plan: sample 3 (100 ppb)."]
@@ -84,4 +86,16 @@ test "the longest row prints whole, with nothing off the paper or cut off by its
   expect worksheet.y >= tree.y + tree.height - 1.0
   expect tab.bounding_boxes(css(".glass, .caption")).all(it => is_inside(it, tree))
   expect tab.bounding_boxes(css(".cell")).all(it => is_inside(it, worksheet))
+}
+
+test "an enormous uncertainty stays on the paper" {
+  tab = open_tab("/")
+  enter(tab, "Balance error", "1")
+  enter(tab, "Strength of sample 6", "0.00001 ppt")
+  weigh(tab, ["0.020", "1.980"])
+  print(tab)
+  expect uncertainties(tab).any(it => it.size > 18)
+
+  page = tab.bounding_box(css("body"))
+  expect tab.bounding_boxes(css(".cell, .least-certain")).all(it => is_inside(it, page))
 }

@@ -120,6 +120,6 @@ pub fn purpose(made: Sheet, index: Size) -> Text {
 // What the uncertainties go by, which a printout has no other way to show.
 pub fn basis(wanted: Request) -> Text {
   error = numbers.show_scaled(wanted.bench.error(), error_places)
-  sentence = "Each ± is a worst case, for a balance error of {error} g."
+  sentence = "Each ± is a worst case, as a share of the strength, for a balance error of {error} g."
   if wanted.limit is none { sentence } else { "{sentence} Your limit is {limit(wanted)}." }
 }

@@ -66,10 +66,8 @@ view Samples() {
       if not session.can_add_target { "A row can have up to {max_targets} samples. " }
       "Strengths are by weight, in %, ppm, ppb or ppt."
     </p>
-    <div class="pairs">
-      <LabeledField label="Tolerance on strength" setting={:tolerance}/>
-      <LabeledField label="Uncertainty limit" setting={:limit}/>
-    </div>
+    <LabeledField label="Tolerance on strength" setting={:tolerance}/>
+    <LabeledField label="Uncertainty limit" setting={:limit}/>
   </section>
 }
 

@@ -54,7 +54,8 @@ view Cell(made: Sheet, index: Size, heading: Heading) {
       :dose => <WeightCell made={made} position={dose_position(index)} heading={heading}/>
       :solvent => <WeightCell made={made} position={solvent_position(index)} heading={heading}/>
       :strength => {
-        "{strengths.show(strength)} "
+        <span class="strength">"{strengths.show(strength)}"</span>
+        " "
         <span class="uncertainty">{uncertainties.of(made, :vial(index)).show()}</span>
         if target is some(wanted) {
           " " <small>{strengths.show_error(strength, wanted.strength)}</small>
