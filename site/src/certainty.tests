@@ -262,3 +262,14 @@ test "an error that swaps the weighing is asked about, and having poured it undo
   tab.click("I had poured it")
   expect tab.value("Balance error") == "" and uncertainties(tab) == first_figures
 }
+
+test "a light dose that she has gone past isn't blamed on its solvent once the limit is cleared" {
+  tab = open_tab("/")
+  for _ in 0..5 { tab.click("Remove sample 2") }
+  enter(tab, "Uncertainty limit", "3.38")
+  weigh(tab, ["0.020", "1.980", "0.055"])
+  expect tab.texts(css(".cell-vial"))[1..3] == ["B Spare", "C Intermediate"]
+  tab.click("Exactly as planned")
+  enter(tab, "Uncertainty limit", "")
+  expect tab.has_text(css(".miss"), "It was passed over before it got its solvent.")
+}

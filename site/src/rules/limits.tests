@@ -4,8 +4,10 @@ import ./afternoons { any_limit, any_request, with_error, with_limit }
 import ./audit
 import ./leeway
 import ./readings
+import ./request { Limit, Request }
 import ./reworking
 import ./sheet { Sheet, is_dose }
+import ./shortfalls
 import ./weights { gram }
 
 fn sample_ids(made: Sheet) -> List<Int> {
@@ -81,4 +83,22 @@ test "a dose that would take its sample over the limit is outside the leeway, an
     expect dose < room.lightest
     expect readings.effect(made, after) is :spoils(_) | :loses_sample
   }
+}
+
+test "any error and limit, on any bench, give a plan that can be explained and begun" (
+  generated: Request,
+  limit: Limit,
+) {
+  set_time_limit(120s)
+  var wanted = Request { ..generated, limit }
+  wanted.targets.truncate(4)
+  for index in 0..wanted.targets.size { wanted.targets[index].id = index + 1 }
+  var current = reworking.start(wanted)
+  expect shortfalls.explain(current).values().sum(it => it.size) == current.sheet.missing().size
+
+  if current.sheet.next_weighing() is some(position) {
+    current = readings.record(current, position, wanted.bench.lightest())
+  }
+
+  audit.carry_out(current.sheet)
 }
