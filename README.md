@@ -66,24 +66,30 @@ The **balance error** is how far any one weighing may be from its reading. Left 
 balance step. A vial's *uncertainty* is 1 + error ÷ dose, multiplied together for each dose from the
 stock down to that vial, less 1. A dose that gets no solvent is skipped. It's shown rounded up.
 
-**That's a worst case,** in which every weighing is off by the whole error, and all in the same
-direction of strength. **It takes the stock's strength as exact.** It doesn't count evaporation, what
-clings to a pipette or a vial, poor mixing, or an impure solvent. It's measured from the strength
-that the weights give, so any miss of the target comes on top. The tolerance, the amounts and
-overflow go by the readings alone.
+**That's a worst case,** in which every dose is heavy and every solvent light by the whole error.
+**It takes the stock's strength as exact.** It still doesn't count evaporation, what clings to a
+pipette or a vial, poor mixing, or an impure solvent. It's a share of the strength that the weights
+give, so any miss of the target comes on top. The tolerance, the amounts and overflow go by the
+readings alone. With no limit, changing the error changes no weight.
 
 With an **uncertainty limit**:
 
-- No sample is over it, and exactly at it will do. The plan gets there by heavier doses and more
-  intermediates. Where there's room and stock, every dose could be a step light.
+- No sample is over it, and exactly at it will do. That goes by the exact figure, and not the
+  rounded one. The plan gets there by heavier doses and more intermediates, so it takes more stock.
+- Where there's room and stock, every dose could be a step light. A dose that's at the reliable
+  minimum gets no such slack, since a lighter reading is refused.
 - A weighed sample that goes over it becomes a spare, which can't be accepted as it is, and is the
-  sample again if it later fits.
-- No weight in the leeway takes a sample over it, and you're warned of one that would.
+  sample again if it later fits. If its dose alone is too light, it's left without solvent, and the
+  notice says what its uncertainty would have been. An intermediate stays one, and is drawn from
+  only for samples that would be within the limit.
+- No weight in the leeway takes a sample over it, and you're warned of one that would. A correction
+  in the worksheet is made at once, as ever.
 - A sample that can't be planned within it is left out. You're told how much stock would do, if any
-  would, and otherwise that the limit is the reason, if it is.
+  would. Otherwise the limit is named, if clearing it would bring the sample in, with your stock or
+  with more.
 - Raising or clearing it, or lowering the error, never costs you a sample.
 
-Neither setting changes a reading, or is refused because of one.
+Both settings take up to nine decimals. Neither changes a reading, or is refused because of one.
 
 ## The rules, and how they're kept
 
@@ -101,6 +107,14 @@ and **the rules are checked on every proposal**, and on a saved plan as it's rea
   weights in floating point. That the floats are close to the truth is only tested, against a
   separate model that pours each plan one weighing at a time.
 
+These are proved in [sureness.stet](site/src/rules/sureness.stet), in exact arithmetic:
+
+- The uncertainty that's worked out for a vial is the product described above.
+- If no weighing is off by more than the balance error, a vial's true strength is within that
+  uncertainty, either way, of the strength that its weights give. True weights are taken to be whole
+  nanograms.
+- In any plan that passes, no sample is over the limit.
+
 These are proved of the functions that change and explain a plan:
 
 - **Readings** ([readings.stet](site/src/rules/readings.stet)). One that's accepted is recorded as
@@ -111,6 +125,8 @@ These are proved of the functions that change and explain a plan:
   would give more than it held.
 - **Settings** ([reworking.stet](site/src/rules/reworking.stet)). No sample is lost by a change to
   the stock, bench or tolerance that the plan as it stands already meets, such as more stock.
+  Nor is one lost by raising or clearing the limit, or by lowering the error, and your readings
+  never cause either setting to be refused.
 - **A swapped weighing** ([swaps.stet](site/src/rules/swaps.stet)). If a new plan is as far on as
   the last, but its next weighing has another source or vial, a question is raised. Through further
   changes it keeps the very plan from before the first, unless that weighing is the next again.
@@ -119,6 +135,8 @@ These are proved of the functions that change and explain a plan:
   a sample or is listed as left out, and never both. The stock that "would do" is more than you
   have, and entering it brings in the samples that it was given for, with or without readings.
   No other reason is given for a sample that the search would find with an endless stock.
+  Of the rest, the limit is named for just those that clearing it would bring in, with your stock or
+  an endless one.
 - **Warnings.** A reading is classed as losing a sample exactly when it does. If it loses none, it's
   classed as spoiling a vial exactly when it does.
 - **The leeway** ([leeway.stet](site/src/rules/leeway.stet)). No slip inside it loses a sample.
@@ -129,20 +147,25 @@ in rules/ and printer.stet, and say nothing of how typed text is read or of what
 These are only tested:
 
 - That the search finds a plan. One that left out every sample would pass the proofs. It's greedy,
-  so it may use more vials or stock than it has to, or miss a plan that only just fits.
-- Which reason is given for a refusal, or for a sample that more stock wouldn't bring in, and that a
-  vial you accept becomes the sample.
+  so it may use more vials or stock than it has to, or miss a plan that only just fits. It
+  puts at most twelve intermediates between a sample and its source.
+- That a plan with a limit leaves slack for a light dose, that a spare is the sample again once it
+  fits, and that one over the limit isn't offered for you to accept.
+- Which reason is given for a refusal, or for a sample that neither more stock nor clearing the
+  limit would bring in, and that a vial you accept becomes the sample.
 - That a weighing you take back is asked for again, from the same source.
 - That every plan is checked for a swap, that the page shows the question in place of the reading's
   field, and what each answer does.
 - That a refused field's message says what Enter would now do.
-- How wide the leeway is, that nothing in it spoils a vial, and that the planned weight itself does
-  no harm.
+- How wide the leeway is, that nothing in it spoils a vial or takes it over the limit, and that the
+  planned weight itself does no harm.
 - That the page shows each warning before the reading can be recorded, and names what's left out.
 - That a press of Print asks [the printer](site/src/printer.stet) for its dialog, once. That the real
   one then calls the browser's print is proved.
 - That the print styles keep the whole tree, the worksheet and the notices, within the width of A4.
   [A script](test/page_breaks.mjs) checks that no vial's caption or row is torn between two sheets.
+- Which sample is named as the least certain, and how an uncertainty is written. That it's rounded
+  up to the next hundredth is proved.
 - That both downloads give the same numbers.
 - Reading and writing numbers, saving, undo, the CSV, and everything else that's drawn.
 
@@ -153,7 +176,7 @@ caption still names.
 
 | In site/src | |
 |-|-|
-| rules/ | Everything with no vars or views. `routing` and `ladders` choose the tree, `sizing` and `dosing` fill in its weights, and `readings` and `reworking` plan again from what was weighed |
+| rules/ | Everything with no vars or views. `routing` and `ladders` choose the tree, `sizing` and `dosing` fill in its weights, `budget` shares out the uncertainty limit for both, and `readings` and `reworking` plan again from what was weighed |
 | session.stet | The state: one saved plan, its history, and any question about a swapped weighing |
 | wording.stet | The sentences that explain the rules' answers |
 | printer.stet | The browser's print dialog, behind a port that a test can replace |
