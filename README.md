@@ -21,6 +21,7 @@ server, and the plan is saved in your browser.
    make up for a slip. The *leeway* says how far you can miss and still keep every sample.
 3. Type each actual weight. The page says what it will do before you record it. You can take a
    reading back, or correct an earlier one in the worksheet, where the change is made at once.
+   If you spill some of a finished vial, note that there too, under **Lost**.
 4. Print the plan, or download it as CSV. **CSV (French)** differs only in having semicolons
    between fields, and decimal commas.
 
@@ -28,11 +29,12 @@ Some things that you'll notice:
 
 - Where there's room and stock, a sample is made about 5 % larger than it needs to be, so that a
   light dose still makes enough. It may be made larger still if that saves an intermediate.
-- If a change to a setting or the samples, a correction or accepting a vial alters what goes into
-  which vial next, the change is made, and **At the balance** asks whether you had poured the
+- If a change to a setting or the samples, a correction, a loss or accepting a vial alters what goes
+  into which vial next, the change is made, and **At the balance** asks whether you had poured the
   weighing that it was asking for. Nothing can be recorded there until you answer. "I hadn't poured
   it" keeps the change. "I had poured it" brings back the plan from before that change and any later
-  ones, corrections included. Undoing or redoing a change asks too, and so does one in another tab.
+  ones, corrections and losses included. Undoing or redoing a change asks too, and so does one in
+  another tab.
 - A change in the weight alone doesn't ask, and nor does one with nothing to weigh before it or
   after it. So removing the last unmade sample and then adding another doesn't. The question goes
   if that weighing becomes the next again, if you take back, undo or redo a reading, or if you start
@@ -59,6 +61,26 @@ Some things that you'll notice:
 - A refused setting or correction stays in its field. Once it would be accepted, its message reads
   "Press Enter to use this." It's never applied by itself, or by leaving the field.
 - A vial holds its volume times the density that you give.
+
+## What a vial has lost
+
+A vial is *finished* once all of its weighings are recorded, and then has a **Lost** field. That
+holds all that it has lost so far, in grams with up to six decimals. Empty or 0 means nothing. A
+loss isn't a weighing, and never changes a reading, or the strength or uncertainty of a finished
+vial. "Left at the end", the printout and both downloads show it.
+
+- What's lost can't be drawn, and doesn't count toward a sample's amount. If the plan can spare it,
+  nothing else changes. Otherwise the rest is reworked, as after a correction.
+- A sample that's left with less than its amount becomes a spare, and is planned again. You can
+  accept it as it is, if there's any left.
+- A loss is refused if it's more than the vial held, less the doses that you've recorded from it. So
+  is a reading or a correction that leaves too little for the loss.
+- Lowering or clearing a loss never costs you a sample. If the old figure was in the plan's way, the
+  rest is planned afresh, and a spare that now has enough is the sample again.
+- A finished vial that got no solvent isn't given any while it has a loss, since its dose is no
+  longer what you weighed. Nor does entering or clearing a loss ever give it some.
+- Taking back one of a vial's readings takes its loss too, and Undo brings both back. **Start
+  again** clears every loss.
 
 ## How sure a strength is
 
