@@ -1,5 +1,5 @@
 import json
-import test_tabs { open_tab }
+import test_tabs { css, open_tab }
 import ./steps { enter, instruction, recipes, weigh }
 
 with test_tabs
@@ -65,4 +65,16 @@ test "a plan that was saved before there were uncertainties opens as it was" {
   expect recipes(tab) == ["gives 0.060 g of its 0.500 g", "0.060 g of stock + 5.940 g solvent"]
   expect instruction(tab) == "Weigh 5.940 g of solvent into vial A."
   expect tab.value("Balance error") == "" and tab.value("Uncertainty limit") == ""
+}
+
+test "a plan that was saved before there were losses opens as it was" {
+  tab = open_tab("/")
+  saved_then = `{"request":{"stock":{"strength":0.1,"weight":500000},`
+    + `"bench":{"step":1000,"minimum":20000,"vial_volume":10000,"density":790},"tolerance":100,`
+    + `"targets":[{"id":1,"strength":0.001,"amount":5000000}],"limit":2000000000},`
+    + `"vials":[{"source":"stock","purpose":{"sample":1},"dose":60000,"solvent":5940000}],"done":2}`
+  tab.store(:unsent, "plan", saved_then)
+  tab.reload()
+  expect recipes(tab) == ["gives 0.060 g of its 0.500 g", "0.060 g of stock + 5.940 g solvent"]
+  expect tab.texts(css(".cell-left")) == ["6.000 g"]
 }

@@ -23,7 +23,14 @@ pub fn carry_out(made: Sheet) {
     filled = Jar { weight: vial.dose + vial.solvent, odorant: share * F64(vial.dose) }
     expect filled.weight <= bench.vial_volume * bench.density
     shares.push(filled.odorant / F64(filled.weight))
-    jars.push(filled)
+
+    // A spill takes odorant and solvent alike, and no weighing of that vial can follow it.
+    if vial.lost > 0 {
+      expect vial.lost <= filled.weight and made.done >= 2 * index + min(vial.solvent, 1) + 1
+    }
+
+    kept = filled.weight - vial.lost
+    jars.push(Jar { weight: kept, odorant: shares[index] * F64(kept) })
   }
 
   for index, vial in made.vials {

@@ -22,6 +22,7 @@ fn keeps_rules(draft: Sheet) -> Bool {
     and indexes.all(index => is_after_its_source(draft, index))
     and indexes.all(index => is_weighable(draft, index))
     and indexes.all(index => is_possible(draft, index))
+    and indexes.all(index => draft.vials[index].lost == 0 or is_finished(draft, index))
     and indexes.all(index => serves_purpose(draft, index))
 }
 
@@ -43,6 +44,11 @@ fn is_weighable(draft: Sheet, index: Size) -> Bool {
 
 fn is_possible(draft: Sheet, index: Size) -> Bool {
   draft.vials[index].total() <= draft.request.bench.capacity() and draft.left(:vial(index)) >= 0
+}
+
+fn is_finished(draft: Sheet, index: Size) -> Bool {
+  dose_position(index) < draft.done
+    and (solvent_position(index) < draft.done or draft.vials[index].solvent == 0)
 }
 
 fn serves_purpose(draft: Sheet, index: Size) -> Bool {

@@ -75,3 +75,26 @@ test "a reading needn't suit the balance, but a planned weighing must" {
     it.done = done
   })
 }
+
+test "what a vial has lost can't be drawn, and doesn't count toward its amount" {
+  (purpose, lost, is_approved) = each(
+    (Purpose.sample(1), 0, true),
+    (Purpose.sample(1), 1, false),
+    (Purpose.spare(1), mg(5000), true),
+    (Purpose.spare(1), mg(5000) + 1, false),
+  )
+  expect is_approved == is_approved_after(it => {
+    it.done = 2
+    it.vials[0].purpose = purpose
+    it.vials[0].lost = lost
+  })
+}
+
+test "only a finished vial can have a loss" {
+  (done, is_neat) = (each(0..=2), each(false, true))
+  expect (done == 2 or (done == 1 and is_neat)) == is_approved_after(it => {
+    it.done = done
+    it.vials = [Vial { ..it.vials[0], purpose: :spare(1), lost: 1 }]
+    if is_neat { it.vials[0].solvent = 0 }
+  })
+}

@@ -30,7 +30,7 @@ pub proof fn no_vial_overflows(approved: Plan, index: Size) {
   claim vial.dose + vial.solvent <= bench.vial_volume * bench.density
 }
 
-// When she reaches for a source, it has been made, and still has enough in it.
+// When she reaches for a source, it has been made, and still has enough in it after its loss.
 pub proof fn no_source_runs_dry(approved: Plan, index: Size) {
   require index < approved.sheet.vials.size
 
@@ -38,7 +38,8 @@ pub proof fn no_source_runs_dry(approved: Plan, index: Size) {
   spec wanted = drawn(vials[..index], vials[index].source) + vials[index].dose
   claim match vials[index].source {
     :stock => wanted <= approved.sheet.request.stock.weight
-    :vial(source) => source < index and wanted <= vials[source].dose + vials[source].solvent
+    :vial(source) =>
+      source < index and wanted + vials[source].lost <= vials[source].dose + vials[source].solvent
   }
 
   draws_only_grow(vials, vials[index].source, index)
@@ -86,7 +87,7 @@ pub proof fn samples_keep_their_amounts(approved: Plan, index: Size, row: Size) 
   require is_sample_for(approved.sheet, index, row)
 
   spec vial = approved.sheet.vials[index]
-  spec kept = vial.dose + vial.solvent - drawn(approved.sheet.vials, :vial(index))
+  spec kept = vial.dose + vial.solvent - vial.lost - drawn(approved.sheet.vials, :vial(index))
   claim kept >= approved.sheet.request.targets[row].amount
 }
 

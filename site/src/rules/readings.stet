@@ -73,7 +73,7 @@ pub fn record(current: Plan, position: Size, reading: Weight) -> Plan {
 }
 
 // Forgets the latest reading, and asks for that weighing again. It may be in the vial already, and
-// only have been mistyped.
+// only have been mistyped. That vial's loss goes with it.
 pub fn take_back(current: Plan) -> Plan {
   claim identical(result.sheet.request, current.sheet.request)
   claim result.sheet.done <= current.sheet.done
@@ -91,8 +91,9 @@ pub fn take_back(current: Plan) -> Plan {
   var draft = current.sheet
   latest = draft.last_reading() else return current
   draft.done = latest
+  draft.vials[latest / 2].lost = 0
 
-  // A vial before this one that was left neat can have solvent again.
+  // A vial before this one that was left neat can have solvent again, unless it has a loss.
   draft.done = if draft.last_reading() is some(earlier) { earlier + 1 } else { 0 }
   prove every other in draft.done..current.sheet.done {
     (weighed(current.sheet, other) > 0) == (other == latest)
@@ -100,7 +101,7 @@ pub fn take_back(current: Plan) -> Plan {
 
   reworked = reworking.rework(draft) catch _ { panic("fewer readings can't conflict") }
   if asks_again(current.sheet, reworked.sheet, latest) { return reworked }
-  reworking.reopen(current.sheet, latest) else reworked
+  reworking.reopen(current.sheet.with_loss(latest / 2, 0), latest) else reworked
 }
 
 fn asks_again(before: Sheet, after: Sheet, position: Size) -> Bool {

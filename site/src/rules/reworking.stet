@@ -10,13 +10,14 @@ import ./sizing
 // Readings that can't all be true.
 pub type Conflict = overflows(vial: Size) | overdraws(Source)
 
-// By the readings alone, no vial has overflowed and no source has given more than it held.
+// By the readings and losses alone, no vial has overflowed, and no source has parted with more than
+// it held.
 pub spec fn could_be_true(made: Sheet) -> Bool {
   begun = made.vials[..min(made.vials.size, (made.done + 1) / 2)]
   bench = made.request.bench
   drawn(begun, :stock) <= made.request.stock.weight and every index in 0..begun.size {
     poured = begun[index].dose + if 2 * index + 1 < made.done { begun[index].solvent } else { 0 }
-    drawn(begun, :vial(index)) <= poured <= bench.vial_volume * bench.density
+    drawn(begun, :vial(index)) + begun[index].lost <= poured <= bench.vial_volume * bench.density
   }
 }
 

@@ -15,7 +15,14 @@ pub fn Purpose.aim(self) -> Purpose {
 
 // A vial gets two weighings: a dose from its source, and then solvent. The dose goes first so that
 // the solvent can make up for a slip in it. If `solvent` is 0, there's no second weighing.
-pub data Vial { source: Source, purpose: Purpose, dose: Weight = 0, solvent: Weight = 0 }
+pub data Vial {
+  source: Source,
+  purpose: Purpose,
+  dose: Weight = 0,
+  solvent: Weight = 0,
+  // All that has been spilled or carried away since it was finished.
+  lost: Weight = 0,
+}
 
 // The vials are in the order that they're made. Their weighings are numbered from 0, two to a vial,
 // and the first `done` of those are readings from the balance. The rest are only planned.
@@ -28,11 +35,11 @@ pub fn is_dose(position: Int) -> Bool { position % 2 == 0 }
 
 pub fn Vial.total(self) -> Int { @dose + @solvent }
 
-// All that a source ever has in it.
+// All that a source ever has in it, apart from what it has lost.
 pub fn Sheet.held(self, source: Source) -> Int {
   match source {
     :stock => @request.stock.weight
-    :vial(index) => @vials[index].total()
+    :vial(index) => @vials[index].total() - @vials[index].lost
   }
 }
 
@@ -99,6 +106,12 @@ pub fn Sheet.with_reading(self, position: Size, reading: Weight) -> Sheet {
   draft
 }
 
+pub fn Sheet.with_loss(self, index: Size, lost: Weight) -> Sheet {
+  var draft = self
+  draft.vials[index].lost = lost
+  draft
+}
+
 // The positions of the weighings, without those of the solvent that neat vials don't get.
 pub fn Sheet.weighings(self) -> List<Size> {
   List.filled_by(2 * @vials.size, position => Size(position)).filter(it => @weight_at(it) > 0)
@@ -130,7 +143,8 @@ pub fn Sheet.finished_count(self) -> Size { (@next_weighing() else (2 * @vials.s
 // The same sheet, without the vials that are only planned.
 pub fn Sheet.started(self) -> Sheet { Sheet { ..self, vials: @vials[..@started_count()] } }
 
-// Two sheets have the same request, and say the same about everything that has been weighed.
+// Two sheets have the same request, and say the same about everything that has been weighed or
+// lost.
 pub spec fn has_same_facts(before: Sheet, after: Sheet) -> Bool {
   identical(after.request, before.request)
     and after.done == before.done
@@ -138,6 +152,7 @@ pub spec fn has_same_facts(before: Sheet, after: Sheet) -> Bool {
       index < after.vials.size
         and after.vials[index].source == before.vials[index].source
         and after.vials[index].dose == before.vials[index].dose
+        and after.vials[index].lost == before.vials[index].lost
         and (2 * index + 1 >= before.done
           or after.vials[index].solvent == before.vials[index].solvent)
     }

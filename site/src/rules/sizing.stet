@@ -102,11 +102,11 @@ fn size_vial(edit draft: Sheet, index: Size, need: Int, terms: Terms) -> Bool {
   true
 }
 
-// The dose is already in the vial. A spare is left as it is, and an intermediate will do at any
-// strength.
+// The dose is already in the vial. A spare is left as it is, and so is a dose that's no longer all
+// there. An intermediate will do at any strength.
 fn solvent_after_reading(draft: Sheet, index: Size, need: Int, terms: Terms) -> Weight? {
   vial = draft.vials[index]
-  if vial.purpose is :spare(_) { return 0 }
+  if vial.purpose is :spare(_) or vial.lost > 0 { return 0 }
 
   var order = try order_for(draft, index, need, terms)
   if vial.purpose is :intermediate(_) { order.slack = F64.infinity() }
