@@ -1,11 +1,14 @@
 // What she might do at the bench, so that tests can start from a plan that's partly made.
 import random { Rng }
 import ./fixtures { LikelyRequest, mg }
+import ./losses
 import ./plan { Plan }
 import ./readings
 import ./request { BalanceError, Limit, Request, Target }
 import ./reworking
 import ./rows
+import ./sheet { Sheet }
+import ./weights { Weight }
 
 type Steps = Int where -30 <= it <= 30
 type Percent = Int where 10 <= it <= 400
@@ -14,6 +17,7 @@ pub type Move =
   | slip(Steps)
   | blunder(Percent)
   | correct(which: u8, percent: Percent)
+  | lose(which: u8, lost: Weight)
   | back
   | ask(LikelyRequest)
   | add
@@ -24,6 +28,8 @@ pub fn play(current: Plan, move: Move) -> Plan {
   (step, targets) = (made.request.bench.step, made.request.targets)
   (position, percent, steps) = match move {
     :back => return readings.take_back(current)
+    :lose(which, lost) =>
+      return if which % 4 < made.finished_count() { losses.note(current, which % 4, lost) } else { current }
     :ask(likely) => return reworking.change_request(current, likely.request())
     :add => return with_targets(current, targets + [rows.next_target(made)])
     :remove(which) =>
@@ -70,6 +76,9 @@ pub fn plans(seed: u32, has_limit: Bool) -> List<Plan> {
       }
 
       if next != current { seen.push(next) }
+      if rng.below(6) == 0 and any_loss(next.sheet, edit rng) is some((index, lost)) {
+        seen.push(losses.note(next, index, lost))
+      }
     }
   }
 
@@ -106,6 +115,15 @@ pub fn any_request(edit rng: Rng) -> Request {
 
 pub fn any_limit(edit rng: Rng) -> Limit {
   [10, 30, 50, 100, 200, 250, 400, 1000][rng.below(8)] * 10_000_000
+}
+
+// A finished vial, and a weight that it could have lost, from nothing to all that it had left.
+pub fn any_loss(made: Sheet, edit rng: Rng) -> (Size, Weight)? {
+  if made.finished_count() == 0 { return none }
+
+  index = rng.below(made.finished_count())
+  most = made.started().left(:vial(index)) + made.vials[index].lost
+  (index, most * [0, 1, 4, 7, 30, 98, 100][rng.below(7)] / 100)
 }
 
 fn with_any_demand(current: Plan, edit rng: Rng) -> Plan {
