@@ -34,7 +34,9 @@ view Page() {
         <header>
           <h2>"Worksheet"</h2>
           <p class="hint basis">{wording.basis(session.sheet.request)}</p>
-          <p class="hint screen-only">"Once you've recorded a reading, you can correct it here."</p>
+          <p class="hint screen-only">
+            "Once you've recorded a reading, you can correct it here, and note what a finished vial has lost."
+          </p>
         </header>
         <Worksheet made={session.sheet}/>
       </section>

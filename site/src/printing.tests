@@ -51,7 +51,7 @@ test "the printed sheet has the tree, the worksheet and the notices, and no cont
     and tab.bounding_boxes(css(".branch")).size == 4
 
   expect tab.texts(css("thead th"))
-    == ["Vial", "Drawn from", "Dose", "Solvent", "Strength", "Left at the end"]
+    == ["Vial", "Drawn from", "Dose", "Solvent", "Strength", "Lost", "Left at the end"]
   expect tab.texts(css(".cell-vial")) == ["A Intermediate", "B Spare", "C Sample 2", "D Sample 1"]
   expect tab.is_visible("Solvent in vial B") and tab.value("Solvent in vial B") == "6.190"
   expect tab.texts(css(".cell-dose"))[2..] == ["0.547 g", "0.053 g"]
@@ -74,7 +74,7 @@ test "the longest row prints whole, with nothing off the paper or cut off by its
   tab.click("Replace the samples")
   weigh(tab, ["0.020", "1.980"])
   (captions, cells) = (tab.texts(css(".caption")), tab.texts(css(".cell")))
-  expect captions.size == 32 and cells.size == 31 * 6
+  expect captions.size == 32 and cells.size == 31 * 7
 
   print(tab)
   expect tab.texts(css(".caption")) == captions and tab.texts(css(".cell")) == cells
@@ -98,4 +98,25 @@ test "an enormous uncertainty stays on the paper" {
 
   page = tab.bounding_box(css("body"))
   expect tab.bounding_boxes(css(".cell, .least-certain")).all(it => is_inside(it, page))
+}
+
+test "a loss of six decimals prints whole, beside the readings" {
+  (step, dose, solvent, lost) =
+    each(("0.001", "0.020", "1.980", "1.123456"), ("0.00001", "0.20001", "199.80001", "100.123456"))
+  tab = open_tab("/")
+  weigh(tab, ["0.020", "1.980"])
+  enter(tab, "Vial size", "500")
+  enter(tab, "Balance step", step)
+  enter(tab, "Dose in vial A", dose)
+  enter(tab, "Solvent in vial A", solvent)
+  enter(tab, "Lost from vial A", lost)
+
+  print(tab)
+  expect tab.value("Solvent in vial A") == solvent and tab.value("Lost from vial A") == lost
+  for field in ["Dose in vial A", "Solvent in vial A", "Lost from vial A"] {
+    expect tab.is_visible(field) and not tab.overflows_horizontally(field)
+  }
+
+  page = tab.bounding_box(css("body"))
+  expect tab.bounding_boxes(css(".cell, .cell .input")).all(it => is_inside(it, page))
 }

@@ -4,6 +4,7 @@ import json
 import storage
 import extra/undo { History }
 import ./rules/examples
+import ./rules/losses
 import ./rules/plan { Plan }
 import ./rules/readings { Unweighable }
 import ./rules/request { Request, Target, max_targets }
@@ -102,7 +103,7 @@ pub fn try_setting(setting: Setting, text: Str) -> Trial {
 fn try_request(wanted: Request) -> Trial {
   if wanted == @sheet.request { return :accepted(@current) }
   changed = reworking.change_request(@current, wanted) catch found {
-    return :refused(wording.conflict(found))
+    return :refused(wording.conflict(@sheet, found))
   }
 
   :accepted(changed)
@@ -134,8 +135,19 @@ pub fn try_reading(position: Size, text: Str) -> Trial {
   reworked = readings.record(@current, position, reading) catch failure {
     return :refused(match failure {
       Unweighable(reason) => wording.unweighable(reason, @sheet.request.bench)
-      Conflict(found) => wording.conflict(found)
+      Conflict(found) => wording.conflict(@sheet, found)
     })
+  }
+
+  :accepted(reworked)
+}
+
+// Works out what a typed loss would do, without doing it.
+pub fn try_loss(index: Size, text: Str) -> Trial {
+  lost = weights.parse_from_zero(if text.is_blank() { "0" } else { text })
+    else return :refused(wording.loss_advice)
+  reworked = losses.note(@current, index, lost) catch _ {
+    return :refused(wording.excessive_loss(@sheet, index))
   }
 
   :accepted(reworked)

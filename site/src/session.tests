@@ -76,5 +76,5 @@ test "a plan that was saved before there were losses opens as it was" {
   tab.store(:unsent, "plan", saved_then)
   tab.reload()
   expect recipes(tab) == ["gives 0.060 g of its 0.500 g", "0.060 g of stock + 5.940 g solvent"]
-  expect tab.texts(css(".cell-left")) == ["6.000 g"]
+  expect tab.texts(css(".cell-left")) == ["6.000 g"] and tab.value("Lost from vial A") == ""
 }

@@ -11,13 +11,28 @@ import ./rules/shortfalls { Reason }
 import ./rules/strengths
 import ./rules/weights
 
-pub fn conflict(found: Conflict) -> Text {
+pub fn conflict(made: Sheet, found: Conflict) -> Text {
   match found {
     :overflows(vial) => "By your readings, vial {names.letter(vial)} would overflow."
     :overdraws(:stock) => "By your readings, the stock would give more than it holds."
+    :overdraws(:vial(vial)) if made.vials[vial].lost > 0 => "By your readings, vial {names.letter(vial)} would give and lose more than it holds. It has lost {loss(made, vial)} g."
     :overdraws(source) =>
       "By your readings, {names.of_source(source)} would give more than it holds."
   }
+}
+
+pub const loss_advice =
+  "Type a weight of 0 or more in grams, with up to six decimals, or leave it empty."
+
+// The grams that a vial has lost, which is empty if it has lost nothing.
+pub fn loss(made: Sheet, index: Size) -> Text {
+  lost = made.vials[index].lost
+  if lost == 0 { "" } else { weights.digits(lost, step: made.request.bench.step) }
+}
+
+pub fn excessive_loss(made: Sheet, index: Size) -> Text {
+  most = made.started().with_loss(index, 0).left(:vial(index))
+  "By your readings, vial {names.letter(index)} had only {made.request.bench.show(most)} to lose."
 }
 
 pub fn unweighable(reason: Unweighable, bench: Bench) -> Text {

@@ -28,8 +28,11 @@ pub fn play(current: Plan, move: Move) -> Plan {
   (step, targets) = (made.request.bench.step, made.request.targets)
   (position, percent, steps) = match move {
     :back => return readings.take_back(current)
-    :lose(which, lost) =>
-      return if which % 4 < made.finished_count() { losses.note(current, which % 4, lost) } else { current }
+    :lose(which, lost) => return if which % 4 < made.finished_count() {
+      losses.note(current, which % 4, lost)
+    } else {
+      current
+    }
     :ask(likely) => return reworking.change_request(current, likely.request())
     :add => return with_targets(current, targets + [rows.next_target(made)])
     :remove(which) =>

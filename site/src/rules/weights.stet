@@ -26,9 +26,11 @@ pub fn round_up(weight: Int, step: SomeWeight) -> Int {
 pub fn to_weight(micrograms: F64) -> Weight { micrograms.to_int_clamped(low: 0, high: max_weight) }
 
 // Reads a number of grams, with or without its unit.
-pub fn parse(text: Str) -> SomeWeight? {
+pub fn parse(text: Str) -> SomeWeight? { SomeWeight.of(try parse_from_zero(text)) }
+
+pub fn parse_from_zero(text: Str) -> Weight? {
   trimmed = text.trim()
-  SomeWeight.of(try numbers.parse_scaled(trimmed.strip_suffix("g") else trimmed, gram_places))
+  Weight.of(try numbers.parse_scaled(trimmed.strip_suffix("g") else trimmed, gram_places))
 }
 
 // Writes a number of grams with at least the decimals that a balance with this step shows.

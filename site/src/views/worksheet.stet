@@ -1,4 +1,5 @@
-// A table of every vial in the order that they're made, where a reading can be corrected.
+// A table of every vial in the order that they're made, where a reading can be corrected, and a
+// loss noted.
 import fields
 import extra/data_table
 import ../rules/names
@@ -16,6 +17,7 @@ table Heading | label: Str        | is_numeric: Bool {
   dose        | "Dose"            | true
   solvent     | "Solvent"         | true
   strength    | "Strength"        | true
+  lost        | "Lost"            | true
   left        | "Left at the end" | true
 }
 
@@ -24,7 +26,9 @@ pub Line is fields.Fields
 
 pub view Worksheet(made: Sheet) {
   live columns = Heading.all.map(it => {
-    data_table.column(it.name, it.label, numeric: it.is_numeric, has_data: false)
+    // The columns are otherwise alike, and seven of that width don't fit a laptop.
+    width: data_table.Width? = if it == :source { 96 } else { none }
+    data_table.column(it.name, it.label, width: width, numeric: it.is_numeric, has_data: false)
   })
 
   live lines = List.filled_by(made.vials.size, index => Line { index })
@@ -61,6 +65,7 @@ view Cell(made: Sheet, index: Size, heading: Heading) {
           " " <small>{strengths.show_error(strength, wanted.strength)}</small>
         }
       }
+      :lost => <LossCell made={made} index={index}/>
       :left => "{made.request.bench.show(made.left(:vial(index)))}"
     }
   </div>
@@ -80,6 +85,18 @@ view WeightCell(made: Sheet, position: Size, heading: Heading) {
       in_use={weights.digits(weight, step: bench.step)}
       unit="g"
       attempt={text => session.try_reading(position, text)}
+    />
+  }
+}
+
+view LossCell(made: Sheet, index: Size) {
+  if index < made.finished_count() {
+    <Entry
+      label="Lost from vial {names.letter(index)}"
+      in_use={wording.loss(made, index)}
+      unit="g"
+      when_empty="no loss"
+      attempt={text => session.try_loss(index, text)}
     />
   }
 }
