@@ -56,6 +56,28 @@ test "a figure that isn't a weight is refused beside its field" {
   }
 }
 
+test "the printout and both downloads show each loss, and the totals stay as they were" {
+  tab = open_tab("/")
+  for _ in 0..14 { tab.click("Exactly as planned") }
+  enter(tab, "Lost from vial C", "0.005")
+  enter(tab, "Lost from vial G", "0.1")
+  expect left(tab)[2] == "5.245 g" and left(tab)[6] == "5.150 g"
+  expect tab.texts(css(".totals"))
+    == ["6 samples from 7 vials, 0.020 g of stock and 33.678 g of solvent"]
+
+  tab.click("CSV")
+  tab.click("CSV (French)")
+  [plain, french] = tab.downloads() else panic("there should be two downloads")
+  expect plain.text().lines()[7]
+    == "G,Sample 6,vial F,0.525,4.725,yes,0.0001,0.0001,5.150,5.23,0.100"
+  expect french.text().lines()[1] == "A;Intermediate;stock;0,020;1,980;yes;;1000;1,941;2,50;"
+  expect french.text().lines()[3].ends_with(";5,245;3,47;0,005")
+
+  tab.set_printing(true)
+  expect tab.is_visible("Lost from vial C") and tab.value("Lost from vial C") == "0.005"
+  expect tab.is_visible("Lost from vial G") and tab.value("Lost from vial G") == "0.100"
+}
+
 test "a loss is undone, redone and saved" {
   tab = open_tab("/")
   weigh(tab, ["0.020", "1.980", "0.059", "5.841"])

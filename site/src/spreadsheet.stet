@@ -18,7 +18,7 @@ pub fn write(made: Sheet, format: Format) -> Text {
   var out = csv.Writer.for_programs(format.separator)
   out.write_row([
     "Vial", "Purpose", "Drawn from", "Dose (g)", "Solvent (g)", "Weighed", "Target (ppm)",
-    "Strength (ppm)", "Left (g)", "Uncertainty (%)",
+    "Strength (ppm)", "Left (g)", "Uncertainty (%)", "Lost (g)",
   ])
   for index in 0..made.vials.size {
     // Only the numbers have points in them.
@@ -42,6 +42,7 @@ fn row_for(made: Sheet, index: Size) -> List<Text> {
     in_ppm(made.strength(:vial(index))),
     weights.digits(made.left(:vial(index)), step: step),
     uncertainties.of(made, :vial(index)).digits(),
+    wording.loss(made, index),
   ]
 }
 

@@ -34,9 +34,9 @@ test "the download has the readings, and says which weights are only planned" {
   tab.click("CSV")
   [file] = tab.downloads() else panic("there should be one download")
   expect file.text().lines()[1..] == [
-    "A,Intermediate,stock,0.021,1.979,yes,,1050,1.940,2.39",
-    "B,Sample 1,vial A,0.060,6.240,dose only,10,10,5.775,3.24",
-    "C,Sample 2,vial B,0.525,4.725,no,1,1,5.250,3.34",
+    "A,Intermediate,stock,0.021,1.979,yes,,1050,1.940,2.39,",
+    "B,Sample 1,vial A,0.060,6.240,dose only,10,10,5.775,3.24,",
+    "C,Sample 2,vial B,0.525,4.725,no,1,1,5.250,3.34,",
   ]
 }
 
@@ -47,11 +47,11 @@ test "the French download has semicolons and decimal commas" {
   [plain, french] = tab.downloads() else panic("there should be two downloads")
   expect plain.name == "dilutions.csv" and french.name == "dilutions-fr.csv"
 
-  expect plain.text().lines()[0].ends_with(",Left (g),Uncertainty (%)")
-  expect plain.text().lines()[1] == "A,Intermediate,stock,0.020,1.980,no,,1000,1.941,2.50"
+  expect plain.text().lines()[0].ends_with(",Left (g),Uncertainty (%),Lost (g)")
+  expect plain.text().lines()[1] == "A,Intermediate,stock,0.020,1.980,no,,1000,1.941,2.50,"
 
   lines = french.text().lines()
   expect lines.size == 8 and lines[0].starts_with("Vial;Purpose;Drawn from;Dose (g)")
-  expect lines[1] == "A;Intermediate;stock;0,020;1,980;no;;1000;1,941;2,50"
-  expect lines[7] == "G;Sample 6;vial F;0,525;4,725;no;0,0001;0,0001;5,250;5,23"
+  expect lines[1] == "A;Intermediate;stock;0,020;1,980;no;;1000;1,941;2,50;"
+  expect lines[7] == "G;Sample 6;vial F;0,525;4,725;no;0,0001;0,0001;5,250;5,23;"
 }
