@@ -194,7 +194,7 @@ fn do_anything(tab: BrowserTab, edit rng: Rng) {
   made = saved(tab)
   sample = "sample {1 + rng.below(max(1, made.request.targets.size))}"
   readings = made.weighings().filter(it => it < made.done)
-  match rng.below(15) {
+  match rng.below(17) {
     0..=2 if can_record(tab) and made.next_weighing() is some(position) =>
       weigh(tab, [any_reading(made, position, edit rng)])
     3 | 4 if not made.request.targets.is_empty() =>
@@ -213,6 +213,10 @@ fn do_anything(tab: BrowserTab, edit rng: Rng) {
     10 | 11 => click_if_offered(tab, "Undo")
     12 => click_if_offered(tab, "Redo")
     13 => click_if_offered(tab, "Take back a reading")
+    14 | 15 if made.finished_count() > 0 => {
+      label = "Lost from vial {names.letter(rng.below(made.finished_count()))}"
+      enter(tab, label, pick(edit rng, ["", "0.3", "1.9", "5"]))
+    }
     else => click_if_offered(tab, "Accept vial {names.letter(rng.below(4))} as it is")
   }
 }

@@ -8,12 +8,21 @@ const from_a = "Lost from vial A"
 const from_b = "Lost from vial B"
 
 fn left(tab: BrowserTab) -> List<Text> { tab.texts(css(".cell-left")) }
+fn misses(tab: BrowserTab) -> Text { tab.texts(css(".miss")).join(" ") }
 fn field_count(tab: BrowserTab) -> Int { tab.count(css(".cell-lost input")) }
 
 fn with_half_a_gram_lost() -> BrowserTab {
   tab = open_tab("/")
   weigh(tab, ["0.020", "1.980"])
   enter(tab, from_a, "0.5")
+  tab
+}
+
+fn with_neat_vial() -> BrowserTab {
+  tab = open_tab("/")
+  enter(tab, "Amount of sample 1", "0.2")
+  enter(tab, "Strength of sample 1", "10 %")
+  weigh(tab, ["0.210"])
   tab
 }
 
@@ -104,10 +113,7 @@ test "a loss goes with the reading that finished its vial, and Undo brings both 
 }
 
 test "a vial that gets no solvent is finished by its dose" {
-  tab = open_tab("/")
-  enter(tab, "Amount of sample 1", "0.2")
-  enter(tab, "Strength of sample 1", "10 %")
-  weigh(tab, ["0.210"])
+  tab = with_neat_vial()
   enter(tab, from_a, "0.005")
   expect tab.texts(css(".cell-solvent"))[0] == "none" and left(tab)[0] == "0.205 g"
 }
@@ -167,4 +173,30 @@ test "a figure that's half typed isn't used once another tab has taken its vial'
   expect field_count(first) == 0 and left(first)[0] == "1.941 g"
   weigh(first, ["1.980"])
   expect first.value(from_a) == "" and second.value(from_a) == ""
+}
+
+test "a sample that a loss leaves short is made again, unless she accepts it" {
+  tab = open_tab("/")
+  for _ in 0..14 { tab.click("Exactly as planned") }
+  enter(tab, "Lost from vial G", "0.25")
+  expect misses(tab) == "" and not can_record(tab)
+
+  enter(tab, "Lost from vial G", "0.3")
+  expect misses(tab).starts_with("Vial G missed sample 6 (100 ppt). It has only 4.950 g left. Keep")
+  expect tab.texts(css(".cell-vial"))[6] == "G Spare" and can_record(tab)
+
+  tab.click("Accept vial G as it is")
+  expect tab.value("Amount of sample 6") == "4.95" and tab.value("Lost from vial G") == "0.300"
+  expect tab.texts(css(".cell-vial"))[6..] == ["G Sample 6"]
+}
+
+test "a neat vial's notice blames the loss, and not the solvent" {
+  tab = with_neat_vial()
+  enter(tab, from_a, "0.21")
+  expect misses(tab).starts_with("Vial A missed sample 1 (10 %). It has only 0.000 g left.")
+
+  enter(tab, from_a, "0.005")
+  enter(tab, "Strength of sample 1", "1 %")
+  expect misses(tab).contains("It can't have its solvent, since some of its dose is lost.")
+  expect tab.value(from_a) == "0.005" and tab.texts(css(".cell-strength"))[0] == "10 % ±0.00 %"
 }

@@ -41,9 +41,10 @@ fn excess(facts: Sheet, vial: Size, target: Target) -> Uncertainty? {
   if found.is_within(limit) { none } else { found }
 }
 
-// Whether some weight of solvent would now make a sample of a dose that was passed over.
+// Whether some weight of solvent would now make a sample of a dose that was passed over, if it were
+// all still there.
 pub fn could_have_been_diluted(made: Sheet, miss: Miss) -> Bool {
-  retried = Vial { ..made.vials[miss.vial], purpose: :sample(miss.target.id) }
+  retried = Vial { ..made.vials[miss.vial], purpose: :sample(miss.target.id), lost: 0 }
   earlier = made.vials[..miss.vial].map(it => Vial { ..it, purpose: :spare(miss.target.id) })
   stem = Sheet { ..made, vials: earlier + [retried], done: solvent_position(miss.vial) }
   sizing.size(stem, false) is not none
