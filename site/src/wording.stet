@@ -108,7 +108,10 @@ pub fn fault(made: Sheet, miss: Miss) -> Text {
   has_loss = made.vials[miss.vial].lost > 0
   if is_neat and miss.as_made is none and not (is_near and has_loss) {
     if not is_near and misses.could_have_been_diluted(made, miss) {
-      if has_loss { return "It can't have its solvent, since some of its dose is lost." }
+      if has_loss {
+        return "It can't have its solvent, since some of its dose is lost."
+      }
+
       return "It was passed over before it got its solvent."
     }
 

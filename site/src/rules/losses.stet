@@ -1,30 +1,161 @@
 // Takes in what a finished vial has lost.
 import ./plan { Plan }
-import ./reworking
+import ./promises { drawn, strength_by_weight }
+import ./reworking { could_be_true }
 import ./routing
-import ./sheet { Sheet }
+import ./sheet { Sheet, Source, has_same_facts, has_samples_of }
+import ./sureness { product }
 import ./weights { Weight }
+
+// The first `count` vials are made of the same weights, from the same sources.
+spec fn has_same_recipes(before: Sheet, after: Sheet, count: Int) -> Bool {
+  count <= min(before.vials.size, after.vials.size) and every index in 0..count {
+    after.vials[index].source == before.vials[index].source
+      and after.vials[index].dose == before.vials[index].dose
+      and after.vials[index].solvent == before.vials[index].solvent
+  }
+}
+
+// How many vials have had all of their weighings. The last may have needed no solvent.
+spec fn finished(made: Sheet) -> Int {
+  is_neat = made.vials.get(made.done / 2) is some(vial) and vial.solvent == 0
+  if made.done % 2 == 1 and is_neat { made.done / 2 + 1 } else { made.done / 2 }
+}
 
 // The figure replaces the vial's old one. If the plan can't spare it, the rest is reworked.
 pub fn note(current: Plan, index: Size, lost: Weight) -> Plan {
   require index < current.sheet.finished_count()
 
-  made = current.sheet
-  draft = made.with_loss(index, lost)
-  standing = plan.approve(draft) else return rework_unfinished(draft)
-  if lost >= made.vials[index].lost { return standing }
+  // She's refused only a loss of more than her readings left in the vial.
+  spec before = current.sheet
+  spec given = drawn(before.vials[..(before.done + 1) / 2], :vial(index))
+  claim succeeds == (lost + given <= before.vials[index].dose + before.vials[index].solvent)
 
-  // A mistyped figure mustn't leave her with a detour that only it called for.
-  fresh = rework_unfinished(draft.started())
-  was_in_the_way = rework_unfinished(made.started()).sheet.with_loss(index, lost) != fresh.sheet
-  if was_in_the_way and not fresh.sheet.drops_a_sample_of(made) { return fresh }
-  routing.complete(standing)
+  // It's recorded as given, and leaves every reading, other loss and finished vial as it was.
+  claim if succeeds { result.sheet.vials[index].lost == lost }
+  claim if succeeds { has_same_facts(before.with_loss(index, lost), result.sheet) }
+  claim if succeeds {
+    has_same_recipes(before, result.sheet, before.finished_count())
+  }
+
+  // If the plan can spare it, nothing else changes.
+  claim if succeeds
+      and lost >= before.vials[index].lost
+      and plan.approve(before.with_loss(index, lost)) returns some(spared) {
+    identical(result, spared)
+  }
+
+  // Lowering or clearing it never costs her a sample.
+  claim if succeeds and lost <= before.vials[index].lost { has_samples_of(before, result.sheet) }
+
+  proof finished_vials_are_counted(current)
+  proof what_could_be_lost(current, index, lost)
+
+  made = current.sheet
+  is_lower = lost < made.vials[index].lost
+  if not is_lower and plan.approve(made.with_loss(index, lost)) is some(spared) {
+    proof reworking.a_plan_could_be_true(spared)
+    return spared
+  }
+
+  // If the latest vial was left neat, planning could give it solvent after all, and so change a
+  // finished vial's strength. So while that goes on, its solvent counts as read.
+  sealed = with_done(current, max(made.done, 2 * made.finished_count()))
+  with_done(replan(sealed, index, lost), made.done)
 }
 
-// If the latest vial was left neat, reworking could give it solvent after all, and so change a
-// finished vial's strength. So for this, its solvent counts as read.
-fn rework_unfinished(draft: Sheet) -> Plan {
-  sealed = reworking.rework(Sheet { ..draft, done: max(draft.done, 2 * draft.finished_count()) })
-  plan.approve(Sheet { ..sealed.sheet, done: draft.done })
-    else panic("a neat vial needs no reading")
+fn with_done(current: Plan, done: Size) -> Plan {
+  claim identical(result.sheet, Sheet { ..current.sheet, done })
+
+  plan.approve(Sheet { ..current.sheet, done }) else panic("a neat vial needs no second reading")
+}
+
+fn replan(current: Plan, index: Size, lost: Weight) -> Plan {
+  proved require index < current.sheet.done / 2
+
+  spec before = current.sheet
+  spec given = drawn(before.vials[..(before.done + 1) / 2], :vial(index))
+  claim succeeds == (lost + given <= before.vials[index].dose + before.vials[index].solvent)
+  claim if succeeds { has_same_facts(before.with_loss(index, lost), result.sheet) }
+  claim if succeeds and lost <= before.vials[index].lost { has_samples_of(before, result.sheet) }
+
+  proof reworking.a_plan_could_be_true(current)
+  proof what_could_be_lost(current, index, lost)
+
+  made = current.sheet
+  draft = made.with_loss(index, lost)
+  if lost > made.vials[index].lost { return reworking.rework(draft) }
+
+  // A mistyped figure mustn't leave her with a detour that only it called for.
+  prove could_be_true(made.started())
+  prove could_be_true(draft.started()) == could_be_true(draft)
+  fresh = reworking.rework(draft.started())
+  was_in_the_way = reworking.rework(made.started()).sheet.with_loss(index, lost) != fresh.sheet
+  if was_in_the_way and not fresh.sheet.drops_a_sample_of(made) { return fresh }
+  routing.complete(plan.approve(draft) else panic("a lower loss breaks no rule"))
+}
+
+// A loss never changes the strength or the uncertainty of a finished vial. An uncertainty is one
+// `product` divided by another.
+pub proof fn finished_vials_stay_as_made(
+  current: Plan,
+  index: Size,
+  lost: Weight,
+  vial: Size,
+  error: Int,
+) {
+  require index < current.sheet.finished_count() and vial < current.sheet.finished_count()
+
+  claim if note(current, index, lost) returns noted {
+    identical(noted.sheet.request, current.sheet.request)
+      and identical(strength_by_weight(noted.sheet, vial), strength_by_weight(current.sheet, vial))
+      and product(noted.sheet, vial, error) == product(current.sheet, vial, error)
+  }
+
+  if note(current, index, lost) returns noted {
+    same_recipes_make_the_same(current.sheet, noted.sheet, vial, error)
+  }
+}
+
+proof fn same_recipes_make_the_same(before: Sheet, after: Sheet, vial: Size, error: Int) {
+  require identical(after.request, before.request) and has_same_recipes(before, after, vial + 1)
+  claim identical(strength_by_weight(after, vial), strength_by_weight(before, vial))
+  claim product(after, vial, error) == product(before, vial, error)
+
+  decreases vial
+
+  if before.vials[vial].source is :vial(source) and source < vial {
+    same_recipes_make_the_same(before, after, source, error)
+  }
+}
+
+proof fn finished_vials_are_counted(current: Plan) {
+  claim if current.sheet.finished_count() returns count { count == finished(current.sheet) }
+
+  spec made = current.sheet
+  spec first = finished(made)
+  if first < made.vials.size {
+    promises.every_vial_has_a_dose(current, first)
+    spec next = max(made.done, 2 * first)
+    prove next / 2 == first and made.weight_at(next) > 0
+    prove every skipped in made.done..next { made.weight_at(skipped) == 0 }
+    prove if made.next_weighing() returns found { found == next }
+  } else {
+    prove if made.next_weighing() returns found { found is none }
+  }
+}
+
+proof fn what_could_be_lost(current: Plan, index: Size, lost: Weight) {
+  require index < finished(current.sheet)
+
+  spec made = current.sheet
+  spec given = drawn(made.vials[..(made.done + 1) / 2], :vial(index))
+  claim could_be_true(made.with_loss(index, lost))
+    == (lost + given <= made.vials[index].dose + made.vials[index].solvent)
+
+  reworking.a_plan_could_be_true(current)
+  spec count = (made.done + 1) / 2
+  prove every source: Source {
+    drawn(made.with_loss(index, lost).vials[..count], source) == drawn(made.vials[..count], source)
+  }
 }

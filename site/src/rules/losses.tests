@@ -3,7 +3,7 @@ import ./afternoons { with_targets }
 import ./audit
 import ./fixtures { mg, request_for }
 import ./readings
-import ./request { Request }
+import ./request { Request, Target }
 import ./reworking { Conflict }
 import ./uncertainties
 
@@ -78,6 +78,15 @@ test "a neat vial with a loss gets no solvent for a new target, or as the loss i
   spilled = with_targets(note(neat_vial(), 0, mg(5)), weaker)
   expect spilled.sheet.vials[0].lost == mg(5) and spilled.sheet.next_weighing() == 2
   expect note(spilled, 0, 0).sheet.next_weighing() == 2
+}
+
+test "clearing a loss gives a neat vial no solvent, though that would bring in another sample" {
+  var wanted = copy neat_vial().sheet.request
+  wanted.stock.weight = mg(210)
+  wanted.targets.push(Target { id: 2, strength: 0.01, amount: mg(250) })
+  cleared = note(reworking.change_request(note(neat_vial(), 0, mg(5)), wanted), 0, 0)
+  expect cleared.sheet.vials[0].solvent == 0
+  expect routing.complete(cleared).sheet.vials[0].solvent > 0
 }
 
 test "taking a reading back takes its vial's loss, and no other" {

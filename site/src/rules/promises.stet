@@ -8,6 +8,11 @@ pub spec fn drawn(vials: [Vial], source: Source) -> Int {
   vials.filter(vial => vial.source == source).sum(vial => vial.dose)
 }
 
+pub proof fn every_vial_has_a_dose(approved: Plan, index: Size) {
+  require index < approved.sheet.vials.size
+  claim approved.sheet.vials[index].dose > 0
+}
+
 pub proof fn planned_weighings_suit_the_balance(approved: Plan, index: Size) {
   require index < approved.sheet.vials.size
 
@@ -53,6 +58,16 @@ proof fn draws_only_grow(vials: [Vial], source: Source, index: Size) {
   if index + 1 < vials.size { draws_only_grow(vials[..vials.size - 1], source, index) }
 }
 
+// Nothing more is weighed into a vial that has a loss, and it never parts with more than it held.
+pub proof fn losses_are_possible(approved: Plan, index: Size) {
+  require index < approved.sheet.vials.size
+
+  spec vial = approved.sheet.vials[index]
+  spec last_weighing = if vial.solvent == 0 { 2 * index } else { 2 * index + 1 }
+  claim if vial.lost > 0 { last_weighing < approved.sheet.done }
+  claim vial.lost + drawn(approved.sheet.vials, :vial(index)) <= vial.dose + vial.solvent
+}
+
 // An id names just one target, so a sample can't be judged by another target's needs.
 pub proof fn ids_are_distinct(approved: Plan, first: Size, second: Size) {
   require first < second < approved.sheet.request.targets.size
@@ -92,7 +107,7 @@ pub proof fn samples_keep_their_amounts(approved: Plan, index: Size, row: Size) 
 }
 
 // A vial is weaker than its source by the share of its weight that's the dose.
-spec fn strength_by_weight(made: Sheet, index: Size) -> F64 {
+pub spec fn strength_by_weight(made: Sheet, index: Size) -> F64 {
   decreases index
 
   vial = made.vials.get(index) else return 0.0

@@ -1,5 +1,6 @@
 // Takes in what the balance really showed.
 import ./plan { Plan }
+import ./promises
 import ./reworking
 import ./sheet { Purpose, Sheet, Source, has_samples_of, is_dose }
 import ./sizing
@@ -49,6 +50,13 @@ pub fn record(current: Plan, position: Size, reading: Weight) -> Plan {
     }
   }
 
+  // Nor does it rewrite a loss.
+  claim if succeeds {
+    every index in 0..(current.sheet.done + 1) / 2 {
+      result.sheet.vials[index].lost == current.sheet.vials[index].lost
+    }
+  }
+
   // No weighing that was only planned is passed off as a reading.
   claim if succeeds {
     every skipped in current.sheet.done..position { weighed(result.sheet, skipped) == 0 }
@@ -88,10 +96,20 @@ pub fn take_back(current: Plan) -> Plan {
     }
   }
 
+  // That reading's vial has no loss afterward, and every earlier vial keeps its own.
+  claim if current.sheet.last_reading() is some(taken) {
+    every index, vial in result.sheet.vials {
+      vial.lost == if index < taken / 2 { current.sheet.vials[index].lost } else { 0 }
+    }
+  }
+
   var draft = current.sheet
   latest = draft.last_reading() else return current
+  proof promises.every_vial_has_a_dose(current, max(0, latest - 1) / 2)
   draft.done = latest
   draft.vials[latest / 2].lost = 0
+
+  prove draft.weight_at(max(0, latest - 1) / 2 * 2) > 0
 
   // A vial before this one that was left neat can have solvent again, unless it has a loss.
   draft.done = if draft.last_reading() is some(earlier) { earlier + 1 } else { 0 }
@@ -99,6 +117,7 @@ pub fn take_back(current: Plan) -> Plan {
     (weighed(current.sheet, other) > 0) == (other == latest)
   }
 
+  prove (draft.done + 1) / 2 == (latest + 1) / 2
   reworked = reworking.rework(draft) catch _ { panic("fewer readings can't conflict") }
   if asks_again(current.sheet, reworked.sheet, latest) { return reworked }
   reworking.reopen(current.sheet.with_loss(latest / 2, 0), latest) else reworked

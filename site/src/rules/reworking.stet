@@ -21,7 +21,7 @@ pub spec fn could_be_true(made: Sheet) -> Bool {
   }
 }
 
-proof fn a_plan_could_be_true(approved: Plan) {
+pub proof fn a_plan_could_be_true(approved: Plan) {
   claim could_be_true(approved.sheet)
 
   spec vials = approved.sheet.vials
