@@ -58,8 +58,8 @@ Some things that you'll notice:
   wider". A weight inside it may still change the tree, which you're told as you type it.
 - A reading is refused if it's under the minimum, between two steps, or more than the source or the
   vial could hold. So is a setting that your readings contradict.
-- A refused setting or correction stays in its field. Once it would be accepted, its message reads
-  "Press Enter to use this." It's never applied by itself, or by leaving the field.
+- A refused setting, correction or loss stays in its field. Once it would be accepted, its message
+  reads "Press Enter to use this." It's never applied by itself, or by leaving the field.
 - A vial holds its volume times the density that you give.
 
 ## What a vial has lost
@@ -67,7 +67,7 @@ Some things that you'll notice:
 A vial is *finished* once all of its weighings are recorded, and then has a **Lost** field. That
 holds all that it has lost so far, in grams with up to six decimals. Empty or 0 means nothing. A
 loss isn't a weighing, and never changes a reading, or the strength or uncertainty of a finished
-vial. "Left at the end", the printout and both downloads show it.
+vial. "Left at the end" counts it, and the printout and both downloads show it.
 
 - What's lost can't be drawn, and doesn't count toward a sample's amount. If the plan can spare it,
   nothing else changes. Otherwise the rest is reworked, as after a correction.
@@ -76,7 +76,8 @@ vial. "Left at the end", the printout and both downloads show it.
 - A loss is refused if it's more than the vial held, less the doses that you've recorded from it. So
   is a reading or a correction that leaves too little for the loss.
 - Lowering or clearing a loss never costs you a sample. If the old figure was in the plan's way, the
-  rest is planned afresh, and a spare that now has enough is the sample again.
+  rest is planned afresh, and a spare that now has enough is the sample again, unless either would
+  cost a sample. Only Undo is sure to bring back the very same plan.
 - A finished vial that got no solvent isn't given any while it has a loss, since its dose is no
   longer what you weighed. Nor does entering or clearing a loss ever give it some.
 - Taking back one of a vial's readings takes its loss too, and Undo brings both back. **Start
@@ -121,10 +122,11 @@ and **the rules are checked on every proposal**, and on a saved plan as it's rea
 
 - Every planned weighing is a whole number of balance steps, and at least the reliable minimum.
 - No vial overflows.
-- Whenever a dose is drawn, its source has already been made, and still has that much in it. That
-  goes for the stock too.
+- Whenever a dose is drawn, its source has already been made, and still has that much in it after
+  its loss. That goes for the stock too.
+- Only a finished vial has a loss, and none gives and loses more than it held.
 - No two targets share an id, every sample is for a target, and no target has two samples.
-- Each sample keeps at least its target's amount after supplying weaker ones.
+- Each sample keeps at least its target's amount after its loss, and after supplying weaker ones.
 - Each sample is within the tolerance of its target's strength, as that's worked out from the
   weights in floating point. That the floats are close to the truth is only tested, against a
   separate model that pours each plan one weighing at a time.
@@ -144,7 +146,12 @@ These are proved of the functions that change and explain a plan:
   other reading with its weight and its source. Taking back forgets the latest, and only that.
 - **Refusals.** A reading that's under the minimum or between steps is refused. Any other weight,
   or a setting that's in range, is refused only if by the readings a vial would overflow or a source
-  would give more than it held.
+  would give and lose more than it held.
+- **Losses** ([losses.stet](site/src/rules/losses.stet)). One is refused exactly when it's more than
+  your readings left in the vial. Otherwise it's recorded as given, and changes no reading, no other
+  loss, and no finished vial's weights, strength or uncertainty. If it's no lower than before and the
+  plan can spare it, nothing else changes. Lowering or clearing it loses no sample. A reading, a
+  correction or a setting changes no loss, and taking back clears only that of the reading's vial.
 - **Settings** ([reworking.stet](site/src/rules/reworking.stet)). No sample is lost by a change to
   the stock, bench or tolerance that the plan as it stands already meets, such as more stock.
   Nor is one lost by raising or clearing the limit, or by lowering the error, and your readings
@@ -176,6 +183,7 @@ These are only tested:
 - Which reason is given for a refusal, or for a sample that neither more stock nor clearing the
   limit would bring in, and that a vial you accept becomes the sample.
 - That a weighing you take back is asked for again, from the same source.
+- That a sample which a loss leaves short is planned again, and that clearing the loss undoes that.
 - That every plan is checked for a swap, that the page shows the question in place of the reading's
   field, and what each answer does.
 - That a refused field's message says what Enter would now do.
@@ -198,7 +206,7 @@ caption still names.
 
 | In site/src | |
 |-|-|
-| rules/ | Everything with no vars or views. `routing` and `ladders` choose the tree, `sizing` and `dosing` fill in its weights, `budget` shares out the uncertainty limit for both, and `readings` and `reworking` plan again from what was weighed |
+| rules/ | Everything with no vars or views. `routing` and `ladders` choose the tree, `sizing` and `dosing` fill in its weights, `budget` shares out the uncertainty limit for both, and `readings`, `losses` and `reworking` plan again from what was weighed or lost |
 | session.stet | The state: one saved plan, its history, and any question about a swapped weighing |
 | wording.stet | The sentences that explain the rules' answers |
 | printer.stet | The browser's print dialog, behind a port that a test can replace |
