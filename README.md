@@ -117,15 +117,24 @@ Both settings take up to nine decimals. Neither changes a reading, or is refused
 ## The rules, and how they're kept
 
 The page shows only a `Plan` ([plan.stet](site/src/rules/plan.stet)). A search proposes each one,
-and **the rules are checked on every proposal**, and on a saved plan as it's read. It's proved, in
-[promises.stet](site/src/rules/promises.stet), that in any plan that passes:
+and **the rules are checked on every proposal**, and on a saved plan as it's read.
+
+Three things go for all of the proofs:
+
+- They go by the figures that you enter: your readings, your losses, the stock and the density. Only
+  the uncertainty allows for the balance's error.
+- They don't say that a good plan is found. One that left out every sample would pass them.
+- They cover the files in rules/ and printer.stet, and not how typed text is read or what's drawn.
+  They don't rule out a panic either.
+
+It's proved, in [promises.stet](site/src/rules/promises.stet), that in any plan that passes:
 
 - Every planned weighing is a whole number of balance steps, and at least the reliable minimum.
 - No vial overflows.
 - Whenever a dose is drawn, its source has already been made, and still has that much in it after
   its loss. That goes for the stock too.
 - Only a finished vial has a loss, and none gives and loses more than it held.
-- No two targets share an id, every sample is for a target, and no target has two samples.
+- Each sample is for just one target, and no target has two samples.
 - Each sample keeps at least its target's amount after its loss, and after supplying weaker ones.
 - Each sample is within the tolerance of its target's strength, as that's worked out from the
   weights in floating point. That the floats are close to the truth is only tested, against a
@@ -135,11 +144,14 @@ These are proved in [sureness.stet](site/src/rules/sureness.stet), in exact arit
 
 - The uncertainty that's worked out for a vial is the product described above.
 - If no weighing is off by more than the balance error, a vial's true strength is within that
-  uncertainty, either way, of the strength that its weights give. True weights are taken to be whole
+  uncertainty, either way, of the strength that its weights give. The error that's set now is used
+  for every weighing, even one made on another balance. True weights are taken to be whole
   nanograms.
 - In any plan that passes, no sample is over the limit.
 
-These are proved of the functions that change and explain a plan:
+These are proved about changing and explaining a plan. A sample *drops out* if the plan had it just
+before a change, and doesn't afterward. One that has to be made again in a new vial hasn't dropped
+out.
 
 - **Readings** ([readings.stet](site/src/rules/readings.stet)). One that's accepted is recorded as
   it was given. Recording or correcting one, taking one back and changing a setting all leave every
@@ -149,35 +161,37 @@ These are proved of the functions that change and explain a plan:
   would give and lose more than it held.
 - **Losses** ([losses.stet](site/src/rules/losses.stet)). One is refused exactly when it's more than
   your readings left in the vial. Otherwise it's recorded as given, and changes no reading, no other
-  loss, and no finished vial's weights, strength or uncertainty. If it's no lower than before and the
-  plan can spare it, nothing else changes. Lowering or clearing it loses no sample. A reading, a
-  correction or a setting changes no loss, and taking back clears only that of the reading's vial.
-- **Settings** ([reworking.stet](site/src/rules/reworking.stet)). No sample is lost by a change to
-  the stock, bench or tolerance that the plan as it stands already meets, such as more stock.
-  Nor is one lost by raising or clearing the limit, or by lowering the error, and your readings
-  never cause either setting to be refused.
-- **A swapped weighing** ([swaps.stet](site/src/rules/swaps.stet)). If a new plan is as far on as
-  the last, but its next weighing has another source or vial, a question is raised. Through further
-  changes it keeps the very plan from before the first, unless that weighing is the next again.
-  While it stands, that plan is as far on as the current one, with each dose from the same source.
+  loss, and no finished vial's weights, strength or uncertainty. If the plan can spare a new or
+  larger loss, nothing else changes. A reading, a correction or a setting changes no loss, and
+  taking back clears only that of the reading's vial.
+- **Lowering or clearing a loss** makes no sample drop out. It isn't proved to bring back one that
+  dropped out when you entered the loss.
+- **Settings** ([reworking.stet](site/src/rules/reworking.stet)). If your plan already suits a new
+  stock, balance, vial or tolerance, as it does with more stock, no sample drops out. Nor does one
+  if you raise or clear the limit, or lower the error. Your readings never cause the limit or the
+  error to be refused.
+- **"Had you already poured it?"** ([swaps.stet](site/src/rules/swaps.stet)). The question is raised
+  if a change gives the next weighing another source or vial, without adding or removing a reading.
+  That needs something to weigh both before the change and after it. While the question stands, the
+  very plan from before is kept, and going back to it neither adds nor removes a reading, nor
+  changes where one was drawn from.
 - **Samples left out** ([shortfalls.stet](site/src/rules/shortfalls.stet)). Every target either has
-  a sample or is listed as left out, and never both. The stock that "would do" is more than you
-  have, and entering it brings in the samples that it was given for, with or without readings.
-  No other reason is given for a sample that the search would find with an endless stock.
-  Of the rest, the limit is named for just those that clearing it would bring in, with your stock or
-  an endless one.
-- **Warnings.** A reading is classed as losing a sample exactly when it does. If it loses none, it's
-  classed as spoiling a vial exactly when it does.
-- **The leeway** ([leeway.stet](site/src/rules/leeway.stet)). No slip inside it loses a sample.
+  a sample or is listed as left out, and never both. If the search would find a sample with more
+  stock (it tries 100 kg), the stock is the reason given. The weight that "would do" is more than
+  you have, and entering it brings those samples in, though much less may do too. For any other
+  sample, the limit is named exactly when clearing it would bring the sample in, with your stock or
+  with 100 kg.
+- **Warnings.** The warning that's worked out for the next reading says that a sample drops out
+  exactly when one would. Otherwise it names a vial exactly when one that you've begun would stop
+  being its sample.
+- **The leeway** ([leeway.stet](site/src/rules/leeway.stet)). No slip inside it makes a sample drop
+  out.
 
-The proofs are about calls that return, so they don't rule out a panic. They also stop at the files
-in rules/ and printer.stet, and say nothing of how typed text is read or of what's drawn.
+These are only tested, and [REVIEWS.md](REVIEWS.md) has the cases in which some were seen to fail:
 
-These are only tested:
-
-- That the search finds a plan. One that left out every sample would pass the proofs. It's greedy,
-  so it may use more vials or stock than it has to, or miss a plan that only just fits. It
-  puts at most twelve intermediates between a sample and its source.
+- That the search finds a plan. It's greedy, so it may use more vials or stock than it has to, and
+  with a short stock it may leave out many samples that would fit. It puts at most twelve
+  intermediates between a sample and its source.
 - That a plan with a limit leaves slack for a light dose, that a spare is the sample again once it
   fits, and that one over the limit isn't offered for you to accept.
 - Which reason is given for a refusal, or for a sample that neither more stock nor clearing the
