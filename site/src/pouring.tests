@@ -7,7 +7,7 @@ import ./rules/names
 import ./rules/reworking
 import ./rules/sheet { Sheet }
 import ./rules/weights
-import ./steps { can_record, enter, instruction, question, recipes, weigh }
+import ./steps { can_record, enter, fill_series, instruction, question, recipes, weigh }
 import ./wording
 
 with test_tabs
@@ -114,11 +114,55 @@ test "undoing or redoing a change asks, as making it does" {
   expect question(tab) == b_into_c
 }
 
-test "nothing to weigh raises no question, and ends none" {
+const solvent_into_a = "Had you already poured 3.780 g of solvent into vial A?"
+
+fn with_dosed_sample_removed() -> BrowserTab {
+  tab = open_tab("/")
+  fill_series(tab, "1 %", "10", "1", "4")
+  weigh(tab, ["0.420"])
+  tab.click("Remove sample 1")
+  tab
+}
+
+test "a change that leaves nothing to weigh asks, and both answers work, after a reload too" {
+  tab = with_dosed_sample_removed()
+  if each(false, true) { tab.reload() }
+  expect question(tab) == solvent_into_a
+
+  if each(false, true) {
+    tab.click("I had poured it")
+    expect tab.value("Strength of sample 1") == "1 %"
+    expect instruction(tab) == "Weigh 3.780 g of solvent into vial A."
+  } else {
+    tab.click("I hadn't poured it")
+    expect tab.texts(css(".cell-vial")) == ["A Spare"]
+    expect tab.texts(css(".cell-left")) == ["0.420 g"] and tab.texts(css(".strength")) == ["10 %"]
+  }
+
+  tab.reload()
+  expect question(tab) == ""
+}
+
+test "a sample that's added in place of the last doesn't get round the question" {
+  tab = with_dosed_sample_removed()
+  tab.click("Add a sample")
+  enter(tab, "Amount of sample 1", "4")
+  expect question(tab) == solvent_into_a and not can_record(tab)
+}
+
+test "with no reading, removing every sample asks nothing" {
+  tab = open_tab("/")
+  for _ in 0..6 { tab.click("Remove sample 1") }
+  expect question(tab) == ""
+}
+
+test "having had nothing to weigh raises no question, and having nothing ends none" {
   tab = open_tab("/")
   for _ in 0..4 { tab.click("Remove sample 3") }
   weigh(tab, ["0.020", "1.980", "0.059", "5.841"])
   tab.click("Remove sample 2")
+  expect question(tab) == b_into_c
+  tab.click("I hadn't poured it")
   expect question(tab) == "" and not can_record(tab)
   tab.click("Add a sample")
   expect question(tab) == "" and instruction(tab) == "Weigh 0.525 g of vial B into vial C."
@@ -126,6 +170,27 @@ test "nothing to weigh raises no question, and ends none" {
   enter(tab, "Strength of sample 2", "100 ppm")
   tab.click("Remove sample 2")
   expect question(tab) == b_into_c
+}
+
+test "an unanswered question outlasts a reload, and an answered one doesn't" {
+  tab = open_tab("/")
+  weigh(tab, ["0.020", "1.980", "0.059", "5.841"])
+  enter(tab, "Uncertainty limit", "3.5")
+  expect question(tab) == b_into_c
+  tab.reload()
+  expect question(tab) == b_into_c and not can_record(tab)
+
+  tab.click("I had poured it")
+  expect tab.value("Uncertainty limit") == "" and tab.is_visible("4 of 14 weighed")
+  expect instruction(tab) == "Weigh 0.525 g of vial B into vial C."
+  tab.reload()
+  expect question(tab) == "" and can_record(tab)
+}
+
+test "a tab that's opened later has the question too" {
+  swap_source(open_tab("/"))
+  later = open_tab("/")
+  expect question(later) == b_into_c and not can_record(later)
 }
 
 test "the question goes if she takes back a reading" {

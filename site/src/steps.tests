@@ -23,3 +23,12 @@ pub fn can_record(tab: BrowserTab) -> Bool {
 }
 
 pub fn uncertainties(tab: BrowserTab) -> List<Text> { tab.texts(css(".uncertainty")) }
+
+pub fn fill_series(tab: BrowserTab, strongest: Str, factor: Str, count: Str, grams: Str) {
+  tab.click("Fill in a series")
+  tab.type("Strongest", strongest)
+  tab.type("Divide each time by", factor)
+  tab.type("How many", count)
+  tab.type("Grams of each", grams)
+  tab.click("Replace the samples")
+}
