@@ -259,7 +259,7 @@ fn do_anything(tab: BrowserTab, edit rng: Rng) {
   made = saved(tab)
   sample = "sample {1 + rng.below(max(1, made.request.targets.size))}"
   readings = made.weighings().filter(it => it < made.done)
-  match rng.below(17) {
+  match rng.below(20) {
     0..=2 if can_record(tab) and made.next_weighing() is some(position) =>
       weigh(tab, [any_reading(made, position, edit rng)])
     3 | 4 if not made.request.targets.is_empty() =>
@@ -282,6 +282,8 @@ fn do_anything(tab: BrowserTab, edit rng: Rng) {
       label = "Lost from vial {names.letter(rng.below(made.finished_count()))}"
       enter(tab, label, pick(edit rng, ["", "0.3", "1.9", "5"]))
     }
+    16 | 17 => tab.reload()
+    18 => fill_series(tab, pick(edit rng, ["50 %", "10 ppm"]), "10", "2", "5")
     else => click_if_offered(tab, "Accept vial {names.letter(rng.below(4))} as it is")
   }
 }
@@ -309,7 +311,7 @@ test "whatever she does, a swapped weighing is asked about before it can be reco
         unanswered = none
       } else if unanswered is some(earlier) {
         if next_pour(after) == next_pour(earlier) { unanswered = none }
-      } else if next_pour(before) is some(was) and next_pour(after) is some(now) and now != was {
+      } else if after.done > 0 and next_pour(before) is some(was) and next_pour(after) != was {
         unanswered = before
       }
     }

@@ -33,9 +33,14 @@ pub fn Watch.follow(edit self, take next: Plan) {
   // However many changes there are, the question is about the very plan from before the first.
   claim if @interrupted is some(earlier) { identical(earlier.sheet, told) }
 
-  // It doesn't come with nothing left to weigh, but one that stands isn't dropped for that.
-  claim if after.next_weighing() is none {
-    (@interrupted is not none) == ((old @interrupted) is not none and is_as_far_on(before, after))
+  // Once she has a reading, a weighing that she was told to make never just vanishes.
+  claim if after.done > 0 and after.next_weighing() is none {
+    (@interrupted is not none) == (is_as_far_on(told, after) and told.next_weighing() is not none)
+  }
+
+  // With no reading, nothing to weigh raises no question.
+  claim if after.done == 0 and after.next_weighing() is none and (old @interrupted) is none {
+    @interrupted is none
   }
 
   earlier = @interrupted else @latest
