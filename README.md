@@ -35,10 +35,10 @@ Some things that you'll notice:
   it" keeps the change. "I had poured it" brings back the plan from before that change and any later
   ones, corrections and losses included. Undoing or redoing a change asks too, and so does one in
   another tab.
-- A change in the weight alone doesn't ask, and nor does one with nothing to weigh before it or
-  after it. So removing the last unmade sample and then adding another doesn't. The question goes
-  if that weighing becomes the next again, if you take back, undo or redo a reading, or if you start
-  again or reload.
+- Once you've recorded a reading, a change that leaves nothing to weigh asks too. A change in the
+  weight alone doesn't, and nor does one with nothing to weigh before it. The question outlasts a
+  reload. It goes if that weighing becomes the next again, if you take back, undo or redo a reading,
+  or if you start again.
 - A weighing that you take back is asked for again, from the same source, unless a later change
   has left no use or no room for its vial. The vials after it may be planned differently, and rarely
   with a sample fewer. Undo brings back the very same plan.
@@ -172,9 +172,10 @@ out.
   error to be refused.
 - **"Had you already poured it?"** ([swaps.stet](site/src/rules/swaps.stet)). The question is raised
   if a change gives the next weighing another source or vial, without adding or removing a reading.
-  That needs something to weigh both before the change and after it. While the question stands, the
-  very plan from before is kept, and going back to it neither adds nor removes a reading, nor
-  changes where one was drawn from.
+  Once you have a reading, it's also raised if the change leaves nothing to weigh. While the
+  question stands, the very plan from before is kept, and going back to it neither adds nor removes
+  a reading, nor changes where one was drawn from. The two plans that are saved give the same
+  question again.
 - **Samples left out** ([shortfalls.stet](site/src/rules/shortfalls.stet)). Every target either has
   a sample or is listed as left out, and never both. If the search would find a sample with more
   stock (it tries 100 kg), the stock is the reason given. The weight that "would do" is more than

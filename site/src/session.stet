@@ -10,27 +10,30 @@ import ./rules/readings { Unweighable }
 import ./rules/request { Request, Target, max_targets }
 import ./rules/reworking { Conflict }
 import ./rules/rows
+import ./rules/saving { Saved }
 import ./rules/settings { Setting }
-import ./rules/sheet { Sheet }
 import ./rules/shortfalls
 import ./rules/swaps { Watch }
 import ./rules/weights
 import ./wording
 
-const first_sheet = reworking.start(examples.threshold_row).sheet
+const first_plan = reworking.start(examples.threshold_row)
 
 var history = History<Plan>.new(max_steps: 200)
 
 live saved = storage.slot(
   "plan",
-  first_sheet,
+  saving.of(Watch(first_plan, none)),
   from_text: read_saved,
   area: :unsent,
   on.outside_change: follow_other_tab(),
 )
 
-live current = plan.approve(@saved.value) else panic("only an approved sheet is saved or read")
-var watch = Watch(@current)
+live restored = @saved.value.restore() else panic("only approved sheets are saved or read")
+live current = @restored.latest
+
+// Each tab has its own, since an answer in one doesn't say what was poured by the other's orders.
+var watch = copy @restored
 
 // No plan reaches the page unwatched.
 tested claim @watch.latest == @current
@@ -43,18 +46,21 @@ pub live is_save_unreadable = @saved.is_unreadable
 pub live can_undo = @history.can_undo()
 pub live can_redo = @history.can_redo()
 
-// Saved text may have been changed by hand, so it has to pass the rules again.
-fn read_saved(text: Str) -> Sheet? { plan.approve(try json.try_decode<Sheet>(text))?.sheet }
+fn read_saved(text: Str) -> Saved? {
+  found = try json.try_decode<Saved>(text)
+  if found.restore() is none { none } else { found }
+}
 
 // Undo mustn't erase what was done in another tab.
 fn follow_other_tab() {
-  @history.clear()
+  if @current != @watch.latest { @history.clear() }
   @watch.follow(@current)
+  if @watch.interrupted is none { @watch = @restored }
 }
 
 fn save(next: Plan) {
   @watch.follow(next)
-  @saved.set(next.sheet)
+  @saved.set(saving.of(@watch))
 }
 
 fn adopt(next: Plan) {
@@ -64,19 +70,21 @@ fn adopt(next: Plan) {
 }
 
 pub fn undo() {
-  var restored = copy @current
-  if @history.undo(edit restored) { save(restored) }
+  var step = copy @current
+  if @history.undo(edit step) { save(step) }
 }
 
 pub fn redo() {
-  var restored = copy @current
-  if @history.redo(edit restored) { save(restored) }
+  var step = copy @current
+  if @history.redo(edit step) { save(step) }
 }
 
 // Answers whether she had poured the weighing that a change interrupted.
 pub fn answer(had_poured: Bool) {
   earlier = @watch.interrupted else return
-  if had_poured { adopt(earlier) } else { @watch.dismiss() }
+  if had_poured { return adopt(earlier) }
+  @watch.dismiss()
+  save(@current)
 }
 
 // Begins again with empty vials.

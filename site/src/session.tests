@@ -48,7 +48,7 @@ test "a saved plan that breaks a rule isn't shown" {
     (`{"id":6,`, `{"id":6,"strength":1e-10,"amount":5000000},{"id":6,`),
   )
   tab = open_tab("/")
-  tab.store(:unsent, "plan", json.encode(first_sheet).replace(right, wrong))
+  tab.store(:unsent, "plan", json.encode(first_plan.sheet).replace(right, wrong))
   tab.reload()
   expect tab.is_visible("The saved plan couldn't be read, so this is the example.")
   expect instruction(tab) == "Weigh 0.020 g of stock into vial A."

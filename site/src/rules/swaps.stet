@@ -13,11 +13,26 @@ pub type Watch { pub readonly latest: Plan, pub readonly interrupted: Plan? }
     next_pour(earlier.sheet) is not none and next_pour(earlier.sheet) != next_pour(@latest.sheet)
   }
 
-pub fn Watch.new(take first: Plan) -> Watch { Watch { latest: first, interrupted: none } }
+  claim if @interrupted is not none {
+    @latest.sheet.done > 0 or next_pour(@latest.sheet) is not none
+  }
+
+// Picks up where a saved one left off.
+pub fn Watch.new(latest: Plan, interrupted: Plan?) -> Watch {
+  var watch = Watch { latest: interrupted else latest, interrupted: none }
+  watch.follow(latest)
+  watch
+}
+
+// Any question that stands comes through being saved and read.
+pub proof fn outlasts_a_reload(watch: Watch) {
+  claim if Watch.new(watch.latest, watch.interrupted) returns reloaded {
+    identical(reloaded, watch)
+  }
+}
 
 // Takes note of a new plan, however it came about.
 pub fn Watch.follow(edit self, take next: Plan) {
-  spec before = (old @latest).sheet
   spec after = (old next).sheet
   claim identical(@latest, old next)
 
@@ -39,15 +54,13 @@ pub fn Watch.follow(edit self, take next: Plan) {
   }
 
   // With no reading, nothing to weigh raises no question.
-  claim if after.done == 0 and after.next_weighing() is none and (old @interrupted) is none {
-    @interrupted is none
-  }
+  claim if after.done == 0 and after.next_weighing() is none { @interrupted is none }
 
   earlier = @interrupted else @latest
   is_swapped = is_as_far_on(earlier.sheet, next.sheet)
     and next_pour(earlier.sheet) is not none
     and next_pour(earlier.sheet) != next_pour(next.sheet)
-    and (@interrupted is not none or next_pour(next.sheet) is not none)
+    and (next.sheet.done > 0 or next_pour(next.sheet) is not none)
   @interrupted = if is_swapped { earlier } else { none }
   @latest = next
 }
