@@ -32,3 +32,16 @@ pub fn fill_series(tab: BrowserTab, strongest: Str, factor: Str, count: Str, gra
   tab.type("Grams of each", grams)
   tab.click("Replace the samples")
 }
+
+pub fn weigh_as_planned(tab: BrowserTab, count: Int) {
+  for _ in 0..count { tab.click("Exactly as planned") }
+}
+
+pub fn take_back(tab: BrowserTab, count: Int) {
+  for _ in 0..count { tab.click("Take back a reading") }
+}
+
+pub fn start_example(tab: BrowserTab, title: Str) {
+  tab.click("Start again")
+  tab.click("Example: {title}")
+}
