@@ -8,6 +8,7 @@ import ./rules/losses
 import ./rules/plan { Plan }
 import ./rules/readings { Unweighable }
 import ./rules/request { Request, Target, max_targets }
+import ./rules/retakes { Progress }
 import ./rules/reworking { Conflict }
 import ./rules/rows
 import ./rules/saving { Saved }
@@ -171,4 +172,4 @@ pub fn record(position: Size, text: Str) -> Text? {
   carry_out(try_reading(position, text))
 }
 
-pub fn take_back() { adopt(readings.take_back(@current)) }
+pub fn take_back() { adopt(Progress(@current).take_back().plan) }

@@ -5,6 +5,7 @@ import ./losses
 import ./plan { Plan }
 import ./readings
 import ./request { BalanceError, Limit, Request, Target }
+import ./retakes { Progress }
 import ./reworking
 import ./rows
 import ./sheet { Sheet }
@@ -27,7 +28,7 @@ pub fn play(current: Plan, move: Move) -> Plan {
   made = current.sheet
   (step, targets) = (made.request.bench.step, made.request.targets)
   (position, percent, steps) = match move {
-    :back => return readings.take_back(current)
+    :back => return take_back(current)
     :lose(which, lost) => return if which % 4 < made.finished_count() {
       losses.note(current, which % 4, lost)
     } else {
@@ -46,6 +47,8 @@ pub fn play(current: Plan, move: Move) -> Plan {
   at = position else return current
   readings.record(current, at, max(0, made.weight_at(at) * percent / 100 / step + steps) * step)
 }
+
+pub fn take_back(current: Plan) -> Plan { Progress(current).take_back().plan }
 
 pub fn with_targets(current: Plan, targets: [Target]) -> Plan {
   reworking.change_request(current, Request { ..current.sheet.request, targets })

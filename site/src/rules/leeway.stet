@@ -1,8 +1,7 @@
 // How far a weighing can miss, and still leave the same tree with every sample in it.
-import ./plan { Plan }
-import ./readings
+import ./reopening
+import ./retakes { Progress }
 import ./sheet { Sheet, has_samples_of }
-import ./sizing
 import ./weights { Weight }
 
 // Each try sizes every vial, and the page has to stay quick. So a leeway stops after this many
@@ -13,37 +12,39 @@ const max_vials_sized = 30_000
 pub data Leeway { lightest: Int, heaviest: Int, is_cut_short: Bool = false }
 
 // After this reading, weights can still be found for the same tree.
-spec fn fits(made: Sheet, position: Size, reading: Int) -> Bool {
+spec fn fits(made: Sheet, position: Size, reading: Int, poured: Sheet?) -> Bool {
   Weight.of(reading) is some(weight)
-    and sizing.size(made.with_reading(position, weight), false) is not none
+    and reopening.resize(made.with_reading(position, weight), poured) is not none
 }
 
 // No slip inside the leeway loses a sample.
-pub proof fn keeps_every_sample(current: Plan, position: Size, steps: Int, reading: Weight) {
-  require current.sheet.next_weighing() == position
+pub proof fn keeps_every_sample(current: Progress, position: Size, steps: Int, reading: Weight) {
+  require current.plan.sheet.next_weighing() == position
   require steps != 0
-  require reading == current.sheet.weight_at(position) + steps * current.sheet.request.bench.step
+  require reading
+    == current.plan.sheet.weight_at(position) + steps * current.plan.sheet.request.bench.step
 
-  claim if around(current.sheet, position) returns room
+  claim if around(current.plan.sheet, position, poured: current.poured()) returns room
       and room.lightest <= reading <= room.heaviest
-      and readings.record(current, position, reading) returns reworked {
-    has_samples_of(current.sheet, reworked.sheet)
+      and current.record(position, reading) returns reworked {
+    has_samples_of(current.plan.sheet, reworked.plan.sheet)
   }
 
-  spec step = current.sheet.request.bench.step
-  prove if around(current.sheet, position) returns room
+  spec step = current.plan.sheet.request.bench.step
+  prove if around(current.plan.sheet, position, poured: current.poured()) returns room
       and room.lightest <= reading <= room.heaviest {
-    fits(current.sheet, position, reading / step * step)
+    fits(current.plan.sheet, position, reading / step * step, current.poured())
   }
 }
 
-// Weights that round badly lie among good ones, so every weight in it is tried.
-pub fn around(made: Sheet, position: Size) -> Leeway {
+// Weights that round badly lie among good ones, so every weight in it is tried. `poured` has any
+// readings that she has taken back.
+pub fn around(made: Sheet, position: Size, poured: Sheet? = none) -> Leeway {
   bench = made.request.bench
   planned = made.weight_at(position) / bench.step
   reach = max_vials_sized / made.vials.size
-  lightest = furthest(made, position, max(planned - reach, bench.lightest() / bench.step))
-  heaviest = furthest(made, position, min(planned + reach, bench.capacity() / bench.step))
+  lightest = furthest(made, position, max(planned - reach, bench.lightest() / bench.step), poured)
+  heaviest = furthest(made, position, min(planned + reach, bench.capacity() / bench.step), poured)
   Leeway {
     lightest: lightest * bench.step,
     heaviest: heaviest * bench.step,
@@ -52,11 +53,11 @@ pub fn around(made: Sheet, position: Size) -> Leeway {
 }
 
 // Goes from the planned weight toward `limit` for as long as the tree fits. This counts in steps.
-fn furthest(made: Sheet, position: Size, limit: Int) -> Int {
+fn furthest(made: Sheet, position: Size, limit: Int, poured: Sheet?) -> Int {
   spec unit = made.request.bench.step
   spec from = made.weight_at(position) / unit
   claim every count in min(from, result)..=max(from, result) {
-    count == from or fits(made, position, count * unit)
+    count == from or fits(made, position, count * unit, poured)
   }
 
   step = made.request.bench.step
@@ -64,7 +65,7 @@ fn furthest(made: Sheet, position: Size, limit: Int) -> Int {
   var good = planned
   while good != limit {
     next = if good < limit { good + 1 } else { good - 1 }
-    if sizing.size(made.with_reading(position, next * step), false) is none { break }
+    if reopening.resize(made.with_reading(position, next * step), poured) is none { break }
     good = next
   }
 

@@ -1,5 +1,5 @@
 import random
-import ./afternoons { with_targets }
+import ./afternoons { take_back, with_targets }
 import ./audit
 import ./fixtures { mg, request_for }
 import ./readings
@@ -91,8 +91,8 @@ test "clearing a loss gives a neat vial no solvent, though that would bring in a
 
 test "taking a reading back takes its vial's loss, and no other" {
   spilled = note(note(row([528, 4752, 20, 1980]), 0, mg(5)), 1, mg(1500))
-  expect readings.take_back(spilled) == note(row([528, 4752, 20]), 0, mg(5))
-  expect readings.take_back(note(neat_vial(), 0, mg(5))).sheet.vials.all(it => it.lost == 0)
+  expect take_back(spilled) == note(row([528, 4752, 20]), 0, mg(5))
+  expect take_back(note(neat_vial(), 0, mg(5))).sheet.vials.all(it => it.lost == 0)
 }
 
 test "any loss keeps the rules, and leaves every finished vial as it was" (seed: u32) {

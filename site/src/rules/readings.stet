@@ -80,9 +80,8 @@ pub fn record(current: Plan, position: Size, reading: Weight) -> Plan {
   reworking.rework(draft)
 }
 
-// Forgets the latest reading, and asks for that weighing again. It may be in the vial already, and
-// only have been mistyped. That vial's loss goes with it.
-pub fn take_back(current: Plan) -> Plan {
+// Forgets the latest reading, and that vial's loss with it.
+pub fn forget_latest(current: Plan) -> Plan {
   claim identical(result.sheet.request, current.sheet.request)
   claim result.sheet.done <= current.sheet.done
   claim every kept in 0..result.sheet.done { is_same_weighing(current.sheet, result.sheet, kept) }
@@ -118,16 +117,7 @@ pub fn take_back(current: Plan) -> Plan {
   }
 
   prove (draft.done + 1) / 2 == (latest + 1) / 2
-  reworked = reworking.rework(draft) catch _ { panic("fewer readings can't conflict") }
-  if asks_again(current.sheet, reworked.sheet, latest) { return reworked }
-  reworking.reopen(current.sheet.with_loss(latest / 2, 0), latest) else reworked
-}
-
-fn asks_again(before: Sheet, after: Sheet, position: Size) -> Bool {
-  if after.next_weighing() != position { return false }
-
-  (begun, planned) = (before.vials[position / 2], after.vials[position / 2])
-  planned.source == begun.source and planned.purpose == begun.purpose.aim()
+  reworking.rework(draft) catch _ { panic("fewer readings can't conflict") }
 }
 
 // What a reading does to the rest of the plan, from the worst to the best.

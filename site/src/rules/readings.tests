@@ -1,4 +1,4 @@
-import ./afternoons { Move, play }
+import ./afternoons { Move, play, take_back }
 import ./audit
 import ./fixtures { LikelyRequest, mg, request_for }
 import ./request { Bench, Target }
@@ -79,9 +79,9 @@ test "taking a reading back restores the plan" {
   expect take_back(weighed([])) == weighed([])
 }
 
-test "a dose that's taken back isn't asked for again if its sample has been removed" {
+test "a dose that's taken back is asked for again, though its sample has been removed" {
   removed = afternoons.with_targets(weighed([528]), [])
-  expect take_back(removed).sheet.vials == []
+  expect take_back(removed).sheet.vials.map(it => it.source) == [:stock]
 }
 
 test "any reading that's taken back is asked for again, from the same source" (seed: u32) {

@@ -1,10 +1,6 @@
 import random
 import ./afternoons
 import ./audit
-import ./plan { Plan }
-import ./readings
-import ./reworking
-import ./sheet { Sheet }
 
 fn readings_of(made: Sheet) -> List<Size> { made.weighings().filter(it => it < made.done) }
 
@@ -13,10 +9,9 @@ fn could_have_happened(made: Sheet) -> Bool {
   true
 }
 
-test "however many readings she takes back, each is asked for again as it was poured" (seed: u32) {
-  set_time_limit(120s)
+fn take_back_and_retype(seed: u32, has_limit: Bool) {
   var rng = random.new(seed)
-  for before in afternoons.plans(seed, each(false, true)) {
+  for before in afternoons.plans(seed, has_limit) {
     all = readings_of(before.sheet)
     if all.is_empty() { continue }
     taken = all[rng.below(all.size)..]
@@ -28,17 +23,28 @@ test "however many readings she takes back, each is asked for again as it was po
       before.sheet.with_reading(taken[0], max(bench.lightest(), typed / bench.step * bench.step))
     if not could_have_happened(poured) { continue }
 
-    var current = copy before
+    var current = Progress(before)
     for position in reverse taken {
-      current = readings.take_back(current)
-      expect current.sheet.next_weighing() == position
+      current = current.take_back()
+      expect current.plan.sheet.next_weighing() == position
     }
 
     for position in taken {
-      audit.carry_out(current.sheet)
-      expect current.sheet.next_weighing() == position
-      expect current.sheet.vials[position / 2].source == poured.vials[position / 2].source
-      current = readings.record(current, position, poured.weight_at(position))
+      audit.carry_out(current.plan.sheet)
+      expect current.plan.sheet.next_weighing() == position
+      expect current.plan.sheet.vials[position / 2].source == poured.vials[position / 2].source
+      current = current.record(position, poured.weight_at(position))
     }
+
+    expect current.taken_back is none
   }
+}
+
+test "however many readings she takes back, each is asked for again as it was poured" (seed: u32) {
+  set_time_limit(120s)
+  take_back_and_retype(seed, each(false, true))
+}
+
+test "a vial that she left neat isn't given solvent to save a sample" {
+  take_back_and_retype(2_135_464_715, true)
 }

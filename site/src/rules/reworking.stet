@@ -4,7 +4,7 @@ import ./plan { Plan }
 import ./promises { drawn }
 import ./request { Bench, Request }
 import ./routing
-import ./sheet { Purpose, Sheet, Source, Vial, has_same_facts, has_samples_of }
+import ./sheet { Sheet, Source, Vial, has_same_facts, has_samples_of }
 import ./sizing
 
 // Readings that can't all be true.
@@ -131,37 +131,6 @@ pub fn rework(draft: Sheet) -> Plan {
   reworked
 }
 
-// Plans afresh from the readings before this weighing, but keeps it next, in a vial with the same
-// source. Returns none if that vial's target has since been removed, or put out of its reach.
-pub fn reopen(made: Sheet, position: Size) -> Plan? {
-  require position < made.done <= 2 * made.vials.size
-  claim if result is some(reopened) {
-    has_same_facts(Sheet { ..made, done: position }, reopened.sheet)
-  }
-
-  index = position / 2
-  draft = Sheet { ..made, done: position }
-  judged = judge(draft.started()).sheet
-  for purpose in uses_for(made, index) {
-    // A source that's taken for a sample may have too little left for this vial.
-    for earlier in [judged.vials[..index], made.vials[..index]] {
-      stem = Sheet { ..draft, vials: earlier + [Vial { ..made.vials[index], purpose }] }
-      sized = sizing.size(stem, true) else sizing.size(stem, false)
-      if sized is some(found) { return routing.complete(found) }
-    }
-  }
-
-  none
-}
-
-// If a spare has taken over a vial's target, that vial can still be an intermediate.
-fn uses_for(made: Sheet, index: Size) -> List<Purpose> {
-  aim = made.vials[index].purpose.aim()
-  :sample(id) = aim else return [aim]
-  target = made.request.target(id) else return []
-  [aim, :intermediate(target.strength)]
-}
-
 fn plan_the_rest(draft: Sheet, judged: Plan) -> Plan {
   same_tree = Sheet { ..draft, vials: judged.sheet.vials + draft.vials[draft.started_count()..] }
   resized = sizing.size(same_tree, true) else sizing.size(same_tree, false)
@@ -191,7 +160,7 @@ fn find_conflict(take facts: Sheet) -> Conflict? {
 
 // Decides which of the started vials are samples. One that has missed its target becomes a spare,
 // which can still be drawn from, and its target is left to be planned again.
-fn judge(take facts: Sheet) -> Plan {
+pub fn judge(take facts: Sheet) -> Plan {
   claim has_same_facts(old facts, result.sheet)
 
   for index in 0..facts.vials.size { demote_if_unfit(edit facts, index) }

@@ -1,0 +1,159 @@
+// Plans so that readings which she has taken back are asked for again. They may be in their vials
+// already, and only have been mistyped.
+import ./plan { Plan }
+import ./reworking
+import ./routing
+import ./sheet { Purpose, Sheet, Source, Vial, diluted, extends_tree, has_same_facts, is_dose }
+import ./sizing
+
+// Where a weighing's vial is drawn from, if the sheet has that weighing.
+pub fn source_at(made: Sheet, position: Size) -> Source? {
+  vial = try made.vials.get(position / 2)
+  if made.weight_at(position) > 0 { vial.source } else { none }
+}
+
+// The first position before `end` at which what's left to weigh isn't what was poured.
+pub fn first_difference(made: Sheet, poured: Sheet, end: Size) -> Size? {
+  claim if result is some(found) {
+    made.done <= found < end and source_at(made, found) != source_at(poured, found)
+  }
+
+  claim every position in made.done..(result else end) {
+    source_at(made, position) == source_at(poured, position)
+  }
+
+  for position in made.done..end {
+    if source_at(made, position) != source_at(poured, position) { return position }
+  }
+
+  none
+}
+
+// Returns a plan like `proposed` that asks for the rest of the readings in `poured`, if one is
+// found. `previous` is the plan that she last saw.
+pub fn reopen(proposed: Plan, previous: Sheet, poured: Sheet) -> Plan? {
+  require proposed.sheet.done < poured.done <= 2 * poured.vials.size
+  require proposed.sheet.done <= 2 * previous.vials.size
+  claim if result is some(reopened) { has_same_facts(proposed.sheet, reopened.sheet) }
+
+  made = proposed.sheet
+  var best = if_it_asks(proposed, poured)
+
+  // A source that's taken for a sample may have too little left for the vials that drew on it.
+  for is_judged in [true, false] {
+    if best is some(found) and count_strays(found.sheet, poured) == 0 { break }
+
+    grown = regrow(made, if is_judged { none } else { previous }, poured) else continue
+    if best is some(found)
+        and count_strays(found.sheet, poured) <= count_strays(grown.sheet, poured) {
+      continue
+    }
+
+    best = grown
+  }
+
+  best else as_recorded(made, poured)
+}
+
+// Finds weights for the same tree, which still ask for any readings that she has taken back.
+pub fn resize(take draft: Sheet, poured: read Sheet?) -> Plan? {
+  claim if result is some(sized) { has_same_facts(old draft, sized.sheet) }
+  claim if result is some(sized) { extends_tree(old draft, sized.sheet) }
+
+  sized = try sizing.size(draft, false)
+  if_it_asks(sized, poured else return sized)
+}
+
+fn if_it_asks(candidate: Plan, poured: Sheet) -> Plan? {
+  if first_difference(candidate.sheet, poured, poured.done) is none { candidate } else { none }
+}
+
+// How many of those vials are meant for something other than they were, though that's still wanted.
+fn count_strays(made: Sheet, poured: Sheet) -> Int {
+  var count = 0
+  for index in made.done / 2..poured.started_count() {
+    aim = poured.vials[index].purpose.aim()
+    is_unwanted = aim is :sample(id)
+      and (made.request.target(id) is none or (made.sample_of(id) is some(other) and other < index))
+    if made.vials[index].purpose != aim and not is_unwanted { count += 1 }
+  }
+
+  count
+}
+
+// Adds those vials one by one, each for the best use that weights can be found for, and then plans
+// the rest. The earlier vials keep the purposes that they have in `previous`, or else are judged.
+fn regrow(made: Sheet, previous: read Sheet?, poured: Sheet) -> Plan? {
+  require made.done < poured.done <= 2 * poured.vials.size
+  claim if result is some(grown) { has_same_facts(made, grown.sheet) }
+
+  // A vial that she went past without solvent mustn't get any, so meanwhile that counts as read.
+  facts = made.started()
+  var stem = if poured.weight_at(made.done) == 0 { facts.with_reading(made.done, 0) } else { facts }
+
+  first = stem.done / 2
+  purposes = (previous else reworking.judge(stem).sheet).vials[..first].map(it => it.purpose)
+  for index, purpose in purposes { stem.vials[index].purpose = purpose }
+  for index in first..poured.started_count() { stem = try with_vial(stem, poured, index) }
+
+  grown = routing.complete(try plan.approve(stem))
+  if_it_asks(try plan.approve(Sheet { ..grown.sheet, done: made.done }), poured)
+}
+
+fn with_vial(take stem: Sheet, poured: Sheet, index: Size) -> Sheet? {
+  require stem.done / 2 <= index < poured.vials.size
+  claim if result is some(longer) { has_same_facts(old stem, longer) }
+
+  if index == stem.vials.size { stem.vials.push(Vial { ..poured.vials[index], lost: 0 }) }
+  for purpose in uses_for(stem, poured, index) {
+    stem.vials[index].purpose = purpose
+    sized = (sizing.size(copy stem, true) else sizing.size(copy stem, false)) else continue
+    if first_difference(sized.sheet, poured, min(poured.done, 2 * index + 2)) is none {
+      return sized.sheet
+    }
+  }
+
+  none
+}
+
+// A vial whose target has gone, been taken over or is out of its reach can still be an
+// intermediate.
+fn uses_for(stem: Sheet, poured: Sheet, index: Size) -> List<Purpose> {
+  vial = stem.vials[index]
+  aim = poured.vials[index].purpose.aim()
+  as_mixed = Purpose.intermediate(
+    diluted(stem.strength(vial.source), vial.dose, vial.dose + poured.vials[index].solvent)
+  )
+
+  :sample(id) = aim else return [aim, as_mixed]
+  target = stem.request.target(id) else return [as_mixed]
+  [aim, :intermediate(target.strength), as_mixed]
+}
+
+// The last resort is to ask for the very weights that she had recorded.
+fn as_recorded(made: Sheet, poured: Sheet) -> Plan? {
+  require made.done < poured.done <= 2 * poured.vials.size
+  claim if result is some(found) { has_same_facts(made, found.sheet) }
+
+  var draft = made.started()
+  if not is_dose(made.done) {
+    draft.vials[made.done / 2].solvent = poured.weight_at(made.done)
+  }
+
+  for vial in poured.vials[made.started_count()..poured.started_count()] {
+    purpose = if vial.purpose is :sample(id) { Purpose.spare(id) } else { vial.purpose }
+    draft.vials.push(Vial { ..vial, purpose, lost: 0 })
+  }
+
+  var whole =
+    copy (reworking.rework(Sheet { ..draft, done: poured.done }) catch _ { return none }).sheet
+
+  // Weights are never planned for a spare.
+  for index in made.done / 2..poured.started_count() {
+    if whole.vials[index].purpose is :spare(_) {
+      whole.vials[index].purpose = :intermediate(whole.strength(:vial(index)))
+    }
+  }
+
+  if_it_asks(try plan.approve(Sheet { ..whole, done: made.done }), poured)
+}

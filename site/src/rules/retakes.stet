@@ -1,0 +1,110 @@
+// Keeps the readings that she has taken back in mind, until she has typed them again.
+import ./plan { Plan }
+import ./readings
+import ./reopening { first_difference, source_at }
+import ./reworking
+import ./sheet { Sheet, has_same_facts, has_samples_of }
+import ./weights { Weight }
+
+// `before` is the plan from before she took any back. She hasn't poured what it has from `end` on.
+pub data TakenBack { before: Plan, end: Size }
+
+// A plan, and the readings that it still owes her a turn to retype.
+pub type Progress { pub readonly plan: Plan, pub readonly taken_back: TakenBack? }
+  claim if @taken_back is some(taken) {
+    @plan.sheet.done < taken.end <= taken.before.sheet.done
+      and taken.before.sheet.weight_at(taken.end - 1) > 0
+  }
+
+// Readings that the plan already has are no longer owed.
+pub fn Progress.new(take plan: Plan, take taken_back: TakenBack? = none) -> Progress {
+  if taken_back is some(taken)
+      and Sheet {
+        ..taken.before.sheet,
+        done: min(taken.end, taken.before.sheet.done),
+      }.last_reading() is some(last)
+      and last >= plan.sheet.done {
+    return Progress { plan, taken_back: TakenBack { ..taken, end: last + 1 } }
+  }
+
+  Progress { plan, taken_back: none }
+}
+
+// Has the readings that she took back, if any are still owed.
+pub fn Progress.poured(self) -> Sheet? {
+  @taken_back.map(it => Sheet { ..it.before.sheet, done: it.end })
+}
+
+// The first reading that she took back, and that the plan won't ask for again in its turn.
+pub fn Progress.unasked(self) -> Size? {
+  taken = try @taken_back
+  position = try first_difference(@plan.sheet, taken.before.sheet, taken.end)
+
+  // Solvent for a vial that she had left neat would come before the next dose.
+  if taken.before.sheet.weight_at(position) == 0 { position + 1 } else { position }
+}
+
+// She hadn't poured this one, and so none after it either.
+pub fn Progress.without(self, position: Size) -> Progress {
+  Progress(@plan, @taken_back.map(it => TakenBack { ..it, end: min(it.end, position) }))
+}
+
+pub fn Progress.take_back(self) -> Progress {
+  taken = @taken_back else TakenBack { before: @plan, end: @plan.sheet.done }
+  Progress(readings.forget_latest(@plan), taken).reopened(@plan.sheet)
+}
+
+// Records the next weighing, or corrects an earlier one.
+pub fn Progress.record(self, position: Size, reading: Weight) -> Progress {
+  require position < @plan.sheet.done or @plan.sheet.next_weighing() == position
+
+  reworked = readings.record(@plan, position, reading)
+  if position < @plan.sheet.done { return Progress(reworked, @taken_back).reopened_if_free() }
+  taken = @taken_back else return Progress(reworked)
+
+  aimed = with_aim_restored(reworked, taken.before.sheet, position / 2)
+  retyped = Progress(aimed, taken).reopened(@plan.sheet)
+  if retyped.plan.sheet.drops_a_sample_of(@plan.sheet)
+      and reopening.resize(@plan.sheet.with_reading(position, reading), @poured())
+        is some(same_tree) {
+    return Progress(same_tree, taken)
+  }
+
+  retyped
+}
+
+// A vial that was begun as a sample may be an intermediate only so as to be asked for. Once it has
+// a reading, it's judged as that sample again.
+fn with_aim_restored(current: Plan, before: Sheet, index: Size) -> Plan {
+  :sample(id) = before.vials[index].purpose.aim() else return current
+  if current.sheet.vials[index].purpose is not :intermediate(_) { return current }
+
+  var draft = copy current.sheet
+  draft.vials[index].purpose = :spare(id)
+  reworking.rework(draft) catch _ { panic("a plan's readings don't conflict") }
+}
+
+// Takes in a change to a setting, the samples or a loss.
+pub fn Progress.changed_to(self, proposed: Plan) -> Progress {
+  changed = Progress(proposed, @taken_back)
+  if changed.unasked() is none { changed } else { changed.reopened_if_free() }
+}
+
+// If a change means that asking again would cost a sample, or end with a vial that's of no use,
+// she's better asked whether she had poured it.
+fn Progress.reopened_if_free(self) -> Progress {
+  taken = @taken_back else return self
+  reopened = @reopened(@plan.sheet)
+  made = reopened.plan.sheet
+  last = (taken.end - 1) / 2
+  is_idle = last >= made.started_count()
+    and made.vials.get(last)?.purpose is some(:intermediate(_))
+    and made.given(:vial(last)) == 0
+  is_free = readings.effect(@plan.sheet, made) is :keeps_tree | :changes_tree
+  if is_free and not is_idle { reopened } else { self }
+}
+
+fn Progress.reopened(self, previous: Sheet) -> Progress {
+  poured = @poured() else return self
+  Progress(reopening.reopen(@plan, previous, poured) else return self, @taken_back)
+}
