@@ -39,9 +39,18 @@ Some things that you'll notice:
   weight alone doesn't, and nor does one with nothing to weigh before it. The question outlasts a
   reload. It goes if that weighing becomes the next again, if you take back, undo or redo a reading,
   or if you start again.
-- A weighing that you take back is asked for again, from the same source, unless a later change
-  has left no use or no room for its vial. The vials after it may be planned differently, and rarely
-  with a sample fewer. Undo brings back the very same plan.
+- However many readings you take back, each is asked for again, in the old order, from the same
+  source into the same vial, though the weight may differ. A vial that can't be its sample meanwhile
+  is shown as an intermediate. The vials after them may be planned differently, and rarely with a
+  sample fewer. Undo brings back the very same plan.
+- If a change or a retyped figure rules that out, you're asked whether you had poured the first
+  reading that's affected. You're also asked if a change means that it would cost a sample, or that
+  the last of those vials is of no use. "I had poured it" brings back the plan from before you took
+  any back. "I hadn't poured it" forgets that reading and those after it. All of this outlasts a
+  reload, and **Start again** clears it.
+- That covers only readings, and only **Take back a reading**. If you undo a reading, or have poured
+  a weighing that you haven't recorded, its source may change once you've retyped an earlier one. So
+  record what you've poured before you take anything back.
 - A vial that misses its strength or amount becomes a *spare*, which can still be drawn from, and
   its sample is planned again. If you accept it as it is, the target is changed to fit it.
 - A sample that can't be planned is left out, with the reason. If the stock is short, you're told

@@ -236,10 +236,12 @@ fn saved(tab: BrowserTab) -> Sheet {
   json.decode<Sheet>(tab.stored(:unsent, "plan") else panic("a plan is stored at the start"))
 }
 
-// What goes into which vial next, such as "vial B into vial C".
-fn next_pour(made: Sheet) -> Text? {
-  wording.instruction(made, try made.next_weighing()).cut_text(" g of ").1.map(it => Text(it))
+// What goes into which vial, such as "vial B into vial C".
+fn pour_at(made: Sheet, position: Size) -> Text {
+  wording.instruction(made, position).cut_text(" g of ").1 else panic("it has a weight")
 }
+
+fn next_pour(made: Sheet) -> Text? { pour_at(made, try made.next_weighing()) }
 
 fn pick(edit rng: Rng, choices: [Str]) -> Text { choices[rng.below(choices.size)] }
 
@@ -255,11 +257,14 @@ fn any_reading(made: Sheet, position: Size, edit rng: Rng) -> Text {
   )
 }
 
-fn do_anything(tab: BrowserTab, edit rng: Rng) {
+type Deed = undo | redo | take_back | reload | other
+
+fn do_anything(tab: BrowserTab, edit rng: Rng) -> Deed {
   made = saved(tab)
   sample = "sample {1 + rng.below(max(1, made.request.targets.size))}"
   readings = made.weighings().filter(it => it < made.done)
-  match rng.below(20) {
+  roll = rng.below(22)
+  match roll {
     0..=2 if can_record(tab) and made.next_weighing() is some(position) =>
       weigh(tab, [any_reading(made, position, edit rng)])
     3 | 4 if not made.request.targets.is_empty() =>
@@ -277,7 +282,7 @@ fn do_anything(tab: BrowserTab, edit rng: Rng) {
     }
     10 | 11 => click_if_offered(tab, "Undo")
     12 => click_if_offered(tab, "Redo")
-    13 => click_if_offered(tab, "Take back a reading")
+    13 | 19 | 20 => click_if_offered(tab, "Take back a reading")
     14 | 15 if made.finished_count() > 0 => {
       label = "Lost from vial {names.letter(rng.below(made.finished_count()))}"
       enter(tab, label, pick(edit rng, ["", "0.3", "1.9", "5"]))
@@ -286,9 +291,37 @@ fn do_anything(tab: BrowserTab, edit rng: Rng) {
     18 => fill_series(tab, pick(edit rng, ["50 %", "10 ppm"]), "10", "2", "5")
     else => click_if_offered(tab, "Accept vial {names.letter(rng.below(4))} as it is")
   }
+
+  match roll {
+    10 | 11 => :undo
+    12 => :redo
+    13 | 19 | 20 => :take_back
+    16 | 17 => :reload
+    else => :other
+  }
 }
 
-test "whatever she does, a swapped weighing is asked about before it can be recorded" {
+// The readings that she has yet to retype, in the plan from before she took any back.
+data Owed { before: Sheet, positions: List<Size> = [] }
+
+// The first of those that the plan won't ask for in its turn.
+fn Owed.ruled_out(self, made: Sheet) -> Size? {
+  to_do = made.weighings().filter(it => it >= made.done).map(it => pour_at(made, it))
+  for turn, position in @positions {
+    if to_do.get(turn) != pour_at(@before, position) { return position }
+  }
+
+  none
+}
+
+// The plan and the weighing that she should be asked about.
+fn due(made: Sheet, owed: Owed, unanswered: Sheet?) -> (Sheet, Size)? {
+  if owed.ruled_out(made) is some(position) { return (owed.before, position) }
+  earlier = try unanswered
+  (earlier, try earlier.next_weighing())
+}
+
+test "whatever she does, a weighing that's swapped or taken back is asked for, or asked about" {
   set_time_limit(120s)
   var rng = random.new(each(0..12))
   tab = open_tab("/")
@@ -297,30 +330,61 @@ test "whatever she does, a swapped weighing is asked about before it can be reco
 
   // This is the plan whose next weighing she has yet to answer for.
   var unanswered: Sheet? = none
+  var owed = Owed { before: saved(tab) }
+  var past = List<Owed>(), future = List<Owed>()
   for _ in 0..30 {
     before = saved(tab)
-    if unanswered is some(earlier) and rng.below(3) == 0 {
+    was_told = unanswered is not none or owed.ruled_out(before) is none
+    var deed = Deed.other
+    if due(before, owed, unanswered) is some((earlier, position)) and rng.below(3) == 0 {
       had_poured = rng.below(2) == 0
       tab.click(if had_poured { "I had poured it" } else { "I hadn't poured it" })
       expect saved(tab) == if had_poured { earlier } else { before }
-      unanswered = none
+      if not had_poured { owed.positions.retain(it => it < position) }
+      if unanswered is some(told) and next_pour(told) == pour_at(earlier, position) {
+        unanswered = none
+      }
+
+      if had_poured { unanswered = none }
     } else {
-      do_anything(tab, edit rng)
+      deed = do_anything(tab, edit rng)
       after = saved(tab)
       if after.done != before.done {
         unanswered = none
       } else if unanswered is some(earlier) {
         if next_pour(after) == next_pour(earlier) { unanswered = none }
-      } else if after.done > 0 and next_pour(before) is some(was) and next_pour(after) != was {
-        unanswered = before
+      } else if was_told and next_pour(before) is some(was) and next_pour(after) != was {
+        if after.done > 0 { unanswered = before }
       }
     }
 
-    if unanswered is some(earlier) and earlier.next_weighing() is some(position) {
+    made = saved(tab)
+    if deed == :reload { (past, future) = ([], []) }
+    if made != before {
+      if deed == :undo {
+        future.push(owed)
+        owed = past.pop() else Owed { before }
+      } else if deed == :redo {
+        past.push(owed)
+        owed = future.pop() else panic("it was undone")
+      } else {
+        past.push(copy owed)
+        future.clear()
+      }
+
+      if deed == :take_back {
+        if owed.positions.is_empty() { owed.before = before }
+        owed.positions.insert(0, before.last_reading() else panic("she took one back"))
+      }
+
+      owed.positions.retain(it => it >= made.done)
+    }
+
+    if due(made, owed, unanswered) is some((earlier, position)) {
       expect question(tab) == "Had you already poured {wording.instruction(earlier, position)}?"
       expect not can_record(tab)
     } else {
-      expect question(tab) == "" and can_record(tab) == (saved(tab).next_weighing() is not none)
+      expect question(tab) == "" and can_record(tab) == (made.next_weighing() is not none)
     }
   }
 }

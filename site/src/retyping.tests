@@ -67,3 +67,86 @@ test "a dose keeps its source with no limit too" {
   weigh(tab, ["1.050"])
   expect tab.texts(css(".totals"))[0].starts_with("16 samples")
 }
+
+const b_into_c = "Had you already poured 0.525 g of vial B into vial C?"
+
+// Vial C's dose is taken back, and then every sample that it could serve is removed.
+fn with_dose_ruled_out() -> BrowserTab {
+  tab = open_tab("/")
+  weigh_as_planned(tab, 5)
+  take_back(tab, 3)
+  for _ in 0..5 { tab.click("Remove sample 2") }
+  tab
+}
+
+test "a change that rules a reading out asks, and having poured it brings them all back" {
+  tab = with_dose_ruled_out()
+  if each(false, true) { tab.reload() }
+  expect question(tab) == b_into_c and not can_record(tab)
+
+  tab.click("I had poured it")
+  expect tab.is_visible("5 of 14 weighed") and tab.value("Strength of sample 2") == "1 ppm"
+  expect instruction(tab) == "Weigh 4.725 g of solvent into vial C."
+}
+
+test "if she hadn't poured it, the readings before it are still asked for" {
+  tab = with_dose_ruled_out()
+  tab.click("I hadn't poured it")
+  tab.reload()
+  expect question(tab) == "" and instruction(tab).ends_with("of vial A into vial B.")
+
+  tab.click("Remove sample 1")
+  expect question(tab) == "Had you already poured 0.059 g of vial A into vial B?"
+  tab.click("I hadn't poured it")
+  expect question(tab) == "" and not can_record(tab)
+}
+
+test "a change that needn't rule a reading out doesn't" {
+  tab = open_tab("/")
+  weigh_as_planned(tab, 5)
+  take_back(tab, 1)
+  enter(tab, "Strength of sample 6", "100 ppm")
+  expect question(tab) == "" and instruction(tab) == "Weigh 0.525 g of vial B into vial C."
+}
+
+test "a retyped figure that rules a reading out asks, until it's mended" {
+  tab = open_tab("/")
+  enter(tab, "Stock on hand", "10")
+  weigh(tab, ["0.020", "1.980"])
+  take_back(tab, 2)
+  weigh(tab, ["7.890"])
+  expect question(tab) == "Had you already poured 1.980 g of solvent into vial A?"
+  expect not can_record(tab)
+
+  if each(false, true) {
+    enter(tab, "Dose in vial A", "0.020")
+  } else {
+    tab.click("Undo")
+    weigh(tab, ["0.020"])
+  }
+
+  expect question(tab) == "" and instruction(tab) == "Weigh 1.980 g of solvent into vial A."
+}
+
+test "a retyped dose that spoils its sample still gets the solvent that she had poured" {
+  tab = open_tab("/")
+  weigh_as_planned(tab, 4)
+  take_back(tab, 2)
+  weigh(tab, ["0.090"])
+  expect instruction(tab).ends_with("of solvent into vial B.")
+  weigh(tab, ["5.841"])
+  expect tab.has_text(css(".miss"), "Vial B missed sample 1 (10 ppm). It's 15.17 ppm")
+}
+
+test "another tab knows what was taken back, and Start again forgets it" {
+  (first, second) = (open_tab("/"), open_tab("/"))
+  weigh_as_planned(first, 1)
+  take_back(first, 1)
+  for _ in 0..6 { second.click("Remove sample 1") }
+  expect question(first) == "Had you already poured 0.020 g of stock into vial A?"
+  expect question(second) == question(first)
+
+  second.click("Start again")
+  second.click("With the same samples")
+  expect question(first) == "" and question(second) == ""
+}

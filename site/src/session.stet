@@ -1,11 +1,10 @@
-// The page's state, which is one Plan. A change that can be refused returns the reason, or none if
-// it was made.
+// The page's state, which is one Plan and what she may have poured beyond it. A change that can be
+// refused returns the reason, or none if it was made.
 import json
 import storage
 import extra/undo { History }
 import ./rules/examples
 import ./rules/losses
-import ./rules/plan { Plan }
 import ./rules/readings { Unweighable }
 import ./rules/request { Request, Target, max_targets }
 import ./rules/retakes { Progress }
@@ -20,11 +19,11 @@ import ./wording
 
 const first_plan = reworking.start(examples.threshold_row)
 
-var history = History<Plan>.new(max_steps: 200)
+var history = History<Progress>.new(max_steps: 200)
 
 live saved = storage.slot(
   "plan",
-  saving.of(Watch(first_plan, none)),
+  saving.of(Watch(Progress(first_plan), none)),
   from_text: read_saved,
   area: :unsent,
   on.outside_change: follow_other_tab(),
@@ -39,9 +38,12 @@ var watch = copy @restored
 // No plan reaches the page unwatched.
 tested claim @watch.latest == @current
 
-pub live sheet = @current.sheet
-pub live missing = shortfalls.explain(@current)
-pub live interrupted = @watch.interrupted?.sheet
+live plan = @current.plan
+
+pub live sheet = @plan.sheet
+pub live missing = shortfalls.explain(@plan)
+pub live poured = @current.poured()
+pub live question = @watch.question()
 pub live can_add_target = @sheet.request.targets.size < max_targets
 pub live is_save_unreadable = @saved.is_unreadable
 pub live can_undo = @history.can_undo()
@@ -59,12 +61,12 @@ fn follow_other_tab() {
   if @watch.interrupted is none { @watch = @restored }
 }
 
-fn save(next: Plan) {
+fn save(next: Progress) {
   @watch.follow(next)
   @saved.set(saving.of(@watch))
 }
 
-fn adopt(next: Plan) {
+fn adopt(next: Progress) {
   if next == @current { return }
   @history.record(@current)
   save(next)
@@ -80,19 +82,19 @@ pub fn redo() {
   if @history.redo(edit step) { save(step) }
 }
 
-// Answers whether she had poured the weighing that a change interrupted.
+// Answers whether she had poured the weighing in question.
 pub fn answer(had_poured: Bool) {
-  earlier = @watch.interrupted else return
-  if had_poured { return adopt(earlier) }
+  asked = @question else return
+  if had_poured { return adopt(Progress(asked.earlier, @current.taken_back)) }
   @watch.dismiss()
-  save(@current)
+  @saved.set(saving.of(@watch))
 }
 
 // Begins again with empty vials.
-pub fn start(wanted: Request) { adopt(reworking.start(wanted)) }
+pub fn start(wanted: Request) { adopt(Progress(reworking.start(wanted))) }
 
 // What a change to the current plan would do.
-pub type Trial = accepted(Plan) | refused(Text)
+pub type Trial = accepted(Progress) | refused(Text)
 
 pub fn carry_out(trial: Trial) -> Text? {
   match trial {
@@ -111,11 +113,11 @@ pub fn try_setting(setting: Setting, text: Str) -> Trial {
 
 fn try_request(wanted: Request) -> Trial {
   if wanted == @sheet.request { return :accepted(@current) }
-  changed = reworking.change_request(@current, wanted) catch found {
+  changed = reworking.change_request(@plan, wanted) catch found {
     return :refused(wording.conflict(@sheet, found))
   }
 
-  :accepted(changed)
+  :accepted(@current.changed_to(changed))
 }
 
 pub fn set_targets(targets: [Target]) {
@@ -141,7 +143,7 @@ pub fn remove_target(id: Int) {
 // Works out what a typed reading would do, without doing it.
 pub fn try_reading(position: Size, text: Str) -> Trial {
   reading = weights.parse(text) else return :refused("Type the balance's reading, in grams.")
-  reworked = readings.record(@current, position, reading) catch failure {
+  reworked = @current.record(position, reading) catch failure {
     return :refused(match failure {
       Unweighable(reason) => wording.unweighable(reason, @sheet.request.bench)
       Conflict(found) => wording.conflict(@sheet, found)
@@ -155,21 +157,21 @@ pub fn try_reading(position: Size, text: Str) -> Trial {
 pub fn try_loss(index: Size, text: Str) -> Trial {
   lost = weights.parse_from_zero(if text.is_blank() { "0" } else { text })
     else return :refused(wording.loss_advice)
-  reworked = losses.note(@current, index, lost) catch _ {
+  reworked = losses.note(@plan, index, lost) catch _ {
     return :refused(wording.excessive_loss(@sheet, index))
   }
 
-  :accepted(reworked)
+  :accepted(@current.changed_to(reworked))
 }
 
 // Records the next weighing.
 pub fn record(position: Size, text: Str) -> Text? {
   // A press could arrive before the question has been drawn in its button's place.
-  if @interrupted is not none {
+  if @question is not none {
     return "First say whether you had poured the earlier weighing."
   }
 
   carry_out(try_reading(position, text))
 }
 
-pub fn take_back() { adopt(Progress(@current).take_back().plan) }
+pub fn take_back() { adopt(@current.take_back()) }

@@ -45,8 +45,9 @@ pub fn Progress.unasked(self) -> Size? {
 }
 
 // She hadn't poured this one, and so none after it either.
-pub fn Progress.without(self, position: Size) -> Progress {
-  Progress(@plan, @taken_back.map(it => TakenBack { ..it, end: min(it.end, position) }))
+pub fn Progress.without(take self, position: Size) -> Progress {
+  Progress { plan, taken_back } = take self
+  Progress(plan, taken_back.map(it => TakenBack { ..it, end: min(it.end, position) }))
 }
 
 pub fn Progress.take_back(self) -> Progress {

@@ -1,25 +1,28 @@
-// A change may swap the next weighing for another, when she has already poured it. The page can't
-// know whether she has, so it keeps the plan from before the change until she says.
+// A change may swap the next weighing for another, when she has already poured it, or rule out one
+// that she has taken back. The page can't know whether she has poured it, so it keeps the earlier
+// plan until she says.
 import ./plan { Plan }
+import ./retakes { Progress }
 import ./sheet { Sheet, Source }
 
 // `interrupted` is the plan whose next weighing she has yet to answer for.
-pub type Watch { pub readonly latest: Plan, pub readonly interrupted: Plan? }
+pub type Watch { pub readonly latest: Progress, pub readonly interrupted: Plan? }
   // Going back to it neither adds a reading nor drops one, and gives none another source.
-  claim if @interrupted is some(earlier) { is_as_far_on(earlier.sheet, @latest.sheet) }
+  claim if @interrupted is some(earlier) { is_as_far_on(earlier.sheet, @latest.plan.sheet) }
 
   // The question is about a real weighing, which is no longer the next.
   claim if @interrupted is some(earlier) {
-    next_pour(earlier.sheet) is not none and next_pour(earlier.sheet) != next_pour(@latest.sheet)
+    next_pour(earlier.sheet) is not none
+      and next_pour(earlier.sheet) != next_pour(@latest.plan.sheet)
   }
 
   claim if @interrupted is not none {
-    @latest.sheet.done > 0 or next_pour(@latest.sheet) is not none
+    @latest.plan.sheet.done > 0 or next_pour(@latest.plan.sheet) is not none
   }
 
 // Picks up where a saved one left off.
-pub fn Watch.new(latest: Plan, interrupted: Plan?) -> Watch {
-  var watch = Watch { latest: interrupted else latest, interrupted: none }
+pub fn Watch.new(latest: Progress, interrupted: Plan?) -> Watch {
+  var watch = Watch { latest: Progress(interrupted else latest.plan), interrupted: none }
   watch.follow(latest)
   watch
 }
@@ -32,13 +35,17 @@ pub proof fn outlasts_a_reload(watch: Watch) {
 }
 
 // Takes note of a new plan, however it came about.
-pub fn Watch.follow(edit self, take next: Plan) {
-  spec after = (old next).sheet
+pub fn Watch.follow(edit self, take next: Progress) {
+  spec after = (old next).plan.sheet
   claim identical(@latest, old next)
 
+  // She was told of no weighing if a question about a reading stood in its place.
+  spec was_told = (old @interrupted) is not none or (old @latest).unasked() is none
+  spec told = ((old @interrupted) else (old @latest).plan).sheet
+
   // She's never left free to record from another source, or into another vial, than she was told.
-  spec told = ((old @interrupted) else (old @latest)).sheet
   claim if @interrupted is none
+      and was_told
       and is_as_far_on(told, after)
       and told.next_weighing() is some(asked)
       and after.next_weighing() is some(offered) {
@@ -50,26 +57,51 @@ pub fn Watch.follow(edit self, take next: Plan) {
 
   // Once she has a reading, a weighing that she was told to make never just vanishes.
   claim if after.done > 0 and after.next_weighing() is none {
-    (@interrupted is not none) == (is_as_far_on(told, after) and told.next_weighing() is not none)
+    (@interrupted is not none)
+      == (was_told and is_as_far_on(told, after) and told.next_weighing() is not none)
   }
 
   // With no reading, nothing to weigh raises no question.
   claim if after.done == 0 and after.next_weighing() is none { @interrupted is none }
 
-  earlier = @interrupted else @latest
-  is_swapped = is_as_far_on(earlier.sheet, next.sheet)
+  earlier = @interrupted else @latest.plan
+  is_swapped = (@interrupted is not none or @latest.unasked() is none)
+    and is_as_far_on(earlier.sheet, next.plan.sheet)
     and next_pour(earlier.sheet) is not none
-    and next_pour(earlier.sheet) != next_pour(next.sheet)
-    and (next.sheet.done > 0 or next_pour(next.sheet) is not none)
+    and next_pour(earlier.sheet) != next_pour(next.plan.sheet)
+    and (next.plan.sheet.done > 0 or next_pour(next.plan.sheet) is not none)
   @interrupted = if is_swapped { earlier } else { none }
   @latest = next
 }
 
-// She hadn't poured it.
-pub fn Watch.dismiss(edit self) {
-  claim @interrupted is none and identical(@latest, old @latest)
+// Had she poured the weighing at this position of the earlier plan?
+pub data Question { earlier: Plan, position: Size, is_taken_back: Bool }
 
-  @interrupted = none
+pub fn Watch.question(self) -> Question? {
+  if @latest.taken_back is some(taken) and @latest.unasked() is some(position) {
+    return Question { earlier: taken.before, position, is_taken_back: true }
+  }
+
+  earlier = try @interrupted
+  Question { earlier, position: try earlier.sheet.next_weighing(), is_taken_back: false }
+}
+
+// She hadn't poured it. If both kinds of question stand, and are about the same weighing, that
+// answers both.
+pub fn Watch.dismiss(edit self) {
+  claim identical(@latest.plan, old @latest.plan)
+  claim @latest.unasked() is none
+  claim if (old @latest).unasked() is none {
+    @interrupted is none and identical(@latest, old @latest)
+  }
+
+  asked = @question() else return
+  if @interrupted is some(earlier)
+      and next_pour(earlier.sheet) == pour_at(asked.earlier.sheet, asked.position) {
+    @interrupted = none
+  }
+
+  if asked.is_taken_back { @latest = @latest.without(asked.position) }
 }
 
 // The same weighings have been read in both, though one may have been corrected.
@@ -85,8 +117,9 @@ fn is_as_far_on(first: Sheet, second: Sheet) -> Bool {
 
 fn sources_begun(made: Sheet) -> List<Source> { made.started().vials.map(it => it.source) }
 
-// What goes into which vial next, whatever its weight. The position tells solvent from a dose.
-fn next_pour(made: Sheet) -> (Size, Source)? {
-  position = try made.next_weighing()
+// What goes into which vial, whatever its weight. The position tells solvent from a dose.
+fn pour_at(made: Sheet, position: Size) -> (Size, Source) {
   (position, made.vials[position / 2].source)
 }
+
+fn next_pour(made: Sheet) -> (Size, Source)? { pour_at(made, try made.next_weighing()) }

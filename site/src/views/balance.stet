@@ -31,8 +31,11 @@ pub view Balance(made: Sheet) {
         "Take back a reading"
       </button>
     </header>
-    if session.interrupted is some(earlier) and earlier.next_weighing() is some(position) {
-      <Question weighing={wording.instruction(earlier, position)}/>
+    if session.question is some(asked) {
+      <Question
+        weighing={wording.instruction(asked.earlier.sheet, asked.position)}
+        is_taken_back={asked.is_taken_back}
+      />
     } else if made.next_weighing() is some(position) {
       <Weighing made={made} position={position}/>
     } else if weighings.is_empty() {
@@ -45,7 +48,7 @@ pub view Balance(made: Sheet) {
   </section>
 }
 
-view Question(weighing: Str) {
+view Question(weighing: Str, is_taken_back: Bool) {
   // The second half of a double click may land here, on a button that she hasn't seen.
   fn answer(had_poured: Bool, click_count: Int) {
     if click_count < 2 { session.answer(had_poured) }
@@ -54,7 +57,11 @@ view Question(weighing: Str) {
   <div class="alert warning asking" role="alert">
     <p class="question">"Had you already poured {weighing}?"</p>
     <p>
-      "Your change has altered what goes into which vial next. If you had poured it, the plan goes back to how it was, so that you can record it and make your change afterward."
+      if is_taken_back {
+        "You took that reading back, and the plan no longer asks for it. If you had poured it, the plan goes back to before you took any back, and you can correct a reading in the worksheet."
+      } else {
+        "Your change has altered what goes into which vial next. If you had poured it, the plan goes back to how it was, so that you can record it and make your change afterward."
+      }
     </p>
     <div class="row">
       <button on.click={answer(true, event.click_count)}>"I had poured it"</button>
@@ -66,7 +73,7 @@ view Question(weighing: Str) {
 view Weighing(made: Sheet, position: Size) {
   bench = made.request.bench
   planned = weights.digits(made.weight_at(position), step: bench.step)
-  room = leeway.around(made, position)
+  room = leeway.around(made, position, poured: session.poured)
 
   <div class="weighing">
     <div class="readout">
@@ -108,7 +115,7 @@ view ReadingForm(made: Sheet, position: Size, planned: Str) {
 
   live trial = session.try_reading(position, @typed)
   live effect: Effect = if @trial is :accepted(reworked) {
-    readings.effect(made, reworked.sheet)
+    readings.effect(made, reworked.plan.sheet)
   } else {
     :keeps_tree
   }
@@ -180,10 +187,10 @@ view ReadingForm(made: Sheet, position: Size, planned: Str) {
     if @trial is :accepted(reworked) {
       <p class="forecast" class.warning={@effect != :keeps_tree}>
         if @effect != :keeps_tree
-            and readings.breaks_limit(made, position, reworked.sheet.weight_at(position)) {
+            and readings.breaks_limit(made, position, reworked.plan.sheet.weight_at(position)) {
           "{wording.limit_warning(made.request)} "
         }
-        {wording.forecast(@effect, reworked.sheet)}
+        {wording.forecast(@effect, reworked.plan.sheet)}
       </p>
     } else if @problem is none {
       <p class="hint">"Type what the balance shows, and the steps that follow are reworked."</p>

@@ -52,7 +52,10 @@ pub view Toolbar() {
     }
     <menus.Menu>
       view label() { "Start again" <Icon name={icons.chevron_down}/> }
-      <menus.MenuItem disabled={session.sheet.done == 0} on.click={start(session.sheet.request)}>
+      <menus.MenuItem
+        disabled={session.sheet.done == 0 and session.poured is none}
+        on.click={start(session.sheet.request)}
+      >
         "With the same samples"
       </menus.MenuItem>
       for example in Example.all {
