@@ -53,6 +53,9 @@ Some things that you'll notice:
   record what you've poured before you take anything back.
 - A vial that misses its strength or amount becomes a *spare*, which can still be drawn from, and
   its sample is planned again. If you accept it as it is, the target is changed to fit it.
+- A spare that a correction puts right is its sample again, even if samples that you haven't begun
+  are then left out. But if another vial has been begun for it, and can still be made, that one stays
+  the sample.
 - A sample that can't be planned is left out, with the reason. If the stock is short, you're told
   how much would do. Like the stock on hand, that figure includes what you've already drawn.
 - A short stock doesn't always go to the strongest samples. They're tried from the strongest down,

@@ -62,10 +62,12 @@ pub fn record(current: Plan, position: Size, reading: Weight) -> Plan {
     every skipped in current.sheet.done..position { weighed(result.sheet, skipped) == 0 }
   }
 
-  // No sample is lost while weights can still be found for the same tree.
+  // No sample is lost while weights can still be found for the same tree, unless a correction has
+  // put a spare right.
   claim if succeeds
       and sizing.size(current.sheet.with_reading(position, reading), false) returns some(_) {
     has_samples_of(current.sheet, result.sheet)
+      or (position < current.sheet.done and reworking.reinstates(current.sheet, result.sheet))
   }
 
   bench = current.sheet.request.bench
@@ -77,7 +79,7 @@ pub fn record(current: Plan, position: Size, reading: Weight) -> Plan {
     return unchanged
   }
 
-  reworking.rework(draft)
+  if position < current.sheet.done { reworking.correct(current, draft) } else { reworking.rework(draft) }
 }
 
 // Forgets the latest reading, and that vial's loss with it.

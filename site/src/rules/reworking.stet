@@ -121,7 +121,41 @@ pub fn rework(draft: Sheet) -> Plan {
 
   facts = draft.started()
   if find_conflict(facts) is some(conflict) { fail conflict }
-  reworked = plan_the_rest(draft, judge(facts))
+  plan_sparing_samples(draft, judge(facts))
+}
+
+// A vial that was a spare for a target is that target's sample.
+pub spec fn reinstates(before: Sheet, after: Sheet) -> Bool {
+  any index in 0..min(before.vials.size, after.vials.size) {
+    before.vials[index].purpose is :spare(id) and after.vials[index].purpose == :sample(id)
+  }
+}
+
+// Reworks a draft that's `before` with one reading corrected. A spare that this puts right is its
+// sample again, even if samples that she hasn't begun are then left out.
+pub fn correct(before: Plan, draft: Sheet) -> Plan {
+  claim if succeeds { has_same_facts(draft, result.sheet) }
+  claim succeeds == could_be_true(draft)
+  claim if succeeds and sizing.size(draft, false) returns some(_) {
+    has_samples_of(draft, result.sheet) or reinstates(before.sheet, result.sheet)
+  }
+
+  facts = draft.started()
+  if find_conflict(facts) is some(conflict) { fail conflict }
+  judged = judge(facts, keeps_under_way: true)
+  uncorrected = judge(before.sheet.started(), keeps_under_way: true)
+  for index, vial in before.sheet.started().vials {
+    :spare(id) = vial.purpose else continue
+    if judged.sheet.vials[index].purpose == :sample(id) and uncorrected.sheet.sample_of(id) != index {
+      return plan_the_rest(draft, judged)
+    }
+  }
+
+  plan_sparing_samples(draft, judged)
+}
+
+fn plan_sparing_samples(draft: Sheet, judged: Plan) -> Plan {
+  reworked = plan_the_rest(draft, judged)
 
   // An intermediate that's taken for a sample may have too little left for those it was to supply.
   if reworked.sheet.drops_a_sample_of(draft) and sizing.size(draft, false) is some(unjudged) {
@@ -160,17 +194,15 @@ fn find_conflict(take facts: Sheet) -> Conflict? {
 
 // Decides which of the started vials are samples. One that has missed its target becomes a spare,
 // which can still be drawn from, and its target is left to be planned again.
-pub fn judge(take facts: Sheet) -> Plan {
+// If it `keeps_under_way`, a sample that awaits its solvent doesn't give way to an earlier try.
+pub fn judge(take facts: Sheet, keeps_under_way: Bool = false) -> Plan {
   claim has_same_facts(old facts, result.sheet)
 
+  has_first_call = keeps_under_way and facts.vials.last()?.purpose is some(:sample(_))
   for index in 0..facts.vials.size { demote_if_unfit(edit facts, index) }
+  if has_first_call { resume_if_possible(edit facts) }
   for index in reverse 0..facts.vials.size { reinstate_if_fit(edit facts, index) }
-
-  if facts.done % 2 == 1 and facts.vials[facts.done / 2].purpose is :spare(id) {
-    var hopeful = facts
-    hopeful.vials[facts.done / 2].purpose = :sample(id)
-    if sizing.size(hopeful, false) is not none { facts = hopeful }
-  }
+  resume_if_possible(edit facts)
 
   // Only now may a vial take over a target that it wasn't begun for.
   for index in reverse 0..facts.done / 2 { promote_if_fit(edit facts, index) }
@@ -185,6 +217,15 @@ fn demote_if_unfit(edit facts: Sheet, index: Size) {
     and facts.request.target(id) is some(target)
     and plan.suits(facts, index, target)
   if not is_fit { facts.vials[index].purpose = :spare(id) }
+}
+
+// A spare that has only its dose is the sample, if some solvent would make it so.
+fn resume_if_possible(edit facts: Sheet) {
+  if facts.done % 2 == 1 and facts.vials[facts.done / 2].purpose is :spare(id) {
+    var hopeful = facts
+    hopeful.vials[facts.done / 2].purpose = :sample(id)
+    if sizing.size(hopeful, false) is not none { facts = hopeful }
+  }
 }
 
 // The latest try at a target has first call on it, so that a vial she accepts is the one that's
