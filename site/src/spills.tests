@@ -1,6 +1,6 @@
 // The worksheet's field for what a vial has lost.
 import test_tabs { BrowserTab, css, open_tab }
-import ./steps { can_record, enter, instruction, problems, question, recipes, weigh }
+import ./steps { can_record, enter, instruction, problems, question, recipes, start_example, weigh }
 
 with test_tabs
 
@@ -199,4 +199,23 @@ test "a neat vial's notice blames the loss, and not the solvent" {
   enter(tab, "Strength of sample 1", "1 %")
   expect misses(tab).contains("It can't have its solvent, since some of its dose is lost.")
   expect tab.value(from_a) == "0.005" and tab.texts(css(".cell-strength"))[0] == "10 % ±0.00 %"
+}
+
+// The stock is only just enough for all sixteen samples.
+fn with_loss_on_short_stock() -> BrowserTab {
+  tab = open_tab("/")
+  start_example(tab, "Sixteen twofold steps from 4 %")
+  enter(tab, "Stock on hand", "0.32")
+  enter(tab, "Uncertainty limit", "5")
+  weigh(tab, ["0.160", "3.840", "0.080", "3.920", "0.045", "4.455"])
+  enter(tab, "Lost from vial C", "0.05")
+  tab
+}
+
+test "a loss that's put back as it was brings back the plan from before" {
+  set_time_limit(120s)
+  tab = with_loss_on_short_stock()
+  enter(tab, "Lost from vial C", "")
+  expect tab.texts(css(".totals"))[0].starts_with("16 samples from 16 vials")
+  expect instruction(tab) == "Weigh 0.035 g of stock into vial D."
 }
