@@ -119,3 +119,13 @@ test "any loss keeps the rules, and leaves every finished vial as it was" (seed:
     }
   }
 }
+
+test "any loss that's put straight back leaves the very plan from before" (seed: u32) {
+  set_time_limit(120s)
+  var rng = random.new(seed)
+  for current in afternoons.plans(seed, each(false, true)) {
+    (index, lost) = afternoons.any_loss(current.sheet, edit rng) else continue
+    noted = note(current, index, lost)
+    expect note(noted, index, current.sheet.vials[index].lost) == current
+  }
+}
