@@ -87,11 +87,16 @@ vial. "Left at the end" counts it, and the printout and both downloads show it.
   accept it as it is, if there's any left.
 - A loss is refused if it's more than the vial held, less the doses that you've recorded from it. So
   is a reading or a correction that leaves too little for the loss.
-- Lowering or clearing a loss never costs you a sample. If the old figure was in the plan's way, the
-  rest is planned afresh, and a spare that now has enough is the sample again, unless either would
-  cost a sample. Only Undo is sure to bring back the very same plan.
+- Putting a loss back as it was, with nothing done in between, brings back the very plan from
+  before, even if a sample that came in with the loss goes again. Answering the question with "I
+  hadn't poured it" doesn't count as doing something. **After any other change, or a reload, that no
+  longer holds,** and a second figure for the same loss is such a change.
+- Otherwise, lowering or clearing a loss never costs you a sample, but may not bring back one that
+  the loss cost. If the old figure was in the plan's way, the rest is planned afresh, and a spare
+  that now has enough is the sample again, unless either would cost a sample.
 - A finished vial that got no solvent isn't given any while it has a loss, since its dose is no
-  longer what you weighed. Nor does entering or clearing a loss ever give it some.
+  longer what you weighed. Nor does entering or clearing a loss give it some, unless you put a
+  loss back and the plan from before was asking for it.
 - Taking back one of a vial's readings takes its loss too, and Undo brings both back. **Start
   again** clears every loss.
 

@@ -5,6 +5,7 @@ import storage
 import extra/undo { History }
 import ./rules/examples
 import ./rules/losses
+import ./rules/plan { Plan }
 import ./rules/readings { Unweighable }
 import ./rules/request { Request, Target, max_targets }
 import ./rules/retakes { Progress }
@@ -20,6 +21,9 @@ import ./wording
 const first_plan = reworking.start(examples.threshold_row)
 
 var history = History<Progress>.new(max_steps: 200)
+
+// The plan from before the latest change.
+var previous: Plan? = none
 
 live saved = storage.slot(
   "plan",
@@ -57,12 +61,17 @@ fn read_saved(text: Str) -> Saved? {
 // Undo mustn't erase what was done in another tab.
 fn follow_other_tab() {
   if @current != @watch.latest { @history.clear() }
-  @watch.follow(@current)
+  follow(@current)
   if @watch.interrupted is none { @watch = @restored }
 }
 
-fn save(next: Progress) {
+fn follow(next: Progress) {
+  if next.plan != @watch.latest.plan { @previous = @watch.latest.plan }
   @watch.follow(next)
+}
+
+fn save(next: Progress) {
+  follow(next)
   @saved.set(saving.of(@watch))
 }
 
@@ -157,7 +166,7 @@ pub fn try_reading(position: Size, text: Str) -> Trial {
 pub fn try_loss(index: Size, text: Str) -> Trial {
   lost = weights.parse_from_zero(if text.is_blank() { "0" } else { text })
     else return :refused(wording.loss_advice)
-  reworked = losses.note(@plan, index, lost) catch _ {
+  reworked = losses.enter(@plan, @previous, index, lost) catch _ {
     return :refused(wording.excessive_loss(@sheet, index))
   }
 

@@ -219,3 +219,13 @@ test "a loss that's put back as it was brings back the plan from before" {
   expect tab.texts(css(".totals"))[0].starts_with("16 samples from 16 vials")
   expect instruction(tab) == "Weigh 0.035 g of stock into vial D."
 }
+
+test "after another change or a reload, clearing a loss plans afresh, and keeps that change" {
+  set_time_limit(120s)
+  tab = with_loss_on_short_stock()
+  reloads = each(false, true)
+  if reloads { tab.reload() } else { enter(tab, from_a, "0.001") }
+  enter(tab, "Lost from vial C", "")
+  expect tab.texts(css(".totals"))[0].starts_with("15 samples")
+  expect tab.value(from_a) == if reloads { "" } else { "0.001" }
+}

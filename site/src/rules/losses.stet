@@ -22,6 +22,58 @@ spec fn finished(made: Sheet) -> Int {
   if made.done % 2 == 1 and is_neat { made.done / 2 + 1 } else { made.done / 2 }
 }
 
+// Like `note`, but if the figure puts back just what has changed since the `previous` plan, that
+// plan comes back. Planning afresh might not find it again.
+pub fn enter(current: Plan, previous: Plan?, index: Size, lost: Weight) -> Plan {
+  require index < current.sheet.finished_count()
+
+  // Either way it's recorded as given, and every reading, setting and other loss stays.
+  claim if succeeds {
+    has_same_facts(current.sheet.with_loss(index, lost), result.sheet)
+  }
+
+  spec is_put_back = lost != current.sheet.vials[index].lost
+    and previous is some(earlier)
+    and has_same_facts(current.sheet.with_loss(index, lost), earlier.sheet)
+  claim if is_put_back { succeeds and identical(some(result), previous) }
+  claim if not is_put_back and note(current, index, lost) returns noted {
+    succeeds and identical(result, noted)
+  }
+
+  if lost != current.sheet.vials[index].lost
+      and previous is some(earlier)
+      and agree(current.sheet.with_loss(index, lost), earlier.sheet) {
+    return earlier
+  }
+
+  note(current, index, lost)
+}
+
+// Whether two sheets have the same request, readings and losses.
+fn agree(first: Sheet, second: Sheet) -> Bool {
+  require first.done <= 2 * first.vials.size and second.done <= 2 * second.vials.size
+  claim result == has_same_facts(first, second)
+
+  if first.request != second.request or first.done != second.done { return false }
+  for index in 0..first.started_count() {
+    (one, other) = (first.vials[index], second.vials[index])
+    if (one.source, one.dose, one.lost) != (other.source, other.dose, other.lost) { return false }
+    if index < first.done / 2 and one.solvent != other.solvent { return false }
+  }
+
+  true
+}
+
+// A loss that's put straight back leaves the very plan from before.
+pub proof fn putting_back_restores(before: Plan, index: Size, lost: Weight) {
+  require index < before.sheet.finished_count() and lost != before.sheet.vials[index].lost
+
+  claim if note(before, index, lost) returns noted
+      and enter(noted, before, index, before.sheet.vials[index].lost) returns restored {
+    identical(restored, before)
+  }
+}
+
 // The figure replaces the vial's old one. If the plan can't spare it, the rest is reworked.
 pub fn note(current: Plan, index: Size, lost: Weight) -> Plan {
   require index < current.sheet.finished_count()

@@ -126,6 +126,6 @@ test "any loss that's put straight back leaves the very plan from before" (seed:
   for current in afternoons.plans(seed, each(false, true)) {
     (index, lost) = afternoons.any_loss(current.sheet, edit rng) else continue
     noted = note(current, index, lost)
-    expect note(noted, index, current.sheet.vials[index].lost) == current
+    expect enter(noted, current, index, current.sheet.vials[index].lost) == current
   }
 }
