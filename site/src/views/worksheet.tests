@@ -1,4 +1,4 @@
-import test_tabs { css, open_tab }
+import test_tabs { BrowserTab, css, open_tab }
 import ../steps { enter, instruction, problems, weigh }
 
 with test_tabs
@@ -30,4 +30,22 @@ test "an earlier reading can be corrected, but not to one that's impossible" {
   enter(tab, "Solvent in vial A", "0.030")
   expect problems(tab)
     == ["By your readings, vial A would give more than it holds. The plan still uses 1.580 g."]
+}
+
+fn is_in_sight(tab: BrowserTab, width: Int, selector: Str) -> Bool {
+  boxes = tab.bounding_boxes(css(selector))
+  not boxes.is_empty()
+    and boxes.all(it => it.width > 0.0 and it.x >= 0.0 and it.x + it.width <= F64(width))
+}
+
+test "a loss and what's left are in sight, without scrolling sideways" {
+  tab = open_tab("/")
+  weigh(tab, ["0.020", "1.980", "0.059", "5.841"])
+  for width in [360, 800, 1024, 1100, 1200, 1280] {
+    tab.resize(width, 800)
+    expect tab.is_visible("Lost from vial B") and tab.texts(css(".cell-left"))[1] == "5.316 g"
+    expect is_in_sight(tab, width, ".cell-lost .input") and is_in_sight(tab, width, ".cell-left")
+    expect not tab.overflows_horizontally(css("html"))
+    expect not tab.overflows_horizontally(css("div:has(> table)"))
+  }
 }
