@@ -1,5 +1,5 @@
 import test_tabs { BrowserTab, css, open_tab }
-import ../steps { enter, instruction, problems, weigh }
+import ../steps { enter, fill_series, instruction, problems, weigh }
 
 with test_tabs
 
@@ -45,6 +45,28 @@ test "a loss and what's left are in sight, without scrolling sideways" {
     tab.resize(width, 800)
     expect tab.is_visible("Lost from vial B") and tab.texts(css(".cell-left"))[1] == "5.316 g"
     expect is_in_sight(tab, width, ".cell-lost .input") and is_in_sight(tab, width, ".cell-left")
+    expect not tab.overflows_horizontally(css("html"))
+    expect not tab.overflows_horizontally(css("div:has(> table)"))
+  }
+}
+
+test "at any width from a phone's up, every cell is in sight, however long its figure" {
+  set_time_limit(120s)
+  tab = open_tab("/")
+  weigh(tab, ["0.020", "1.980", "0.060", "6.190"])
+  if each(false, true) {
+    fill_series(tab, "9.87 ppm", "7", "12", "5")
+    enter(tab, "Balance error", "1")
+    enter(tab, "Vial size", "500")
+    enter(tab, "Balance step", "0.00001")
+    enter(tab, "Solvent in vial A", "199.80001")
+    enter(tab, "Lost from vial A", "100.123456")
+    enter(tab, "Lost from vial B", "some")
+  }
+
+  for width in 320..=1480 by 20 {
+    tab.resize(width, 800)
+    expect is_in_sight(tab, width, ".cell:not(:empty), .cell .input")
     expect not tab.overflows_horizontally(css("html"))
     expect not tab.overflows_horizontally(css("div:has(> table)"))
   }
