@@ -73,6 +73,7 @@ Some things that you'll notice:
 - A refused setting, correction or loss stays in its field. Once it would be accepted, its message
   reads "Press Enter to use this." It's never applied by itself, or by leaving the field.
 - A vial holds its volume times the density that you give.
+- Where there's no room for its seven columns, the worksheet shows each vial as a card.
 
 ## What a vial has lost
 

@@ -8,13 +8,12 @@
 .cell :global(input) { text-align: right; }
 .cell :global(.problem) { max-width: 11rem; margin-left: auto; white-space: normal; }
 
-/* A loss may have six decimals. */
-.cell-lost :global(.input > input) { padding-inline: 0; }
+/* A narrow column has no room for padding, and a loss may have six decimals. */
+.cell :global(.input > input) { padding-inline: 0; }
 
 /* Three fields of that width don't fit across the paper, so there each is as wide as its figure. */
 @media print {
   .cell :global(.input) { width: 5.5rem; }
-  .cell :global(.input > input) { padding-inline: 0; }
 
   @supports (field-sizing: content) {
     .cell :global(.input) { width: max-content; }

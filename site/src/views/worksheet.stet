@@ -11,14 +11,15 @@ import ../session
 import ../wording
 import ./entry { Entry }
 
-table Heading | label: Str        | is_numeric: Bool {
-  vial        | "Vial"            | false
-  source      | "Drawn from"      | false
-  dose        | "Dose"            | true
-  solvent     | "Solvent"         | true
-  strength    | "Strength"        | true
-  lost        | "Lost"            | true
-  left        | "Left at the end" | true
+// The rows are cards in a panel of up to 768 px, so these least widths add up to no more than that.
+table Heading | label: Str        | is_numeric: Bool | width: data_table.Width {
+  vial        | "Vial"            | false            | 124
+  source      | "Drawn from"      | false            | 92
+  dose        | "Dose"            | true             | 104
+  solvent     | "Solvent"         | true             | 104
+  strength    | "Strength"        | true             | 112
+  lost        | "Lost"            | true             | 120
+  left        | "Left at the end" | true             | 112
 }
 
 data Line { index: Size }
@@ -26,15 +27,13 @@ pub Line is fields.Fields
 
 pub view Worksheet(made: Sheet) {
   live columns = Heading.all.map(it => {
-    // The columns are otherwise alike, and seven of that width don't fit a laptop.
-    width: data_table.Width? = if it == :source { 96 } else { none }
-    data_table.column(it.name, it.label, width: width, numeric: it.is_numeric, has_data: false)
+    data_table.column(it.name, it.label, width: it.width, numeric: it.is_numeric, has_data: false)
   })
 
   live lines = List.filled_by(made.vials.size, index => Line { index })
   live table = data_table.table(@lines, line => "{line.index}", @columns, is_paged: false)
 
-  <data_table.Table table={@table} label="Worksheet" empty="No vials are planned.">
+  <data_table.Table table={@table} label="Worksheet" class="in-pane" empty="No vials are planned.">
     view cell(line, field) {
       if Heading.from_name(field) is some(heading) {
         <Cell made={made} index={line.index} heading={heading}/>

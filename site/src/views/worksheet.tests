@@ -54,7 +54,9 @@ test "at any width from a phone's up, every cell is in sight, however long its f
   set_time_limit(120s)
   tab = open_tab("/")
   weigh(tab, ["0.020", "1.980", "0.060", "6.190"])
-  if each(false, true) {
+  enter(tab, "Lost from vial A", "1.123456")
+  has_long_figures = each(false, true)
+  if has_long_figures {
     fill_series(tab, "9.87 ppm", "7", "12", "5")
     enter(tab, "Balance error", "1")
     enter(tab, "Vial size", "500")
@@ -67,6 +69,10 @@ test "at any width from a phone's up, every cell is in sight, however long its f
   for width in 320..=1480 by 20 {
     tab.resize(width, 800)
     expect is_in_sight(tab, width, ".cell:not(:empty), .cell .input")
+    if not has_long_figures {
+      expect not ["Solvent in vial A", "Lost from vial A"].any(it => tab.overflows_horizontally(it))
+    }
+
     expect not tab.overflows_horizontally(css("html"))
     expect not tab.overflows_horizontally(css("div:has(> table)"))
   }
