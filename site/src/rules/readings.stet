@@ -79,7 +79,11 @@ pub fn record(current: Plan, position: Size, reading: Weight) -> Plan {
     return unchanged
   }
 
-  if position < current.sheet.done { reworking.correct(current, draft) } else { reworking.rework(draft) }
+  if position < current.sheet.done {
+    reworking.correct(current, draft)
+  } else {
+    reworking.rework(draft)
+  }
 }
 
 // Forgets the latest reading, and that vial's loss with it.

@@ -16,8 +16,25 @@ pub type Progress { pub readonly plan: Plan, pub readonly taken_back: TakenBack?
       and taken.before.sheet.weight_at(taken.end - 1) > 0
   }
 
+// No reading that was taken back is forgotten, unless the plan has it again.
+spec fn remembers(earlier: TakenBack?, after: Progress) -> Bool {
+  if earlier is some(taken) {
+    every position in after.plan.sheet.done..min(taken.end, taken.before.sheet.done) {
+      if taken.before.sheet.weight_at(position) > 0 {
+        after.taken_back is some(kept)
+          and identical(kept.before, taken.before)
+          and position < kept.end
+      }
+    }
+  } else {
+    after.taken_back is none
+  }
+}
+
 // Readings that the plan already has are no longer owed.
 pub fn Progress.new(take plan: Plan, take taken_back: TakenBack? = none) -> Progress {
+  claim identical(result.plan, old plan) and remembers(old taken_back, result)
+
   if taken_back is some(taken)
       and Sheet {
         ..taken.before.sheet,
@@ -51,6 +68,13 @@ pub fn Progress.without(take self, position: Size) -> Progress {
 }
 
 pub fn Progress.take_back(self) -> Progress {
+  claim if readings.forget_latest(@plan) returns fewer {
+    has_same_facts(fewer.sheet, result.plan.sheet)
+  }
+
+  // However many she takes back, the plan that's kept is the one from before the first.
+  claim remembers(@taken_back else TakenBack { before: @plan, end: @plan.sheet.done }, result)
+
   taken = @taken_back else TakenBack { before: @plan, end: @plan.sheet.done }
   Progress(readings.forget_latest(@plan), taken).reopened(@plan.sheet)
 }
@@ -58,6 +82,19 @@ pub fn Progress.take_back(self) -> Progress {
 // Records the next weighing, or corrects an earlier one.
 pub fn Progress.record(self, position: Size, reading: Weight) -> Progress {
   require position < @plan.sheet.done or @plan.sheet.next_weighing() == position
+  claim if succeeds { remembers(@taken_back, result) }
+
+  // What she took back changes neither what's refused nor what's recorded.
+  claim if readings.record(@plan, position, reading) returns recorded {
+    succeeds and has_same_facts(recorded.sheet, result.plan.sheet)
+  }
+
+  // No weight that the same tree can take loses a sample.
+  claim if succeeds
+      and position >= @plan.sheet.done
+      and reopening.resize(@plan.sheet.with_reading(position, reading), @poured()) returns some(_) {
+    has_samples_of(@plan.sheet, result.plan.sheet)
+  }
 
   reworked = readings.record(@plan, position, reading)
   if position < @plan.sheet.done { return Progress(reworked, @taken_back).reopened_if_free() }
@@ -77,6 +114,8 @@ pub fn Progress.record(self, position: Size, reading: Weight) -> Progress {
 // A vial that was begun as a sample may be an intermediate only so as to be asked for. Once it has
 // a reading, it's judged as that sample again.
 fn with_aim_restored(current: Plan, before: Sheet, index: Size) -> Plan {
+  claim has_same_facts(current.sheet, result.sheet)
+
   :sample(id) = before.vials[index].purpose.aim() else return current
   if current.sheet.vials[index].purpose is not :intermediate(_) { return current }
 
@@ -87,6 +126,10 @@ fn with_aim_restored(current: Plan, before: Sheet, index: Size) -> Plan {
 
 // Takes in a change to a setting, the samples or a loss.
 pub fn Progress.changed_to(self, proposed: Plan) -> Progress {
+  claim remembers(@taken_back, result)
+  claim has_same_facts(proposed.sheet, result.plan.sheet)
+  claim has_samples_of(proposed.sheet, result.plan.sheet)
+
   changed = Progress(proposed, @taken_back)
   if changed.unasked() is none { changed } else { changed.reopened_if_free() }
 }
@@ -94,6 +137,10 @@ pub fn Progress.changed_to(self, proposed: Plan) -> Progress {
 // If a change means that asking again would cost a sample, or end with a vial that's of no use,
 // she's better asked whether she had poured it.
 fn Progress.reopened_if_free(self) -> Progress {
+  claim identical(result.taken_back, @taken_back)
+  claim has_same_facts(@plan.sheet, result.plan.sheet)
+  claim has_samples_of(@plan.sheet, result.plan.sheet)
+
   taken = @taken_back else return self
   reopened = @reopened(@plan.sheet)
   made = reopened.plan.sheet
@@ -106,6 +153,9 @@ fn Progress.reopened_if_free(self) -> Progress {
 }
 
 fn Progress.reopened(self, previous: Sheet) -> Progress {
+  claim identical(result.taken_back, @taken_back)
+  claim has_same_facts(@plan.sheet, result.plan.sheet)
+
   poured = @poured() else return self
-  Progress(reopening.reopen(@plan, previous, poured) else return self, @taken_back)
+  Progress { ..self, plan: reopening.reopen(@plan, previous, poured) else return self }
 }

@@ -146,7 +146,8 @@ pub fn correct(before: Plan, draft: Sheet) -> Plan {
   uncorrected = judge(before.sheet.started(), keeps_under_way: true)
   for index, vial in before.sheet.started().vials {
     :spare(id) = vial.purpose else continue
-    if judged.sheet.vials[index].purpose == :sample(id) and uncorrected.sheet.sample_of(id) != index {
+    if judged.sheet.vials[index].purpose == :sample(id)
+        and uncorrected.sheet.sample_of(id) != index {
       return plan_the_rest(draft, judged)
     }
   }

@@ -78,12 +78,32 @@ pub fn Watch.follow(edit self, take next: Progress) {
 pub data Question { earlier: Plan, position: Size, is_taken_back: Bool }
 
 pub fn Watch.question(self) -> Question? {
+  claim (result is none) == (@interrupted is none and @latest.unasked() is none)
+
   if @latest.taken_back is some(taken) and @latest.unasked() is some(position) {
     return Question { earlier: taken.before, position, is_taken_back: true }
   }
 
   earlier = try @interrupted
   Question { earlier, position: try earlier.sheet.next_weighing(), is_taken_back: false }
+}
+
+// With no question, what's left to weigh begins with just the readings that she took back: in their
+// order, from their sources and into their vials.
+pub proof fn taken_back_is_asked_for_or_about(watch: Watch, position: Size) {
+  spec made = watch.latest.plan.sheet
+  claim if watch.question() returns none
+      and watch.latest.taken_back is some(taken)
+      and made.done <= position < taken.end {
+    poured = taken.before.sheet
+    if poured.weight_at(position) > 0 {
+      position / 2 < made.vials.size
+        and made.weight_at(position) > 0
+        and made.vials[position / 2].source == poured.vials[position / 2].source
+    } else {
+      position / 2 >= made.vials.size or made.weight_at(position) == 0
+    }
+  }
 }
 
 // She hadn't poured it. If both kinds of question stand, and are about the same weighing, that
