@@ -137,7 +137,7 @@ fn with_any_demand(current: Plan, edit rng: Rng) -> Plan {
   with_error(current, BalanceError.of([0, 30_000, 700_000, 2_000_000][rng.below(4)]))
 }
 
-fn any_move(edit rng: Rng) -> Move {
+pub fn any_move(edit rng: Rng) -> Move {
   match rng.below(12) {
     0 => :back
     1 => if rng.below(2) == 0 { :add } else { :remove(u8(rng.below(4))) }

@@ -68,11 +68,18 @@ fn if_it_asks(candidate: Plan, poured: Sheet) -> Plan? {
   if first_difference(candidate.sheet, poured, poured.done) is none { candidate } else { none }
 }
 
+// What a vial was poured for, unless it has since been begun as a sample.
+fn aim_of(made: Sheet, poured: Sheet, index: Size) -> Purpose {
+  purpose = made.vials[index].purpose
+  is_under_way = index < made.started_count() and purpose is :sample(_)
+  if is_under_way { purpose } else { poured.vials[index].purpose.aim() }
+}
+
 // How many of those vials are meant for something other than they were, though that's still wanted.
 fn count_strays(made: Sheet, poured: Sheet) -> Int {
   var count = 0
   for index in made.done / 2..poured.started_count() {
-    aim = poured.vials[index].purpose.aim()
+    aim = aim_of(made, poured, index)
     is_unwanted = aim is :sample(id)
       and (made.request.target(id) is none or (made.sample_of(id) is some(other) and other < index))
     if made.vials[index].purpose != aim and not is_unwanted { count += 1 }
@@ -120,7 +127,7 @@ fn with_vial(take stem: Sheet, poured: Sheet, index: Size) -> Sheet? {
 // intermediate.
 fn uses_for(stem: Sheet, poured: Sheet, index: Size) -> List<Purpose> {
   vial = stem.vials[index]
-  aim = poured.vials[index].purpose.aim()
+  aim = aim_of(stem, poured, index)
   as_mixed = Purpose.intermediate(
     diluted(stem.strength(vial.source), vial.dose, vial.dose + poured.vials[index].solvent)
   )

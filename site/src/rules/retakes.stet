@@ -102,7 +102,7 @@ pub fn Progress.record(self, position: Size, reading: Weight) -> Progress {
 
   aimed = with_aim_restored(reworked, taken.before.sheet, position / 2)
   retyped = Progress(aimed, taken).reopened(@plan.sheet)
-  if retyped.plan.sheet.drops_a_sample_of(@plan.sheet)
+  if (retyped.unasked() is not none or retyped.plan.sheet.drops_a_sample_of(@plan.sheet))
       and reopening.resize(@plan.sheet.with_reading(position, reading), @poured())
         is some(same_tree) {
     return Progress(same_tree, taken)

@@ -1,6 +1,7 @@
-import random
+import random { Rng }
 import ./afternoons
 import ./audit
+import ./leeway
 
 fn readings_of(made: Sheet) -> List<Size> { made.weighings().filter(it => it < made.done) }
 
@@ -47,4 +48,66 @@ test "however many readings she takes back, each is asked for again as it was po
 
 test "a vial that she left neat isn't given solvent to save a sample" {
   take_back_and_retype(2_135_464_715, true)
+}
+
+fn change_while_retyping(seed: u32, has_limit: Bool) {
+  var rng = random.new(seed)
+  seen = afternoons.plans(seed, has_limit)
+  var current = Progress(seen.max_by(it => it.sheet.done) else panic("there's always a plan"))
+  for _ in 0..1 + rng.below(6) { current = current.take_back() }
+
+  for _ in 0..12 {
+    made = copy current.plan.sheet
+    audit.carry_out(made)
+    if current.unasked() is some(position) and rng.below(2) == 0 {
+      current = current.without(position)
+    }
+
+    if current.unasked() is none and current.poured() is some(poured) {
+      position = made.next_weighing() else panic("she has a reading to retype")
+      room = leeway.around(made, position, poured: poured)
+      for reading in [room.lightest, made.weight_at(position), room.heaviest] {
+        after = current.record(position, reading)
+        expect readings.effect(made, after.plan.sheet) is :keeps_tree | :changes_tree
+        expect after.unasked() is none
+      }
+    }
+
+    current = do_anything(current, edit rng) catch _ { continue }
+  }
+}
+
+test "whatever she changes while she retypes, the leeway is harmless" (seed: u32) {
+  set_time_limit(120s)
+  change_while_retyping(seed, each(false, true))
+}
+
+test "a vial that has become a sample stays one as it's retyped" { change_while_retyping(20, true) }
+
+test "a weight in the leeway raises no question" { change_while_retyping(102, true) }
+
+fn do_anything(current: Progress, edit rng: Rng) -> Progress {
+  made = current.plan.sheet
+  move = afternoons.any_move(edit rng)
+  if move is :back { return current.take_back() }
+  if move is :add | :remove(_) {
+    return current.changed_to(afternoons.play(current.plan, move))
+  }
+
+  if rng.below(4) == 0 {
+    var wanted = copy made.request
+    other = afternoons.any_request(edit rng)
+    if rng.below(2) == 0 { wanted.bench = other.bench } else { wanted.stock = other.stock }
+    return current.changed_to(reworking.change_request(current.plan, wanted))
+  }
+
+  position = if move is :correct(_, _) or current.unasked() is not none {
+    readings_of(made).get(rng.below(4))
+  } else {
+    made.next_weighing()
+  }
+
+  at = position else return current
+  step = made.request.bench.step
+  current.record(at, made.weight_at(at) * [60, 97, 100, 103, 150][rng.below(5)] / 100 / step * step)
 }
