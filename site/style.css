@@ -47,6 +47,9 @@ main { display: grid; grid-template-columns: minmax(0, 1fr); gap: 1rem; align-co
 .panel > header { display: flex; flex-wrap: wrap; align-items: baseline; gap: 0.2rem 0.9rem; }
 .panel h2 { margin: 0; font: 600 1.2rem var(--font-heading); }
 
+/* The readings and the strength share any room to spare, which would all go to the last column. */
+.worksheet :is(col, th):is(:nth-child(3), :nth-child(4), :nth-child(5)) { width: auto !important; }
+
 .pairs {
   display: grid;
   grid-template-columns: repeat(2, minmax(0, 1fr));

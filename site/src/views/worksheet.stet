@@ -33,7 +33,12 @@ pub view Worksheet(made: Sheet) {
   live lines = List.filled_by(made.vials.size, index => Line { index })
   live table = data_table.table(@lines, line => "{line.index}", @columns, is_paged: false)
 
-  <data_table.Table table={@table} label="Worksheet" class="in-pane" empty="No vials are planned.">
+  <data_table.Table
+    table={@table}
+    label="Worksheet"
+    class="in-pane worksheet"
+    empty="No vials are planned."
+  >
     view cell(line, field) {
       if Heading.from_name(field) is some(heading) {
         <Cell made={made} index={line.index} heading={heading}/>
