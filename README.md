@@ -13,6 +13,17 @@ server, and the plan is saved in your browser.
     stet prove          # proves the claims
     stet release        # writes the site to site/dist
 
+## Open questions
+
+A weighing that you've poured can still be asked for from another source, with no question, in three
+ways. Should any of them ask too? Until then, record what you've poured before you take anything
+back, and mend a typo in the worksheet or with **Take back a reading**, and not with Undo.
+
+- You undo readings, in place of taking them back, and retype the first differently.
+- You pour a weighing without recording it, take back the reading before it, and retype that
+  differently.
+- You take back a reading while the question about a swapped weighing stands, which ends it.
+
 ## Using it
 
 1. Enter your stock, balance and vials, and then the samples, one by one or as a series. Strengths
@@ -48,9 +59,6 @@ Some things that you'll notice:
   the last of those vials is of no use. "I had poured it" brings back the plan from before you took
   any back. "I hadn't poured it" forgets that reading and those after it. All of this outlasts a
   reload, and **Start again** clears it.
-- That covers only readings, and only **Take back a reading**. If you undo a reading, or have poured
-  a weighing that you haven't recorded, its source may change once you've retyped an earlier one. So
-  record what you've poured before you take anything back.
 - A vial that misses its strength or amount becomes a *spare*, which can still be drawn from, and
   its sample is planned again. If you accept it as it is, the target is changed to fit it.
 - A spare that a correction puts right is its sample again, even if samples that you haven't begun
@@ -180,20 +188,29 @@ out.
 - **Losses** ([losses.stet](site/src/rules/losses.stet)). One is refused exactly when it's more than
   your readings left in the vial. Otherwise it's recorded as given, and changes no reading, no other
   loss, and no finished vial's weights, strength or uncertainty. If the plan can spare a new or
-  larger loss, nothing else changes. A reading, a correction or a setting changes no loss, and
-  taking back clears only that of the reading's vial.
-- **Lowering or clearing a loss** makes no sample drop out. It isn't proved to bring back one that
-  dropped out when you entered the loss.
+  larger loss, working it in changes nothing else. Lowering or clearing one makes no sample drop
+  out. A reading, a correction or a setting changes no loss, and taking back clears only that of the
+  reading's vial.
+- **Putting a loss straight back** is the exception to that. It gives the very plan from before,
+  which has the same settings, readings and other losses. That the page keeps the right plan for
+  this is only tested.
+- **Readings that you take back** ([retakes.stet](site/src/rules/retakes.stet)). None is forgotten
+  by taking back more, by a reading or by a change, until you've retyped it, and the plan that's
+  kept is the one from before you took any back. If there's no question, what's left to weigh begins
+  with just those readings, in their order, from their sources and into their vials. Asking for them
+  again changes no reading or loss, and costs no sample that a change to a setting, the samples or a
+  loss would have given you.
 - **Settings** ([reworking.stet](site/src/rules/reworking.stet)). If your plan already suits a new
   stock, balance, vial or tolerance, as it does with more stock, no sample drops out. Nor does one
   if you raise or clear the limit, or lower the error. Your readings never cause the limit or the
   error to be refused.
 - **"Had you already poured it?"** ([swaps.stet](site/src/rules/swaps.stet)). The question is raised
   if a change gives the next weighing another source or vial, without adding or removing a reading.
-  Once you have a reading, it's also raised if the change leaves nothing to weigh. While the
-  question stands, the very plan from before is kept, and going back to it neither adds nor removes
-  a reading, nor changes where one was drawn from. The two plans that are saved give the same
-  question again.
+  Once you have a reading, it's also raised if the change leaves nothing to weigh. Neither applies
+  to a weighing that you weren't shown, because a question about a reading stood in its place. While
+  the question stands, the very plan from before is kept, and going back to it neither adds nor
+  removes a reading, nor changes where one was drawn from. The same question is worked out again
+  from the plans that are saved. Writing and reading them is only tested.
 - **Samples left out** ([shortfalls.stet](site/src/rules/shortfalls.stet)). Every target either has
   a sample or is listed as left out, and never both. If the search would find a sample with more
   stock (it tries 100 kg), the stock is the reason given. The weight that "would do" is more than
@@ -215,10 +232,14 @@ These are only tested, and [REVIEWS.md](REVIEWS.md) has the cases in which some 
   fits, and that one over the limit isn't offered for you to accept.
 - Which reason is given for a refusal, or for a sample that neither more stock nor clearing the
   limit would bring in, and that a vial you accept becomes the sample.
-- That a weighing you take back is asked for again, from the same source.
+- That a plan is found which asks for the readings that you took back, so that you seldom get the
+  question in their place.
+- That a spare which a correction puts right is its sample again, and that a replacement which
+  you've begun stays the sample.
 - That a sample which a loss leaves short is planned again, and that clearing the loss undoes that.
 - That every plan is checked for a swap, that the page shows the question in place of the reading's
-  field, and what each answer does.
+  field, after a reload too, and what each answer does.
+- That every column of the worksheet is in sight, in windows from 320 px to 1480 px wide.
 - That a refused field's message says what Enter would now do.
 - How wide the leeway is, that nothing in it spoils a vial or takes it over the limit, and that the
   planned weight itself does no harm.
@@ -239,8 +260,8 @@ caption still names.
 
 | In site/src | |
 |-|-|
-| rules/ | Everything with no vars or views. `routing` and `ladders` choose the tree, `sizing` and `dosing` fill in its weights, `budget` shares out the uncertainty limit for both, and `readings`, `losses` and `reworking` plan again from what was weighed or lost |
-| session.stet | The state: one saved plan, its history, and any question about a swapped weighing |
+| rules/ | Everything with no vars or views. `routing` and `ladders` choose the tree, `sizing` and `dosing` fill in its weights, `budget` shares out the uncertainty limit for both, `readings`, `losses` and `reworking` plan again from what was weighed or lost, and `retakes` and `reopening` ask again for what was taken back. `swaps` has the questions, and `saving` what's saved |
+| session.stet | The state: one saved plan, its history, the readings that were taken back, and any question |
 | wording.stet | The sentences that explain the rules' answers |
 | printer.stet | The browser's print dialog, behind a port that a test can replace |
 | views/ | The parts of the page, with their styles and page tests |

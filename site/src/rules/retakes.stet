@@ -1,7 +1,7 @@
 // Keeps the readings that she has taken back in mind, until she has typed them again.
 import ./plan { Plan }
 import ./readings
-import ./reopening { first_difference, source_at }
+import ./reopening { first_difference }
 import ./reworking
 import ./sheet { Sheet, has_same_facts, has_samples_of }
 import ./weights { Weight }

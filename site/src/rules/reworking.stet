@@ -194,8 +194,8 @@ fn find_conflict(take facts: Sheet) -> Conflict? {
 }
 
 // Decides which of the started vials are samples. One that has missed its target becomes a spare,
-// which can still be drawn from, and its target is left to be planned again.
-// If it `keeps_under_way`, a sample that awaits its solvent doesn't give way to an earlier try.
+// which can still be drawn from, and its target is left to be planned again. If it
+// `keeps_under_way`, a sample that awaits its solvent doesn't give way to an earlier try.
 pub fn judge(take facts: Sheet, keeps_under_way: Bool = false) -> Plan {
   claim has_same_facts(old facts, result.sheet)
 
