@@ -13,17 +13,6 @@ server, and the plan is saved in your browser.
     stet prove          # proves the claims
     stet release        # writes the site to site/dist
 
-## Open questions
-
-A weighing that you've poured can still be asked for from another source, with no question, in three
-ways. Should any of them ask too? Until then, record what you've poured before you take anything
-back, and mend a typo in the worksheet or with **Take back a reading**, and not with Undo.
-
-- You undo readings, in place of taking them back, and retype the first differently.
-- You pour a weighing without recording it, take back the reading before it, and retype that
-  differently.
-- You take back a reading while the question about a swapped weighing stands, which ends it.
-
 ## Using it
 
 1. Enter your stock, balance and vials, and then the samples, one by one or as a series. Strengths
@@ -35,6 +24,19 @@ back, and mend a typo in the worksheet or with **Take back a reading**, and not 
    If you spill some of a finished vial, note that there too, under **Lost**.
 4. Print the plan, or download it as CSV. **CSV (French)** differs only in having semicolons
    between fields, and decimal commas.
+
+**The page can't know what you've poured.** In these three cases it may ask for a weighing that
+you've already poured from another source, with no question, and **a sample that's shown as on
+target may then be far from it:**
+
+- You undo readings, in place of taking them back, and retype the first differently.
+- You pour a weighing without recording it, take back the reading before it, and retype that
+  differently.
+- You take back a reading while the page is asking about a weighing that a change has swapped, which
+  ends that question.
+
+So record what you've poured before you take anything back. Mend a typo in the worksheet or with
+**Take back a reading**, and not with Undo.
 
 Some things that you'll notice:
 
@@ -140,6 +142,17 @@ With an **uncertainty limit**:
 
 Both settings take up to nine decimals. Neither changes a reading, or is refused because of one.
 
+## Limits
+
+- A strength such as `1,250 ppm` is refused, since its comma could mark thousands.
+- A short stock may leave out many samples that would fit, and the stock that "would do" may be much
+  more than is needed.
+- A finer balance step makes finished vials look surer, unless you've given the balance error.
+- Accepting a vial can push other samples out, and its changed target carries over to **Start
+  again**.
+- Removing a sample whose dose is recorded can cost you the others.
+- The downloads don't name the samples that are left out.
+
 ## The rules, and how they're kept
 
 The page shows only a `Plan` ([plan.stet](site/src/rules/plan.stet)). A search proposes each one,
@@ -223,7 +236,7 @@ out.
 - **The leeway** ([leeway.stet](site/src/rules/leeway.stet)). No slip inside it makes a sample drop
   out.
 
-These are only tested, and [REVIEWS.md](REVIEWS.md) has the cases in which some were seen to fail:
+These are only tested:
 
 - That the search finds a plan. It's greedy, so it may use more vials or stock than it has to, and
   with a short stock it may leave out many samples that would fit. It puts at most twelve
