@@ -1,5 +1,5 @@
 import test_tabs { css, open_tab }
-import ./steps { weigh }
+import ./steps { instruction, recipes, weigh }
 
 with test_tabs
 
@@ -23,6 +23,16 @@ test "the first screen has the tree for a threshold row" {
     "0.059 g of vial D + 5.841 g solvent",
     "0.525 g of vial F + 4.725 g solvent",
   ]
+}
+
+test "the example in README.md runs as shown" {
+  tab = open_tab("/")
+  expect instruction(tab) == "Weigh 0.020 g of stock into vial A."
+  weigh(tab, ["0.025"])
+  expect instruction(tab) == "Weigh 2.475 g of solvent into vial A."
+  weigh(tab, ["2.490"])
+  expect tab.texts(css(".cell-strength"))[..2] == ["994 ppm ±2.00 %", "10 ppm ±2.87 % on target"]
+  expect recipes(tab)[2] == "0.059 g of vial A + 5.806 g solvent"
 }
 
 test "a vial stands at its strength, on a branch from its source, and is as full as it's drawn" {

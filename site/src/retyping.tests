@@ -89,6 +89,21 @@ test "a change that rules a reading out asks, and having poured it brings them a
   expect instruction(tab) == "Weigh 4.725 g of solvent into vial C."
 }
 
+test "having poured it brings back a loss that went with the readings, after a reload" {
+  tab = open_tab("/")
+  weigh_as_planned(tab, 6)
+  enter(tab, "Lost from vial C", "0.1")
+  take_back(tab, 4)
+  for _ in 0..5 { tab.click("Remove sample 2") }
+  expect question(tab) == b_into_c
+
+  tab.reload()
+  tab.click("I had poured it")
+  expect tab.texts(css(".totals"))[0].starts_with("6 samples") and tab.is_visible("6 of 14 weighed")
+  expect tab.value("Lost from vial C") == "0.100" and tab.texts(css(".cell-left"))[2] == "5.150 g"
+  expect instruction(tab) == "Weigh 0.059 g of vial B into vial D."
+}
+
 test "if she hadn't poured it, the readings before it are still asked for" {
   tab = with_dose_ruled_out()
   tab.click("I hadn't poured it")

@@ -1,6 +1,6 @@
 import json
 import test_tabs { css, open_tab }
-import ./steps { enter, instruction, recipes, weigh }
+import ./steps { enter, instruction, question, recipes, weigh }
 
 with test_tabs
 
@@ -77,4 +77,30 @@ test "a plan that was saved before there were losses opens as it was" {
   tab.reload()
   expect recipes(tab) == ["gives 0.060 g of its 0.500 g", "0.060 g of stock + 5.940 g solvent"]
   expect tab.texts(css(".cell-left")) == ["6.000 g"] and tab.value("Lost from vial A") == ""
+}
+
+// The page saved these two before its code for the questions was reshaped.
+const saved_with_swap: Str = embed "old_saves/swapped.json"
+const saved_with_taken_back: Str = embed "old_saves/taken_back.json"
+
+test "a plan that was saved with a question about a swap opens with it" {
+  tab = open_tab("/")
+  tab.store(:unsent, "plan", saved_with_swap)
+  tab.reload()
+  expect question(tab) == "Had you already poured 0.525 g of vial B into vial C?"
+  expect tab.is_visible("4 of 4 weighed")
+
+  tab.click("I had poured it")
+  expect instruction(tab) == "Weigh 0.525 g of vial B into vial C."
+}
+
+test "a plan that was saved with readings taken back opens with them, and with its question" {
+  tab = open_tab("/")
+  tab.store(:unsent, "plan", saved_with_taken_back)
+  tab.reload()
+  expect question(tab) == "Had you already poured 0.525 g of vial B into vial C?"
+  expect tab.is_visible("3 of 4 weighed")
+
+  tab.click("I had poured it")
+  expect tab.is_visible("5 of 6 weighed") and tab.value("Dose in vial C") == "0.525"
 }

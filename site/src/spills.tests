@@ -229,3 +229,15 @@ test "after another change or a reload, clearing a loss plans afresh, and keeps 
   expect tab.texts(css(".totals"))[0].starts_with("15 samples")
   expect tab.value(from_a) == if reloads { "" } else { "0.001" }
 }
+
+test "a second figure for a loss is another change, which only Undo gets back past" {
+  set_time_limit(120s)
+  tab = with_loss_on_short_stock()
+  enter(tab, "Lost from vial C", "0.06")
+  enter(tab, "Lost from vial C", "")
+  expect tab.texts(css(".totals"))[0].starts_with("15 samples")
+  expect tab.texts(css(".shortfall strong")) == ["Left out of the plan: sample 6 (0.125 %)."]
+
+  for _ in 0..3 { tab.click("Undo") }
+  expect tab.texts(css(".totals"))[0].starts_with("16 samples")
+}

@@ -45,3 +45,10 @@ pub fn start_example(tab: BrowserTab, title: Str) {
   tab.click("Start again")
   tab.click("Example: {title}")
 }
+
+// She must have a reading, so that she's asked whether to clear it.
+pub fn start_again(tab: BrowserTab) {
+  tab.click("Start again")
+  tab.click("With the same samples")
+  tab.click("Clear them")
+}
