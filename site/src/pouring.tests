@@ -7,7 +7,10 @@ import ./rules/names
 import ./rules/reworking
 import ./rules/sheet { Sheet }
 import ./rules/weights
-import ./steps { can_record, enter, fill_series, instruction, question, recipes, weigh }
+import ./steps {
+  can_record, enter, fill_series, instruction, question, recipes, start_again, weigh,
+  weigh_as_planned,
+}
 import ./wording
 
 with test_tabs
@@ -204,9 +207,7 @@ test "the question goes if she takes back a reading" {
 test "the question goes if she starts again" {
   tab = open_tab("/")
   swap_source(tab)
-  tab.click("Start again")
-  tab.click("With the same samples")
-  tab.click("Clear them")
+  start_again(tab)
   expect question(tab) == "" and instruction(tab).ends_with("of stock into vial A.")
 }
 
@@ -257,48 +258,64 @@ fn any_reading(made: Sheet, position: Size, edit rng: Rng) -> Text {
   )
 }
 
-type Deed = undo | redo | take_back | reload | other
+type Deed =
+  | weigh
+  | set_strength
+  | set_amount
+  | add_or_remove
+  | set_tolerance
+  | set_minimum
+  | correct
+  | undo
+  | redo
+  | take_back
+  | lose
+  | reload
+  | fill_series
+  | accept
 
+// A deed that's listed more often is drawn more often.
+const deeds: List<Deed> = [
+  :weigh, :weigh, :weigh, :set_strength, :set_strength, :set_amount, :add_or_remove, :set_tolerance,
+  :set_minimum, :correct, :undo, :undo, :redo, :take_back, :lose, :lose, :reload, :reload,
+  :fill_series, :take_back, :take_back, :accept,
+]
+
+// If the deed that's drawn can't be done, she tries to accept a vial.
 fn do_anything(tab: BrowserTab, edit rng: Rng) -> Deed {
   made = saved(tab)
   sample = "sample {1 + rng.below(max(1, made.request.targets.size))}"
   readings = made.weighings().filter(it => it < made.done)
-  roll = rng.below(22)
-  match roll {
-    0..=2 if can_record(tab) and made.next_weighing() is some(position) =>
+  deed = deeds[rng.below(deeds.size)]
+  match deed {
+    :weigh if can_record(tab) and made.next_weighing() is some(position) =>
       weigh(tab, [any_reading(made, position, edit rng)])
-    3 | 4 if not made.request.targets.is_empty() =>
+    :set_strength if not made.request.targets.is_empty() =>
       enter(tab, "Strength of {sample}", pick(edit rng, ["0.5 %", "100 ppm", "1 ppm", "20 ppb"]))
-    5 if not made.request.targets.is_empty() =>
+    :set_amount if not made.request.targets.is_empty() =>
       enter(tab, "Amount of {sample}", pick(edit rng, ["1", "7", "9"]))
-    6 => click_if_offered(tab, pick(edit rng, ["Remove {sample}", "Add a sample"]))
-    7 => enter(tab, "Tolerance on strength", pick(edit rng, ["0.1", "1", "10"]))
-    8 => enter(tab, "Reliable minimum", pick(edit rng, ["0.005", "0.02", "0.2"]))
-    9 if not readings.is_empty() => {
+    :add_or_remove => click_if_offered(tab, pick(edit rng, ["Remove {sample}", "Add a sample"]))
+    :set_tolerance => enter(tab, "Tolerance on strength", pick(edit rng, ["0.1", "1", "10"]))
+    :set_minimum => enter(tab, "Reliable minimum", pick(edit rng, ["0.005", "0.02", "0.2"]))
+    :correct if not readings.is_empty() => {
       position = readings[rng.below(readings.size)]
       label =
         "{if position % 2 == 0 { "Dose" } else { "Solvent" }} in vial {names.letter(position / 2)}"
       enter(tab, label, any_reading(made, position, edit rng))
     }
-    10 | 11 => click_if_offered(tab, "Undo")
-    12 => click_if_offered(tab, "Redo")
-    13 | 19 | 20 => click_if_offered(tab, "Take back a reading")
-    14 | 15 if made.finished_count() > 0 => {
+    :undo => click_if_offered(tab, "Undo")
+    :redo => click_if_offered(tab, "Redo")
+    :take_back => click_if_offered(tab, "Take back a reading")
+    :lose if made.finished_count() > 0 => {
       label = "Lost from vial {names.letter(rng.below(made.finished_count()))}"
       enter(tab, label, pick(edit rng, ["", "0.3", "1.9", "5"]))
     }
-    16 | 17 => tab.reload()
-    18 => fill_series(tab, pick(edit rng, ["50 %", "10 ppm"]), "10", "2", "5")
+    :reload => tab.reload()
+    :fill_series => fill_series(tab, pick(edit rng, ["50 %", "10 ppm"]), "10", "2", "5")
     else => click_if_offered(tab, "Accept vial {names.letter(rng.below(4))} as it is")
   }
 
-  match roll {
-    10 | 11 => :undo
-    12 => :redo
-    13 | 19 | 20 => :take_back
-    16 | 17 => :reload
-    else => :other
-  }
+  deed
 }
 
 // The readings that she has yet to retype, in the plan from before she took any back.
@@ -326,7 +343,7 @@ test "whatever she does, a weighing that's swapped or taken back is asked for, o
   var rng = random.new(each(0..12))
   tab = open_tab("/")
   tab.store(:unsent, "plan", json.encode(reworking.start(examples.threshold_row).sheet))
-  for _ in 0..2 + rng.below(6) { tab.click("Exactly as planned") }
+  weigh_as_planned(tab, 2 + rng.below(6))
 
   // This is the plan whose next weighing she has yet to answer for.
   var unanswered: Sheet? = none
@@ -335,7 +352,7 @@ test "whatever she does, a weighing that's swapped or taken back is asked for, o
   for _ in 0..30 {
     before = saved(tab)
     was_told = unanswered is not none or owed.ruled_out(before) is none
-    var deed = Deed.other
+    var deed: Deed? = none
     if due(before, owed, unanswered) is some((earlier, position)) and rng.below(3) == 0 {
       had_poured = rng.below(2) == 0
       tab.click(if had_poured { "I had poured it" } else { "I hadn't poured it" })

@@ -1,6 +1,6 @@
 import test_tabs { BoundingBox, BrowserTab, css, open_tab }
 import ./printer { Printer }
-import ./steps { enter, recipes, titles, uncertainties, weigh }
+import ./steps { enter, fill_series, recipes, titles, uncertainties, weigh }
 
 with test_tabs
 
@@ -68,10 +68,7 @@ test "the printed sheet has the tree, the worksheet and the notices, and no cont
 
 test "the longest row prints whole, with nothing off the paper or cut off by its panel" {
   tab = open_tab("/")
-  tab.click("Fill in a series")
-  tab.type("Divide each time by", "2")
-  tab.type("How many", "30")
-  tab.click("Replace the samples")
+  fill_series(tab, "10 ppm", "2", "30", "5")
   weigh(tab, ["0.020", "1.980"])
   (captions, cells) = (tab.texts(css(".caption")), tab.texts(css(".cell")))
   expect captions.size == 32 and cells.size == 31 * 7

@@ -1,6 +1,9 @@
 // The worksheet's field for what a vial has lost.
 import test_tabs { BrowserTab, css, open_tab }
-import ./steps { can_record, enter, instruction, problems, question, recipes, start_example, weigh }
+import ./steps {
+  can_record, enter, instruction, problems, question, recipes, start_again, start_example, weigh,
+  weigh_as_planned,
+}
 
 with test_tabs
 
@@ -67,7 +70,7 @@ test "a figure that isn't a weight is refused beside its field" {
 
 test "the printout and both downloads show each loss, and the totals stay as they were" {
   tab = open_tab("/")
-  for _ in 0..14 { tab.click("Exactly as planned") }
+  weigh_as_planned(tab, 14)
   enter(tab, "Lost from vial C", "0.005")
   enter(tab, "Lost from vial G", "0.1")
   expect left(tab)[2] == "5.245 g" and left(tab)[6] == "5.150 g"
@@ -120,9 +123,7 @@ test "a vial that gets no solvent is finished by its dose" {
 
 test "Start again clears a loss" {
   tab = with_half_a_gram_lost()
-  tab.click("Start again")
-  tab.click("With the same samples")
-  tab.click("Clear them")
+  start_again(tab)
   weigh(tab, ["0.020", "1.980"])
   expect tab.value(from_a) == "" and left(tab)[0] == "1.941 g"
 }
@@ -177,7 +178,7 @@ test "a figure that's half typed isn't used once another tab has taken its vial'
 
 test "a sample that a loss leaves short is made again, unless she accepts it" {
   tab = open_tab("/")
-  for _ in 0..14 { tab.click("Exactly as planned") }
+  weigh_as_planned(tab, 14)
   enter(tab, "Lost from vial G", "0.25")
   expect misses(tab) == "" and not can_record(tab)
 

@@ -2,7 +2,7 @@ import json
 import test_tabs { css, open_tab }
 import ../rules/fixtures { coarse_request }
 import ../rules/reworking
-import ../steps { enter, instruction, problems, recipes, titles, weigh }
+import ../steps { enter, instruction, problems, recipes, titles, weigh, weigh_as_planned }
 
 with test_tabs
 
@@ -186,7 +186,7 @@ test "a dose that's taken back is asked for again, from the vial that she drew i
 test "the row can be made as planned, and then extended" {
   tab = open_tab("/")
   planned = recipes(tab)
-  for _ in 0..14 { tab.click("Exactly as planned") }
+  weigh_as_planned(tab, 14)
 
   expect tab.is_visible("Every sample is made. Cap the last vial, and mix it well.")
   expect recipes(tab) == planned

@@ -1,5 +1,5 @@
 import test_tabs { BrowserTab, open_tab, wait }
-import ../steps { enter, problems, recipes, weigh }
+import ../steps { enter, problems, recipes, start_example, weigh }
 
 with test_tabs
 
@@ -55,8 +55,7 @@ test "a refused correction goes with its reading" {
   weigh(tab, ["0.020", "1.980", "0.059", "5.841"])
   enter(tab, "Solvent in vial B", "9")
   expect problems(tab).size == 1
-  tab.click("Start again")
-  tab.click("Example: A part per trillion on a pocket scale")
+  start_example(tab, "A part per trillion on a pocket scale")
   tab.click("Clear them")
   expect problems(tab).is_empty()
   tab.click("Undo")
