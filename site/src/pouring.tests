@@ -2,6 +2,7 @@
 import json
 import random { Rng }
 import test_tabs { BrowserTab, css, open_tab }
+import ./rules/afternoons { positions_read }
 import ./rules/examples
 import ./rules/names
 import ./rules/reworking
@@ -285,7 +286,7 @@ const deeds: List<Deed> = [
 fn do_anything(tab: BrowserTab, edit rng: Rng) -> Deed {
   made = saved(tab)
   sample = "sample {1 + rng.below(max(1, made.request.targets.size))}"
-  readings = made.weighings().filter(it => it < made.done)
+  readings = positions_read(made)
   deed = deeds[rng.below(deeds.size)]
   match deed {
     :weigh if can_record(tab) and made.next_weighing() is some(position) =>

@@ -4,7 +4,7 @@ import ./fixtures { LikelyRequest, mg }
 import ./losses
 import ./plan { Plan }
 import ./readings
-import ./request { BalanceError, Limit, Request, Target }
+import ./request { BalanceError, Bench, Limit, Request, Stock, Target }
 import ./retakes { Progress }
 import ./reworking
 import ./rows
@@ -21,32 +21,57 @@ pub type Move =
   | lose(which: u8, lost: Weight)
   | back
   | ask(LikelyRequest)
+  | use_bench(Bench)
+  | use_stock(Stock)
   | add
   | remove(which: u8)
 
-pub fn play(current: Plan, move: Move) -> Plan {
-  made = current.sheet
-  (step, targets) = (made.request.bench.step, made.request.targets)
-  (position, percent, steps) = match move {
-    :back => return take_back(current)
-    :lose(which, lost) => return if which % 4 < made.finished_count() {
-      losses.note(current, which % 4, lost)
-    } else {
-      current
+// A move that there's nothing to make on is skipped, and one that's refused fails.
+pub fn play(current: Progress, move: Move) -> Progress {
+  made = current.plan.sheet
+  (wanted, next) = (made.request, made.next_weighing())
+  match move {
+    :slip(steps) => weigh(current, next, 100, steps)
+    :blunder(percent) => weigh(current, next, percent, 0)
+    :correct(which, percent) => weigh(current, positions_read(made).get(which % 4), percent, 0)
+    :lose(which, lost) if which % 4 < made.finished_count() =>
+      current.changed_to(losses.note(current.plan, which % 4, lost))
+    :lose(_, _) => current
+    :back => current.take_back()
+    :ask(likely) => ask(current, likely.request())
+    :use_bench(bench) => ask(current, Request { ..wanted, bench })
+    :use_stock(stock) => ask(current, Request { ..wanted, stock })
+    :add => ask(current, Request { ..wanted, targets: wanted.targets + [rows.next_target(made)] })
+    :remove(which) => {
+      targets = wanted.targets.filter(it => it != wanted.targets.get(which % 4))
+      ask(current, Request { ..wanted, targets })
     }
-    :ask(likely) => return reworking.change_request(current, likely.request())
-    :add => return with_targets(current, targets + [rows.next_target(made)])
-    :remove(which) =>
-      return with_targets(current, targets.filter(it => it != targets.get(which % 4)))
-    :slip(steps) => (made.next_weighing(), 100, Int(steps))
-    :blunder(percent) => (made.next_weighing(), Int(percent), 0)
-    :correct(which, percent) =>
-      (made.weighings().filter(it => it < made.done).get(which % 4), Int(percent), 0)
+  }
+}
+
+// Records a percentage of the weight that's there now, and some steps more.
+fn weigh(current: Progress, position: Size?, percent: Int, steps: Int) -> Progress {
+  at = position else return current
+  (made, step) = (current.plan.sheet, current.plan.sheet.request.bench.step)
+  current.record(at, max(0, made.weight_at(at) * percent / 100 / step + steps) * step)
+}
+
+fn ask(current: Progress, wanted: Request) -> Progress {
+  current.changed_to(reworking.change_request(current.plan, wanted))
+}
+
+// The plan for a request, once these readings have been recorded in turn.
+pub fn weighed(wanted: Request, milligrams: [Int]) -> Plan {
+  var current = reworking.start(wanted)
+  for reading in milligrams {
+    position = current.sheet.next_weighing() else panic("everything has been weighed")
+    current = readings.record(current, position, mg(reading))
   }
 
-  at = position else return current
-  readings.record(current, at, max(0, made.weight_at(at) * percent / 100 / step + steps) * step)
+  current
 }
+
+pub fn positions_read(made: Sheet) -> List<Size> { made.weighings().filter(it => it < made.done) }
 
 pub fn take_back(current: Plan) -> Plan { Progress(current).take_back().plan }
 
@@ -66,7 +91,8 @@ pub fn with_error(current: Plan, error: BalanceError?) -> Plan {
 
 // Every plan that she sees in a few afternoons with short rows. This draws evenly from a seed,
 // since generated values lean toward the simple, and seldom give an awkward strength or a tight
-// fit. If she `has_limit`, she changes that or the balance's error now and then.
+// fit. If she `has_limit`, she changes that or the balance's error now and then. The tests are
+// handed bare plans, so no move remembers what an earlier one took back.
 pub fn plans(seed: u32, has_limit: Bool) -> List<Plan> {
   var rng = random.new(seed), seen = List<Plan>()
   for _ in 0..4 {
@@ -78,7 +104,7 @@ pub fn plans(seed: u32, has_limit: Bool) -> List<Plan> {
       next = if has_limit and rng.below(6) == 0 {
         with_any_demand(current, edit rng)
       } else {
-        play(current, any_move(edit rng)) catch _ { continue }
+        (play(Progress(current), any_move(edit rng)) catch _ { continue }).plan
       }
 
       if next != current { seen.push(next) }

@@ -46,7 +46,7 @@ pub fn carry_out(made: Sheet) {
   }
 }
 
-// This is a share, worked out as the ticket words it.
+// This is a share: 1 + error ÷ dose, multiplied together for each dose that got solvent, less 1.
 pub fn uncertainty_of(made: Sheet, index: Size) -> F64 {
   bench = made.request.bench
   error = bench.stated_error.map(it => F64(it) / 1000.0) else (F64(bench.step) / 2.0)

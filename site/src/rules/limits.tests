@@ -14,7 +14,7 @@ fn sample_ids(made: Sheet) -> List<Int> {
   made.vials.filter_map(it => if it.purpose is :sample(id) { id } else { none })
 }
 
-fn readings_of(made: Sheet) -> List<Int> {
+fn weights_read(made: Sheet) -> List<Int> {
   List.filled_by(made.done, it => Int(made.weight_at(it)))
 }
 
@@ -32,7 +32,7 @@ test "easing either setting costs no sample, and changes no reading" (seed: u32)
     with_error(current, error / 2),
   ] {
     expect sample_ids(made).all(it => sample_ids(eased.sheet).has(it))
-    expect readings_of(eased.sheet) == readings_of(made)
+    expect weights_read(eased.sheet) == weights_read(made)
   }
 }
 

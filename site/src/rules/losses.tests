@@ -1,21 +1,11 @@
 import random
-import ./afternoons { take_back, with_targets }
+import ./afternoons { take_back, weighed, with_targets }
 import ./audit
 import ./fixtures { mg, request_for }
 import ./readings
 import ./request { Request, Target }
 import ./reworking { Conflict }
 import ./uncertainties
-
-fn weighed(wanted: Request, milligrams: [Int]) -> Plan {
-  var current = reworking.start(wanted)
-  for reading in milligrams {
-    position = current.sheet.next_weighing() else panic("everything has been weighed")
-    current = readings.record(current, position, mg(reading))
-  }
-
-  current
-}
 
 // Vial A is the 1 % sample, with 280 mg over. Vial B is an intermediate of 2 g, drawn from it, and
 // vial C, of 1 ppm, is to draw 53 mg from that.

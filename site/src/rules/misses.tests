@@ -1,20 +1,13 @@
-import ./afternoons { with_targets }
+import ./afternoons { weighed, with_targets }
 import ./fixtures { mg, request_for }
 import ./plan { Plan }
-import ./readings
 import ./request { Request }
 import ./reworking
 
-fn weighed(wanted: [Strength], milligrams: [Int]) -> Plan {
-  var request = request_for(wanted)
-  request.stock.weight = mg(20_000)
-  var current = reworking.start(request)
-  for reading in milligrams {
-    position = current.sheet.next_weighing() else panic("everything has been weighed")
-    current = readings.record(current, position, mg(reading))
-  }
-
-  current
+fn with_ample_stock(row: [Strength]) -> Request {
+  var wanted = request_for(row)
+  wanted.stock.weight = mg(20_000)
+  wanted
 }
 
 fn accept(current: Plan, miss: Miss) -> Sheet {
@@ -25,20 +18,20 @@ fn accept(current: Plan, miss: Miss) -> Sheet {
 
 test "a vial that she accepts is the sample, though a later spare would suit it too" {
   // Both vials are meant to be 1 %, and both come out at 0.9 %.
-  current = weighed([0.01, 0.01], [540, 5460, 540, 5460])
+  current = weighed(with_ample_stock([0.01, 0.01]), [540, 5460, 540, 5460])
   miss = find(current.sheet)[each(0, 1)]
   expect accept(current, miss).sample_of(miss.target.id) == miss.vial
 }
 
 test "a neat vial that she accepts is the sample, though an earlier try would suit it too" {
-  current = weighed([0.1], [4000, 3000])
+  current = weighed(with_ample_stock([0.1]), [4000, 3000])
   [miss] = find(current.sheet) else panic("there should be one miss")
   expect miss.vial == 1 and accept(current, miss).sample_of(1) == 1
 }
 
 test "a spare that a wider tolerance would let in isn't said to have missed" {
   // It's meant to be 1 %, and comes out 2 % weak.
-  var made = copy weighed([0.01], [528, 4860]).sheet
+  var made = copy weighed(with_ample_stock([0.01]), [528, 4860]).sheet
   expect find(made).map(it => it.vial) == [0]
   made.request.tolerance = 300
   expect find(made) == []

@@ -2,85 +2,78 @@ import ./afternoons { Move, play, take_back }
 import ./audit
 import ./fixtures { LikelyRequest, mg, request_for }
 import ./request { Bench, Target }
+import ./retakes { Progress }
 import ./reworking { Conflict }
 import ./sheet { Vial }
 
 // The plan is 528 mg of stock and 4752 mg of solvent for 1 %, then 20 mg and 1980 mg for an
 // intermediate, and then 53 mg and 5247 mg for 1 ppm.
-fn weighed(milligrams: [Int]) -> Plan {
-  var current = reworking.start(request_for([0.01, 1e-6]))
-  for reading in milligrams {
-    position = current.sheet.next_weighing() else panic("everything has been weighed")
-    current = record(current, position, mg(reading))
-  }
-
-  current
-}
+fn row(milligrams: [Int]) -> Plan { afternoons.weighed(request_for([0.01, 1e-6]), milligrams) }
 
 fn weights_of(current: Plan) -> List<Int> {
   current.sheet.weighings().map(it => current.sheet.weight_at(it) / mg(1))
 }
 
 test "a reading that's as planned changes nothing" {
-  expect weights_of(weighed([528, 4752, 20])) == [528, 4752, 20, 1980, 53, 5247]
+  expect weights_of(row([528, 4752, 20])) == [528, 4752, 20, 1980, 53, 5247]
 }
 
 test "a heavy dose gets more solvent" {
-  expect weights_of(weighed([600])) == [600, 5400, 20, 1980, 53, 5247]
+  expect weights_of(row([600])) == [600, 5400, 20, 1980, 53, 5247]
 }
 
 test "a weak intermediate is made up for by a larger dose of it" {
-  expect weights_of(weighed([528, 4752, 20, 3980])) == [528, 4752, 20, 3980, 105, 5145]
+  expect weights_of(row([528, 4752, 20, 3980])) == [528, 4752, 20, 3980, 105, 5145]
 }
 
 test "a sample that comes out too weak is kept as a spare, and made again" {
-  made = weighed([528, 5000]).sheet
+  made = row([528, 5000]).sheet
   expect made.vials.map(it => it.purpose)
     == [:spare(1), :intermediate(1e-4), :sample(2), :sample(1)]
 }
 
 test "a dose that no solvent can mend is left neat, and the sample is made again" {
-  made = weighed([each(400, 900)]).sheet
+  made = row([each(400, 900)]).sheet
   expect made.vials[0].purpose == :spare(1) and made.next_weighing() == 2
   expect made.missing().is_empty()
 }
 
 test "stock that went into a spoiled vial is used again" {
-  made = weighed([2000]).sheet
+  made = row([2000]).sheet
   expect made.missing().is_empty() and made.vials[1..].all(it => it.source != :stock)
 }
 
 test "a sample that has given too much away is made again" {
-  expect weighed([528, 4752, 280]).sheet.sample_of(1) == 0
-  expect weighed([528, 4752, 281]).sheet.sample_of(1) == 3
+  expect row([528, 4752, 280]).sheet.sample_of(1) == 0
+  expect row([528, 4752, 281]).sheet.sample_of(1) == 3
 }
 
 test "an intermediate with a heavy dose is filled only to the brim" {
-  expect weighed([528, 4752, 100]).sheet.vials[1].solvent == mg(7900)
+  expect row([528, 4752, 100]).sheet.vials[1].solvent == mg(7900)
 }
 
 test "a reading that can't be right is refused" {
-  expect weighed([19]) fails Unweighable.too_light
-  expect record(weighed([]), 0, 528_500) fails Unweighable.between_steps
-  expect weighed([2001]) fails Conflict.overdraws(:stock)
-  expect weighed([528, 7473]) fails Conflict.overflows(0)
-  expect weighed([528, 4752, 20, 1980, 2001]) fails Conflict.overdraws(:vial(1))
+  expect row([19]) fails Unweighable.too_light
+  expect record(row([]), 0, 528_500) fails Unweighable.between_steps
+  expect row([2001]) fails Conflict.overdraws(:stock)
+  expect row([528, 7473]) fails Conflict.overflows(0)
+  expect row([528, 4752, 20, 1980, 2001]) fails Conflict.overdraws(:vial(1))
 }
 
 test "a mistyped reading can be corrected later" {
-  corrected = record(weighed([528, 5752, 21]), 1, mg(4752))
+  corrected = record(row([528, 5752, 21]), 1, mg(4752))
   expect corrected.sheet.done == 3
   expect weights_of(corrected) == [528, 4752, 21, 2079, 53, 5247]
 }
 
 test "taking a reading back restores the plan" {
-  expect take_back(weighed([900])) == weighed([])
-  expect take_back(weighed([528, 5000])) == weighed([528])
-  expect take_back(weighed([])) == weighed([])
+  expect take_back(row([900])) == row([])
+  expect take_back(row([528, 5000])) == row([528])
+  expect take_back(row([])) == row([])
 }
 
 test "a dose that's taken back is asked for again, though its sample has been removed" {
-  removed = afternoons.with_targets(weighed([528]), [])
+  removed = afternoons.with_targets(row([528]), [])
   expect take_back(removed).sheet.vials.map(it => it.source) == [:stock]
 }
 
@@ -105,7 +98,7 @@ test "any reading that's taken back is asked for again, from the same source" (s
 
 test "a new request keeps the readings, unless it contradicts them" {
   var wanted = request_for([0.01, 0.001])
-  changed = reworking.change_request(weighed([600, 5400]), wanted)
+  changed = reworking.change_request(row([600, 5400]), wanted)
   expect weights_of(changed) == [600, 5400, 53, 5247]
 
   wanted.stock.weight = mg(599)
@@ -113,7 +106,7 @@ test "a new request keeps the readings, unless it contradicts them" {
 }
 
 test "a spare becomes the sample once the tolerance allows it" {
-  spoiled = weighed([528, 4852])
+  spoiled = row([528, 4852])
   var wanted = copy spoiled.sheet.request
   wanted.tolerance = 200
   expect spoiled.sheet.sample_of(1) == 3
@@ -128,10 +121,10 @@ test "with the stock short, a slip doesn't trade a planned sample for others" {
 
 test "the rules hold through any afternoon" (likely: LikelyRequest, moves: List<Move>) {
   set_time_limit(120s)
-  var current = reworking.start(likely.request())
+  var current = Progress(reworking.start(likely.request()))
   for move in moves {
     current = play(current, move) catch _ { continue }
-    audit.carry_out(current.sheet)
+    audit.carry_out(current.plan.sheet)
   }
 }
 

@@ -1,9 +1,7 @@
 import random { Rng }
-import ./afternoons
+import ./afternoons { Move, play, positions_read }
 import ./audit
 import ./leeway
-
-fn readings_of(made: Sheet) -> List<Size> { made.weighings().filter(it => it < made.done) }
 
 fn could_have_happened(made: Sheet) -> Bool {
   _ = reworking.rework(made) catch _ { return false }
@@ -13,7 +11,7 @@ fn could_have_happened(made: Sheet) -> Bool {
 fn take_back_and_retype(seed: u32, has_limit: Bool) {
   var rng = random.new(seed)
   for before in afternoons.plans(seed, has_limit) {
-    all = readings_of(before.sheet)
+    all = positions_read(before.sheet)
     if all.is_empty() { continue }
     taken = all[rng.below(all.size)..]
 
@@ -73,7 +71,8 @@ fn change_while_retyping(seed: u32, has_limit: Bool) {
       }
     }
 
-    current = do_anything(current, edit rng) catch _ { continue }
+    move = any_move_while_retyping(current, edit rng) else continue
+    current = play(current, move) catch _ { continue }
   }
 }
 
@@ -86,28 +85,22 @@ test "a vial that has become a sample stays one as it's retyped" { change_while_
 
 test "a weight in the leeway raises no question" { change_while_retyping(102, true) }
 
-fn do_anything(current: Progress, edit rng: Rng) -> Progress {
-  made = current.plan.sheet
+// While a question stands, she can correct a reading, but can't record the next.
+fn any_move_while_retyping(current: Progress, edit rng: Rng) -> Move? {
   move = afternoons.any_move(edit rng)
-  if move is :back { return current.take_back() }
-  if move is :add | :remove(_) {
-    return current.changed_to(afternoons.play(current.plan, move))
-  }
-
+  if move is :back | :add | :remove(_) { return move }
   if rng.below(4) == 0 {
-    var wanted = copy made.request
     other = afternoons.any_request(edit rng)
-    if rng.below(2) == 0 { wanted.bench = other.bench } else { wanted.stock = other.stock }
-    return current.changed_to(reworking.change_request(current.plan, wanted))
+    return if rng.below(2) == 0 { :use_bench(other.bench) } else { :use_stock(other.stock) }
   }
 
-  position = if move is :correct(_, _) or current.unasked() is not none {
-    readings_of(made).get(rng.below(4))
-  } else {
-    made.next_weighing()
+  (made, percents) = (current.plan.sheet, [60, 97, 100, 103, 150])
+  if move is :correct(_, _) or current.unasked() is not none {
+    which = rng.below(4)
+    if which < positions_read(made).size { return :correct(u8(which), percents[rng.below(5)]) }
+  } else if made.next_weighing() is not none {
+    return :blunder(percents[rng.below(5)])
   }
 
-  at = position else return current
-  step = made.request.bench.step
-  current.record(at, made.weight_at(at) * [60, 97, 100, 103, 150][rng.below(5)] / 100 / step * step)
+  none
 }
