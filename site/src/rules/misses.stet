@@ -47,7 +47,7 @@ pub fn could_have_been_diluted(made: Sheet, miss: Miss) -> Bool {
   retried = Vial { ..made.vials[miss.vial], purpose: :sample(miss.target.id), lost: 0 }
   earlier = made.vials[..miss.vial].map(it => Vial { ..it, purpose: :spare(miss.target.id) })
   stem = Sheet { ..made, vials: earlier + [retried], done: solvent_position(miss.vial) }
-  sizing.size(stem, false) is not none
+  sizing.size(stem, :frugal) is not none
 }
 
 fn as_made(facts: Sheet, vial: Size, target: Target) -> Target? {

@@ -65,7 +65,7 @@ pub fn record(current: Plan, position: Size, reading: Weight) -> Plan {
   // No sample is lost while weights can still be found for the same tree, unless a correction has
   // put a spare right.
   claim if succeeds
-      and sizing.size(current.sheet.with_reading(position, reading), false) returns some(_) {
+      and sizing.size(current.sheet.with_reading(position, reading), :frugal) returns some(_) {
     has_samples_of(current.sheet, result.sheet)
       or (position < current.sheet.done and reworking.reinstates(current.sheet, result.sheet))
   }
@@ -168,7 +168,7 @@ pub fn breaks_limit(before: Sheet, position: Size, reading: Weight) -> Bool {
   if before.request.limit is none { return false }
 
   var draft = before.with_reading(position, reading)
-  if sizing.size(draft, false) is not none { return false }
+  if sizing.size(draft, :frugal) is not none { return false }
   draft.request.limit = none
-  sizing.size(draft, false) is not none
+  sizing.size(draft, :frugal) is not none
 }

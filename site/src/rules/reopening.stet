@@ -60,7 +60,7 @@ pub fn resize(take draft: Sheet, poured: read Sheet?) -> Plan? {
   claim if result is some(sized) { has_same_facts(old draft, sized.sheet) }
   claim if result is some(sized) { extends_tree(old draft, sized.sheet) }
 
-  sized = try sizing.size(draft, false)
+  sized = try sizing.size(draft, :frugal)
   if_it_asks(sized, poured else return sized)
 }
 
@@ -114,7 +114,7 @@ fn with_vial(take stem: Sheet, poured: Sheet, index: Size) -> Sheet? {
   if index == stem.vials.size { stem.vials.push(Vial { ..poured.vials[index], lost: 0 }) }
   for purpose in uses_for(stem, poured, index) {
     stem.vials[index].purpose = purpose
-    sized = (sizing.size(copy stem, true) else sizing.size(copy stem, false)) else continue
+    sized = sizing.size_roomy_if_possible(stem) else continue
     if first_difference(sized.sheet, poured, min(poured.done, 2 * index + 2)) is none {
       return sized.sheet
     }

@@ -115,7 +115,7 @@ fn changes_only_figures(before: Request, after: Request) -> Bool {
 pub fn rework(draft: Sheet) -> Plan {
   claim if succeeds { has_same_facts(draft, result.sheet) }
   claim succeeds == could_be_true(draft)
-  claim if succeeds and sizing.size(draft, false) returns some(_) {
+  claim if succeeds and sizing.size(draft, :frugal) returns some(_) {
     has_samples_of(draft, result.sheet)
   }
 
@@ -136,7 +136,7 @@ pub spec fn reinstates(before: Sheet, after: Sheet) -> Bool {
 pub fn correct(before: Plan, draft: Sheet) -> Plan {
   claim if succeeds { has_same_facts(draft, result.sheet) }
   claim succeeds == could_be_true(draft)
-  claim if succeeds and sizing.size(draft, false) returns some(_) {
+  claim if succeeds and sizing.size(draft, :frugal) returns some(_) {
     has_samples_of(draft, result.sheet) or reinstates(before.sheet, result.sheet)
   }
 
@@ -159,7 +159,7 @@ fn plan_sparing_samples(draft: Sheet, judged: Plan) -> Plan {
   reworked = plan_the_rest(draft, judged)
 
   // An intermediate that's taken for a sample may have too little left for those it was to supply.
-  if reworked.sheet.drops_a_sample_of(draft) and sizing.size(draft, false) is some(unjudged) {
+  if reworked.sheet.drops_a_sample_of(draft) and sizing.size(draft, :frugal) is some(unjudged) {
     return routing.complete(unjudged)
   }
 
@@ -168,7 +168,7 @@ fn plan_sparing_samples(draft: Sheet, judged: Plan) -> Plan {
 
 fn plan_the_rest(draft: Sheet, judged: Plan) -> Plan {
   same_tree = Sheet { ..draft, vials: judged.sheet.vials + draft.vials[draft.started_count()..] }
-  resized = sizing.size(same_tree, true) else sizing.size(same_tree, false)
+  resized = sizing.size_roomy_if_possible(same_tree)
   kept = routing.complete(resized else return routing.complete(judged))
   if kept.sheet.missing().is_empty() { return kept }
 
@@ -208,7 +208,7 @@ pub fn judge(take facts: Sheet, keeps_under_way: Bool = false) -> Plan {
   // Only now may a vial take over a target that it wasn't begun for.
   for index in reverse 0..facts.done / 2 { promote_if_fit(edit facts, index) }
 
-  sizing.size(facts, false) else panic("readings that don't conflict keep the rules")
+  sizing.size(facts, :frugal) else panic("readings that don't conflict keep the rules")
 }
 
 // A vial that awaits its solvent isn't fit yet. `judge` sees afterward whether it can become so.
@@ -225,7 +225,7 @@ fn resume_if_possible(edit facts: Sheet) {
   if facts.done % 2 == 1 and facts.vials[facts.done / 2].purpose is :spare(id) {
     var hopeful = facts
     hopeful.vials[facts.done / 2].purpose = :sample(id)
-    if sizing.size(hopeful, false) is not none { facts = hopeful }
+    if sizing.size(hopeful, :frugal) is not none { facts = hopeful }
   }
 }
 

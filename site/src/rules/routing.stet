@@ -6,14 +6,10 @@ import ./ladders
 import ./plan { Plan }
 import ./request { Bench, Target }
 import ./sheet { Sheet, Source, Vial, extends_tree, has_same_facts }
-import ./sizing
+import ./sizing { Style }
 
 // Transfers that dilute by less than this add more uncertainty by their number than they save.
 const gentlest_pace = 2.718
-
-// A roomy plan leaves room for slips, and has few vials and transfers. A frugal one gives that up
-// to save stock, or to fit small vials.
-pub type Style = roomy | frugal
 
 // `ladder` has the strengths of the intermediates between the source and the sample.
 data Route { source: Source, ladder: List<F64> }
@@ -80,7 +76,7 @@ fn add_sample(base: Sheet, target: Target, style: Style, reserve: F64) -> Plan? 
     draft = with_route(base, route, target)
     if crowded is some(found) and draft.vials.size > found.sheet.vials.size { break }
 
-    sized = sizing.size(draft, style == :roomy) else continue
+    sized = sizing.size(draft, style) else continue
     if style == :frugal { return sized }
     if uses_up_slack(base, sized.sheet) {
       if tight is none { tight = sized }

@@ -11,6 +11,10 @@ const intermediate_slack = 0.1
 // A sample's surplus is a twentieth, so that a dose which is a little light still makes enough.
 const sample_surplus_divisor = 20
 
+// A roomy plan leaves room for slips: each vial has a surplus, and there are few vials and
+// transfers. A frugal one gives that up to save stock, to fit small vials or to meet the limit.
+pub type Style = roomy | frugal
+
 data Terms {
   has_surplus: Bool,
   // How much too light each dose may be weighed, where there's room to allow for that.
@@ -22,16 +26,20 @@ data Terms {
 }
 
 // Returns none if it finds no weights that keep the rules. Readings are left as they are.
-pub fn size(take draft: Sheet, has_surplus: Bool) -> Plan? {
+pub fn size(take draft: Sheet, style: Style) -> Plan? {
   claim if result is some(sized) { has_same_facts(old draft, sized.sheet) }
   claim if result is some(sized) { extends_tree(old draft, sized.sheet) }
 
-  terms = Terms { has_surplus }
+  terms = Terms { has_surplus: style == :roomy }
   if draft.request.limit is none { return plan.approve(try fill(draft, terms)) }
 
   with_slack = size_for_limit(draft, Terms { ..terms, slip: draft.request.bench.step })
-  if with_slack is not none or has_surplus { return with_slack }
+  if with_slack is not none or style == :roomy { return with_slack }
   size_for_limit(draft, Terms { ..terms, prefers_neat: true })
+}
+
+pub fn size_roomy_if_possible(draft: Sheet) -> Plan? {
+  size(draft, :roomy) else size(draft, :frugal)
 }
 
 // The weights that would do with no limit show how much room and stock is left for heavier doses.
