@@ -6,7 +6,7 @@ import ./rules/readings { Effect, Unweighable }
 import ./rules/request { Bench, Request, Target, error_places }
 import ./rules/reworking { Conflict }
 import ./rules/settings
-import ./rules/sheet { Sheet, is_dose }
+import ./rules/sheet { Sheet, is_dose, vial_at }
 import ./rules/shortfalls { Reason }
 import ./rules/strengths
 import ./rules/weights
@@ -46,12 +46,12 @@ pub fn unweighable(reason: Unweighable, bench: Bench) -> Text {
 
 // What goes on the balance, such as "stock" or "solvent".
 pub fn ingredient(made: Sheet, position: Size) -> Text {
-  if is_dose(position) { names.of_source(made.vials[position / 2].source) } else { "solvent" }
+  if is_dose(position) { names.of_source(made.vials[vial_at(position)].source) } else { "solvent" }
 }
 
 pub fn instruction(made: Sheet, position: Size) -> Text {
   weight = made.request.bench.show(made.weight_at(position))
-  "{weight} of {ingredient(made, position)} into vial {names.letter(position / 2)}"
+  "{weight} of {ingredient(made, position)} into vial {names.letter(vial_at(position))}"
 }
 
 // What would come of a reading, for her to see before she records it.

@@ -51,14 +51,14 @@ pub fn enter(current: Plan, previous: Plan?, index: Size, lost: Weight) -> Plan 
 
 // Whether two sheets have the same request, readings and losses.
 fn agree(first: Sheet, second: Sheet) -> Bool {
-  require first.done <= 2 * first.vials.size and second.done <= 2 * second.vials.size
+  require first.done <= first.position_count() and second.done <= second.position_count()
   claim result == has_same_facts(first, second)
 
   if first.request != second.request or first.done != second.done { return false }
   for index in 0..first.started_count() {
     (one, other) = (first.vials[index], second.vials[index])
     if (one.source, one.dose, one.lost) != (other.source, other.dose, other.lost) { return false }
-    if index < first.done / 2 and one.solvent != other.solvent { return false }
+    if index < first.closed_count() and one.solvent != other.solvent { return false }
   }
 
   true
@@ -123,7 +123,7 @@ fn with_done(current: Plan, done: Size) -> Plan {
 }
 
 fn replan(current: Plan, index: Size, lost: Weight) -> Plan {
-  proved require index < current.sheet.done / 2
+  proved require index < current.sheet.closed_count()
 
   spec before = current.sheet
   spec given = drawn(before.vials[..(before.done + 1) / 2], :vial(index))

@@ -17,7 +17,7 @@ pub fn approve(take draft: Sheet) -> Plan? {
 fn keeps_rules(draft: Sheet) -> Bool {
   indexes = List.filled_by(draft.vials.size, index => index)
   draft.request.has_distinct_ids()
-    and draft.done <= 2 * draft.vials.size
+    and draft.done <= draft.position_count()
     and draft.left(:stock) >= 0
     and indexes.all(index => is_after_its_source(draft, index))
     and indexes.all(index => is_weighable(draft, index))

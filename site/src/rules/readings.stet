@@ -2,7 +2,7 @@
 import ./plan { Plan }
 import ./promises
 import ./reworking
-import ./sheet { Purpose, Sheet, Source, has_samples_of, is_dose }
+import ./sheet { Purpose, Sheet, Source, has_samples_of, is_dose, vial_at }
 import ./sizing
 import ./weights { Weight }
 
@@ -112,7 +112,7 @@ pub fn forget_latest(current: Plan) -> Plan {
   latest = draft.last_reading() else return current
   proof promises.every_vial_has_a_dose(current, max(0, latest - 1) / 2)
   draft.done = latest
-  draft.vials[latest / 2].lost = 0
+  draft.vials[vial_at(latest)].lost = 0
 
   prove draft.weight_at(max(0, latest - 1) / 2 * 2) > 0
 

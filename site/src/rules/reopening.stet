@@ -3,12 +3,14 @@
 import ./plan { Plan }
 import ./reworking
 import ./routing
-import ./sheet { Purpose, Sheet, Source, Vial, diluted, extends_tree, has_same_facts, is_dose }
+import ./sheet {
+  Purpose, Sheet, Source, Vial, diluted, dose_position, extends_tree, has_same_facts, vial_at,
+}
 import ./sizing
 
 // Where a weighing's vial is drawn from, if the sheet has that weighing.
 pub fn source_at(made: Sheet, position: Size) -> Source? {
-  vial = try made.vials.get(position / 2)
+  vial = try made.vials.get(vial_at(position))
   if made.weight_at(position) > 0 { vial.source } else { none }
 }
 
@@ -32,8 +34,8 @@ pub fn first_difference(made: Sheet, poured: Sheet, end: Size) -> Size? {
 // Returns a plan like `proposed` that asks for the rest of the readings in `poured`, if one is
 // found. `previous` is the plan that she last saw.
 pub fn reopen(proposed: Plan, previous: Sheet, poured: Sheet) -> Plan? {
-  require proposed.sheet.done < poured.done <= 2 * poured.vials.size
-  require proposed.sheet.done <= 2 * previous.vials.size
+  require proposed.sheet.done < poured.done <= poured.position_count()
+  require proposed.sheet.done <= previous.position_count()
   claim if result is some(reopened) { has_same_facts(proposed.sheet, reopened.sheet) }
 
   made = proposed.sheet
@@ -78,7 +80,7 @@ fn aim_of(made: Sheet, poured: Sheet, index: Size) -> Purpose {
 // How many of those vials are meant for something other than they were, though that's still wanted.
 fn count_strays(made: Sheet, poured: Sheet) -> Int {
   var count = 0
-  for index in made.done / 2..poured.started_count() {
+  for index in made.closed_count()..poured.started_count() {
     aim = aim_of(made, poured, index)
     is_unwanted = aim is :sample(id)
       and (made.request.target(id) is none or (made.sample_of(id) is some(other) and other < index))
@@ -91,14 +93,14 @@ fn count_strays(made: Sheet, poured: Sheet) -> Int {
 // Adds those vials one by one, each for the best use that weights can be found for, and then plans
 // the rest. The earlier vials keep the purposes that they have in `previous`, or else are judged.
 fn regrow(made: Sheet, previous: read Sheet?, poured: Sheet) -> Plan? {
-  require made.done < poured.done <= 2 * poured.vials.size
+  require made.done < poured.done <= poured.position_count()
   claim if result is some(grown) { has_same_facts(made, grown.sheet) }
 
   // A vial that she went past without solvent mustn't get any, so meanwhile that counts as read.
   facts = made.started()
   var stem = if poured.weight_at(made.done) == 0 { facts.with_reading(made.done, 0) } else { facts }
 
-  first = stem.done / 2
+  first = stem.closed_count()
   purposes = (previous else reworking.judge(stem).sheet).vials[..first].map(it => it.purpose)
   for index, purpose in purposes { stem.vials[index].purpose = purpose }
   for index in first..poured.started_count() { stem = try with_vial(stem, poured, index) }
@@ -108,14 +110,14 @@ fn regrow(made: Sheet, previous: read Sheet?, poured: Sheet) -> Plan? {
 }
 
 fn with_vial(take stem: Sheet, poured: Sheet, index: Size) -> Sheet? {
-  require stem.done / 2 <= index < poured.vials.size
+  require stem.closed_count() <= index < poured.vials.size
   claim if result is some(longer) { has_same_facts(old stem, longer) }
 
   if index == stem.vials.size { stem.vials.push(Vial { ..poured.vials[index], lost: 0 }) }
   for purpose in uses_for(stem, poured, index) {
     stem.vials[index].purpose = purpose
     sized = sizing.size_roomy_if_possible(stem) else continue
-    if first_difference(sized.sheet, poured, min(poured.done, 2 * index + 2)) is none {
+    if first_difference(sized.sheet, poured, min(poured.done, dose_position(index + 1))) is none {
       return sized.sheet
     }
   }
@@ -139,13 +141,11 @@ fn uses_for(stem: Sheet, poured: Sheet, index: Size) -> List<Purpose> {
 
 // The last resort is to ask for the very weights that she had recorded.
 fn as_recorded(made: Sheet, poured: Sheet) -> Plan? {
-  require made.done < poured.done <= 2 * poured.vials.size
+  require made.done < poured.done <= poured.position_count()
   claim if result is some(found) { has_same_facts(made, found.sheet) }
 
   var draft = made.started()
-  if not is_dose(made.done) {
-    draft.vials[made.done / 2].solvent = poured.weight_at(made.done)
-  }
+  if made.open_vial() is some(open) { draft.vials[open].solvent = poured.vials[open].solvent }
 
   for vial in poured.vials[made.started_count()..poured.started_count()] {
     purpose = if vial.purpose is :sample(id) { Purpose.spare(id) } else { vial.purpose }
@@ -156,7 +156,7 @@ fn as_recorded(made: Sheet, poured: Sheet) -> Plan? {
     copy (reworking.rework(Sheet { ..draft, done: poured.done }) catch _ { return none }).sheet
 
   // Weights are never planned for a spare.
-  for index in made.done / 2..poured.started_count() {
+  for index in made.closed_count()..poured.started_count() {
     if whole.vials[index].purpose is :spare(_) {
       whole.vials[index].purpose = :intermediate(whole.strength(:vial(index)))
     }

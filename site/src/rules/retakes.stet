@@ -3,7 +3,7 @@ import ./plan { Plan }
 import ./readings
 import ./reopening { first_difference }
 import ./reworking
-import ./sheet { Sheet, has_same_facts, has_samples_of }
+import ./sheet { Sheet, has_same_facts, has_samples_of, vial_at }
 import ./weights { Weight }
 
 // `before` is the plan from before she took any back. She hasn't poured what it has from `end` on.
@@ -100,7 +100,7 @@ pub fn Progress.record(self, position: Size, reading: Weight) -> Progress {
   if position < @plan.sheet.done { return Progress(reworked, @taken_back).reopened_if_free() }
   taken = @taken_back else return Progress(reworked)
 
-  aimed = with_aim_restored(reworked, taken.before.sheet, position / 2)
+  aimed = with_aim_restored(reworked, taken.before.sheet, vial_at(position))
   retyped = Progress(aimed, taken).reopened(@plan.sheet)
   if (retyped.unasked() is not none or retyped.plan.sheet.drops_a_sample_of(@plan.sheet))
       and reopening.resize(@plan.sheet.with_reading(position, reading), @poured())
@@ -144,7 +144,7 @@ fn Progress.reopened_if_free(self) -> Progress {
   taken = @taken_back else return self
   reopened = @reopened(@plan.sheet)
   made = reopened.plan.sheet
-  last = (taken.end - 1) / 2
+  last = vial_at(taken.end - 1)
   is_idle = last >= made.started_count()
     and made.vials.get(last)?.purpose is some(:intermediate(_))
     and made.given(:vial(last)) == 0

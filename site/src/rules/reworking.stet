@@ -181,7 +181,7 @@ fn find_conflict(take facts: Sheet) -> Conflict? {
   proved require facts.vials.size == facts.started_count()
   claim (result is none) == could_be_true(old facts)
 
-  if facts.done % 2 == 1 { facts.vials[facts.done / 2].solvent = 0 }
+  if facts.open_vial() is some(open) { facts.vials[open].solvent = 0 }
   spec begun = (old facts).vials[..facts.vials.size]
   prove every source: Source {
     facts.vials.sum(vial => if vial.source == source { vial.dose } else { 0 })
@@ -206,7 +206,7 @@ pub fn judge(take facts: Sheet, keeps_under_way: Bool = false) -> Plan {
   resume_if_possible(edit facts)
 
   // Only now may a vial take over a target that it wasn't begun for.
-  for index in reverse 0..facts.done / 2 { promote_if_fit(edit facts, index) }
+  for index in reverse 0..facts.closed_count() { promote_if_fit(edit facts, index) }
 
   sizing.size(facts, :frugal) else panic("readings that don't conflict keep the rules")
 }
@@ -214,7 +214,7 @@ pub fn judge(take facts: Sheet, keeps_under_way: Bool = false) -> Plan {
 // A vial that awaits its solvent isn't fit yet. `judge` sees afterward whether it can become so.
 fn demote_if_unfit(edit facts: Sheet, index: Size) {
   :sample(id) = facts.vials[index].purpose else return
-  is_fit = index < facts.done / 2
+  is_fit = index < facts.closed_count()
     and facts.request.target(id) is some(target)
     and plan.suits(facts, index, target)
   if not is_fit { facts.vials[index].purpose = :spare(id) }
@@ -222,9 +222,9 @@ fn demote_if_unfit(edit facts: Sheet, index: Size) {
 
 // A spare that has only its dose is the sample, if some solvent would make it so.
 fn resume_if_possible(edit facts: Sheet) {
-  if facts.done % 2 == 1 and facts.vials[facts.done / 2].purpose is :spare(id) {
+  if facts.open_vial() is some(open) and facts.vials[open].purpose is :spare(id) {
     var hopeful = facts
-    hopeful.vials[facts.done / 2].purpose = :sample(id)
+    hopeful.vials[open].purpose = :sample(id)
     if sizing.size(hopeful, :frugal) is not none { facts = hopeful }
   }
 }
@@ -233,7 +233,7 @@ fn resume_if_possible(edit facts: Sheet) {
 // used.
 fn reinstate_if_fit(edit facts: Sheet, index: Size) {
   :spare(id) = facts.vials[index].purpose else return
-  awaits_solvent = index >= facts.done / 2 and facts.vials[index].solvent > 0
+  awaits_solvent = facts.open_vial() == index and facts.vials[index].solvent > 0
   if awaits_solvent or facts.sample_of(id) is not none { return }
 
   target = facts.request.target(id) else return

@@ -24,16 +24,20 @@ pub data Vial {
   lost: Weight = 0,
 }
 
-// The vials are in the order that they're made. Their weighings are numbered from 0, two to a vial,
-// and the first `done` of those are readings from the balance. The rest are only planned.
+// The vials are in the order that they're made. Each has two *positions*, numbered from 0: one for
+// its dose, and one for its solvent. `done` is the position just after the latest reading from the
+// balance, and the weights from there on are only planned.
 pub data Sheet { request: Request, vials: List<Vial> = [], done: Size = 0 }
 pub Sheet is Json
 
 pub fn dose_position(vial: Int) -> Int { 2 * vial }
 pub fn solvent_position(vial: Int) -> Int { 2 * vial + 1 }
+pub fn vial_at(position: Size) -> Size { position / 2 }
 pub fn is_dose(position: Int) -> Bool { position % 2 == 0 }
 
 pub fn Vial.total(self) -> Int { @dose + @solvent }
+
+pub fn Sheet.position_count(self) -> Size { 2 * @vials.size }
 
 // All that a source ever has in it, apart from what it has lost.
 pub fn Sheet.held(self, source: Source) -> Int {
@@ -95,13 +99,13 @@ pub fn Sheet.depth(self, source: Source) -> Int {
 
 // The weight of a weighing, whether it has been read or is planned.
 pub fn Sheet.weight_at(self, position: Size) -> Weight {
-  vial = @vials[position / 2]
+  vial = @vials[vial_at(position)]
   if is_dose(position) { vial.dose } else { vial.solvent }
 }
 
 pub fn Sheet.with_reading(self, position: Size, reading: Weight) -> Sheet {
   var draft = Sheet { ..self, done: max(@done, position + 1) }
-  edit vial = draft.vials[position / 2]
+  edit vial = draft.vials[vial_at(position)]
   if is_dose(position) { vial.dose = reading } else { vial.solvent = reading }
   draft
 }
@@ -114,7 +118,7 @@ pub fn Sheet.with_loss(self, index: Size, lost: Weight) -> Sheet {
 
 // The positions of the weighings, without those of the solvent that neat vials don't get.
 pub fn Sheet.weighings(self) -> List<Size> {
-  List.filled_by(2 * @vials.size, position => Size(position)).filter(it => @weight_at(it) > 0)
+  List.filled_by(@position_count(), position => Size(position)).filter(it => @weight_at(it) > 0)
 }
 
 pub fn Sheet.next_weighing(self) -> Size? {
@@ -134,11 +138,24 @@ pub fn Sheet.last_reading(self) -> Size? {
   @weighings().last_where(it => it < @done)
 }
 
+// A vial is *open* from its dose until the next reading, and only then can planning give it
+// solvent. After that it's *closed*. The three counts below differ only in the open vial:
+//
+//   The open vial           started   finished   closed
+//   awaits its solvent      yes       no         no
+//   is to get no solvent    yes       yes        no
+pub fn Sheet.open_vial(self) -> Size? {
+  if is_dose(@done) { none } else { vial_at(@done) }
+}
+
 // How many vials have something in them.
 pub fn Sheet.started_count(self) -> Size { (@done + 1) / 2 }
 
-// How many vials have had all of their weighings.
-pub fn Sheet.finished_count(self) -> Size { (@next_weighing() else (2 * @vials.size)) / 2 }
+// How many vials have had all of the weighings that are planned for them.
+pub fn Sheet.finished_count(self) -> Size { vial_at(@next_weighing() else @position_count()) }
+
+// How many vials have weights that planning can't change.
+pub fn Sheet.closed_count(self) -> Size { vial_at(@done) }
 
 // The same sheet, without the vials that are only planned.
 pub fn Sheet.started(self) -> Sheet { Sheet { ..self, vials: @vials[..@started_count()] } }

@@ -61,7 +61,7 @@ fn fill(take draft: Sheet, terms: Terms) -> Sheet? {
   // dose. So the needs are raised until they cover the doses. They never fall, so this ends.
   var needs = draft.vials.map(vial => amount_to_keep(draft, vial.purpose))
   loop {
-    for index in draft.done / 2..draft.vials.size {
+    for index in draft.closed_count()..draft.vials.size {
       if not size_vial(edit draft, index, needs[index], terms) { return none }
     }
 
@@ -93,7 +93,7 @@ fn raise_needs(draft: Sheet, edit needs: List<Int>) -> Bool {
 }
 
 fn size_vial(edit draft: Sheet, index: Size, need: Int, terms: Terms) -> Bool {
-  require index >= draft.done / 2
+  require index >= draft.closed_count()
   claim has_same_facts(old draft, draft) and extends_tree(old draft, draft)
 
   if dose_position(index) < draft.done {

@@ -3,7 +3,7 @@
 // plan until she says.
 import ./plan { Plan }
 import ./retakes { Progress }
-import ./sheet { Sheet, Source }
+import ./sheet { Sheet, Source, vial_at }
 
 // `interrupted` is the plan whose next weighing she has yet to answer for.
 pub type Watch { pub readonly latest: Progress, pub readonly interrupted: Plan? }
@@ -126,7 +126,7 @@ pub fn Watch.dismiss(edit self) {
 
 // The same weighings have been read in both, though one may have been corrected.
 fn is_as_far_on(first: Sheet, second: Sheet) -> Bool {
-  require first.done <= 2 * first.vials.size and second.done <= 2 * second.vials.size
+  require first.done <= first.position_count() and second.done <= second.position_count()
   claim result
     == (first.done == second.done and every index in 0..(first.done + 1) / 2 {
       first.vials[index].source == second.vials[index].source
@@ -139,7 +139,7 @@ fn sources_begun(made: Sheet) -> List<Source> { made.started().vials.map(it => i
 
 // What goes into which vial, whatever its weight. The position tells solvent from a dose.
 fn pour_at(made: Sheet, position: Size) -> (Size, Source) {
-  (position, made.vials[position / 2].source)
+  (position, made.vials[vial_at(position)].source)
 }
 
 fn next_pour(made: Sheet) -> (Size, Source)? { pour_at(made, try made.next_weighing()) }

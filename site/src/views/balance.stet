@@ -3,7 +3,7 @@ import icons { Icon }
 import ../rules/leeway
 import ../rules/names
 import ../rules/readings { Effect }
-import ../rules/sheet { Sheet, is_dose }
+import ../rules/sheet { Sheet, is_dose, vial_at }
 import ../rules/weights
 import ../session
 import ../wording
@@ -100,8 +100,8 @@ fn preparation(made: Sheet, position: Size) -> Text {
     return "Tare again first, so that the balance shows only the solvent."
   }
 
-  fresh = "a clean vial {names.letter(position / 2)}, and tare it."
-  match made.vials[position / 2].source {
+  fresh = "a clean vial {names.letter(vial_at(position))}, and tare it."
+  match made.vials[vial_at(position)].source {
     :stock => "First label {fresh}"
     :vial(source) => "First mix vial {names.letter(source)} well. Label {fresh}"
   }

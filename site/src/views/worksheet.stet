@@ -3,7 +3,7 @@
 import fields
 import extra/data_table
 import ../rules/names
-import ../rules/sheet { Sheet, dose_position, solvent_position }
+import ../rules/sheet { Sheet, dose_position, solvent_position, vial_at }
 import ../rules/strengths
 import ../rules/uncertainties
 import ../rules/weights
@@ -85,7 +85,7 @@ view WeightCell(made: Sheet, position: Size, heading: Heading) {
     "{bench.show(weight)}"
   } else {
     <Entry
-      label="{heading.label} in vial {names.letter(position / 2)}"
+      label="{heading.label} in vial {names.letter(vial_at(position))}"
       in_use={weights.digits(weight, step: bench.step)}
       unit="g"
       attempt={text => session.try_reading(position, text)}
