@@ -110,16 +110,9 @@ pub fn note(current: Plan, index: Size, lost: Weight) -> Plan {
     return spared
   }
 
-  // If the latest vial was left neat, planning could give it solvent after all, and so change a
-  // finished vial's strength. So while that goes on, its solvent counts as read.
-  sealed = with_done(current, max(made.done, 2 * made.finished_count()))
-  with_done(replan(sealed, index, lost), made.done)
-}
-
-fn with_done(current: Plan, done: Size) -> Plan {
-  claim identical(result.sheet, Sheet { ..current.sheet, done })
-
-  plan.approve(Sheet { ..current.sheet, done }) else panic("a neat vial needs no second reading")
+  // A neat vial is finished while it's still open, and solvent would change its strength.
+  closed = plan.approve(made.keeping_neat(made)) else panic("closing a neat vial breaks no rule")
+  replan(closed, index, lost).with_done(made.done) else panic("a neat vial needs no second reading")
 }
 
 fn replan(current: Plan, index: Size, lost: Weight) -> Plan {

@@ -14,6 +14,13 @@ pub fn approve(take draft: Sheet) -> Plan? {
   if keeps_rules(draft) { Plan { sheet: draft } } else { none }
 }
 
+// The same plan with a different `done`, if it still keeps the rules.
+pub fn Plan.with_done(self, done: Size) -> Plan? {
+  claim if result is some(moved) { identical(moved.sheet, Sheet { ..@sheet, done }) }
+
+  approve(Sheet { ..@sheet, done })
+}
+
 fn keeps_rules(draft: Sheet) -> Bool {
   indexes = List.filled_by(draft.vials.size, index => index)
   draft.request.has_distinct_ids()

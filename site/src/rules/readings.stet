@@ -111,13 +111,12 @@ pub fn forget_latest(current: Plan) -> Plan {
   var draft = current.sheet
   latest = draft.last_reading() else return current
   proof promises.every_vial_has_a_dose(current, max(0, latest - 1) / 2)
-  draft.done = latest
   draft.vials[vial_at(latest)].lost = 0
 
   prove draft.weight_at(max(0, latest - 1) / 2 * 2) > 0
 
-  // A vial before this one that was left neat can have solvent again, unless it has a loss.
-  draft.done = if draft.last_reading() is some(earlier) { earlier + 1 } else { 0 }
+  // A neat vial before this one is open again, and can have solvent unless it has a loss.
+  draft.done = draft.done_before(latest)
   prove every other in draft.done..current.sheet.done {
     (weighed(current.sheet, other) > 0) == (other == latest)
   }

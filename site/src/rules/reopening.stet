@@ -96,17 +96,15 @@ fn regrow(made: Sheet, previous: read Sheet?, poured: Sheet) -> Plan? {
   require made.done < poured.done <= poured.position_count()
   claim if result is some(grown) { has_same_facts(made, grown.sheet) }
 
-  // A vial that she went past without solvent mustn't get any, so meanwhile that counts as read.
-  facts = made.started()
-  var stem = if poured.weight_at(made.done) == 0 { facts.with_reading(made.done, 0) } else { facts }
-
+  // A vial that she went past without solvent mustn't get any.
+  var stem = made.started().keeping_neat(poured)
   first = stem.closed_count()
   purposes = (previous else reworking.judge(stem).sheet).vials[..first].map(it => it.purpose)
   for index, purpose in purposes { stem.vials[index].purpose = purpose }
   for index in first..poured.started_count() { stem = try with_vial(stem, poured, index) }
 
   grown = routing.complete(try plan.approve(stem))
-  if_it_asks(try plan.approve(Sheet { ..grown.sheet, done: made.done }), poured)
+  if_it_asks(try grown.with_done(made.done), poured)
 }
 
 fn with_vial(take stem: Sheet, poured: Sheet, index: Size) -> Sheet? {

@@ -35,13 +35,11 @@ spec fn remembers(earlier: TakenBack?, after: Progress) -> Bool {
 pub fn Progress.new(take plan: Plan, take taken_back: TakenBack? = none) -> Progress {
   claim identical(result.plan, old plan) and remembers(old taken_back, result)
 
-  if taken_back is some(taken)
-      and Sheet {
-        ..taken.before.sheet,
-        done: min(taken.end, taken.before.sheet.done),
-      }.last_reading() is some(last)
-      and last >= plan.sheet.done {
-    return Progress { plan, taken_back: TakenBack { ..taken, end: last + 1 } }
+  if taken_back is some(taken) {
+    end = taken.before.sheet.done_before(min(taken.end, taken.before.sheet.done))
+    if end > plan.sheet.done {
+      return Progress { plan, taken_back: TakenBack { ..taken, end } }
+    }
   }
 
   Progress { plan, taken_back: none }
@@ -57,8 +55,8 @@ pub fn Progress.unasked(self) -> Size? {
   taken = try @taken_back
   position = try first_difference(@plan.sheet, taken.before.sheet, taken.end)
 
-  // Solvent for a vial that she had left neat would come before the next dose.
-  if taken.before.sheet.weight_at(position) == 0 { position + 1 } else { position }
+  // The plan may differ by giving solvent to a neat vial, which gets in the way of the next dose.
+  taken.before.sheet.first_weighing_from(position)
 }
 
 // She hadn't poured this one, and so none after it either.

@@ -116,26 +116,46 @@ pub fn Sheet.with_loss(self, index: Size, lost: Weight) -> Sheet {
   draft
 }
 
-// The positions of the weighings, without those of the solvent that neat vials don't get.
+// A vial that gets no solvent is *neat*, and the position of its solvent isn't a weighing. So step
+// from one weighing to another with the functions below, and not by adding 1.
 pub fn Sheet.weighings(self) -> List<Size> {
   List.filled_by(@position_count(), position => Size(position)).filter(it => @weight_at(it) > 0)
 }
 
-pub fn Sheet.next_weighing(self) -> Size? {
-  claim if result is some(next) { @done <= next < 2 * @vials.size and @weight_at(next) > 0 }
-  claim every skipped in @done..(result else (2 * @vials.size)) { @weight_at(skipped) == 0 }
+pub fn Sheet.first_weighing_from(self, start: Size) -> Size? {
+  claim if result is some(next) { start <= next < 2 * @vials.size and @weight_at(next) > 0 }
+  claim every skipped in start..(result else (2 * @vials.size)) { @weight_at(skipped) == 0 }
 
-  @weighings().first_where(it => it >= @done)
+  @weighings().first_where(it => it >= start)
 }
 
-pub fn Sheet.last_reading(self) -> Size? {
-  spec end = min(@done, 2 * @vials.size)
+fn Sheet.last_weighing_before(self, stop: Size) -> Size? {
+  spec end = min(stop, 2 * @vials.size)
   claim if result is some(latest) { latest < end and @weight_at(latest) > 0 }
   claim every later in 0..end {
     (result is some(latest) and later <= latest) or @weight_at(later) == 0
   }
 
-  @weighings().last_where(it => it < @done)
+  @weighings().last_where(it => it < stop)
+}
+
+pub fn Sheet.next_weighing(self) -> Size? { @first_weighing_from(@done) }
+pub fn Sheet.last_reading(self) -> Size? { @last_weighing_before(@done) }
+
+// What `done` is when just the weighings before `stop` have been read. If the last of those is a
+// neat vial's dose, that vial is open.
+pub fn Sheet.done_before(self, stop: Size) -> Size {
+  if @last_weighing_before(stop) is some(latest) { latest + 1 } else { 0 }
+}
+
+// Closes the open vial with no solvent if it's neat in `model`, so that planning can't give it any.
+// That's no reading of hers, so put `done` back once the planning is over.
+pub fn Sheet.keeping_neat(self, model: Sheet) -> Sheet {
+  if @open_vial() is some(open) and model.vials[open].solvent == 0 {
+    @with_reading(solvent_position(open), 0)
+  } else {
+    self
+  }
 }
 
 // A vial is *open* from its dose until the next reading, and only then can planning give it
