@@ -3,13 +3,14 @@
 import json
 import storage
 import extra/undo { History }
+import ./rules/conflicts { Conflict }
 import ./rules/examples
 import ./rules/losses
 import ./rules/plan { Plan }
 import ./rules/readings { Unweighable }
 import ./rules/request { Request, Target, max_targets }
 import ./rules/retakes { Progress }
-import ./rules/reworking { Conflict }
+import ./rules/reworking
 import ./rules/rows
 import ./rules/saving { Saved }
 import ./rules/settings { Setting }

@@ -1,10 +1,10 @@
 // The sentences that explain the rules' answers.
+import ./rules/conflicts { Conflict }
 import ./rules/misses { Miss }
 import ./rules/names
 import ./rules/numbers
 import ./rules/readings { Effect, Unweighable }
 import ./rules/request { Bench, Request, Target, error_places }
-import ./rules/reworking { Conflict }
 import ./rules/settings
 import ./rules/sheet { Sheet, is_dose, vial_at }
 import ./rules/shortfalls { Reason }

@@ -1,7 +1,8 @@
 // Takes in what a finished vial has lost.
+import ./conflicts { could_be_true }
 import ./plan { Plan }
 import ./promises { drawn, strength_by_weight }
-import ./reworking { could_be_true }
+import ./reworking
 import ./routing
 import ./sheet { Sheet, Source, has_same_facts, has_samples_of }
 import ./sureness { product }
@@ -106,7 +107,7 @@ pub fn note(current: Plan, index: Size, lost: Weight) -> Plan {
   made = current.sheet
   is_lower = lost < made.vials[index].lost
   if not is_lower and plan.approve(made.with_loss(index, lost)) is some(spared) {
-    proof reworking.a_plan_could_be_true(spared)
+    proof conflicts.a_plan_could_be_true(spared)
     return spared
   }
 
@@ -124,7 +125,7 @@ fn replan(current: Plan, index: Size, lost: Weight) -> Plan {
   claim if succeeds { has_same_facts(before.with_loss(index, lost), result.sheet) }
   claim if succeeds and lost <= before.vials[index].lost { has_samples_of(before, result.sheet) }
 
-  proof reworking.a_plan_could_be_true(current)
+  proof conflicts.a_plan_could_be_true(current)
   proof what_could_be_lost(current, index, lost)
 
   made = current.sheet
@@ -194,7 +195,7 @@ proof fn what_could_be_lost(current: Plan, index: Size, lost: Weight) {
   claim could_be_true(made.with_loss(index, lost))
     == (lost + given <= made.vials[index].dose + made.vials[index].solvent)
 
-  reworking.a_plan_could_be_true(current)
+  conflicts.a_plan_could_be_true(current)
   spec count = (made.done + 1) / 2
   prove every source: Source {
     drawn(made.with_loss(index, lost).vials[..count], source) == drawn(made.vials[..count], source)

@@ -1,10 +1,10 @@
 import random
 import ./afternoons { take_back, weighed, with_targets }
 import ./audit
+import ./conflicts { Conflict }
 import ./fixtures { mg, request_for }
 import ./readings
 import ./request { Request, Target }
-import ./reworking { Conflict }
 import ./uncertainties
 
 // Vial A is the 1 % sample, with 280 mg over. Vial B is an intermediate of 2 g, drawn from it, and

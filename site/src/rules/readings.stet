@@ -1,4 +1,5 @@
 // Takes in what the balance really showed.
+import ./conflicts
 import ./plan { Plan }
 import ./promises
 import ./reworking
@@ -35,7 +36,7 @@ pub fn record(current: Plan, position: Size, reading: Weight) -> Plan {
   spec is_weighable = reading >= balance.minimum and reading % balance.step == 0
   claim if succeeds { is_weighable }
   claim if fails {
-    not is_weighable or not reworking.could_be_true(current.sheet.with_reading(position, reading))
+    not is_weighable or not conflicts.could_be_true(current.sheet.with_reading(position, reading))
   }
 
   claim if succeeds { result.sheet.done == max(current.sheet.done, position + 1) }

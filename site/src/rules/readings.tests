@@ -1,9 +1,9 @@
 import ./afternoons { Move, play, take_back }
 import ./audit
+import ./conflicts { Conflict }
 import ./fixtures { LikelyRequest, mg, request_for }
 import ./request { Bench, Target }
 import ./retakes { Progress }
-import ./reworking { Conflict }
 import ./sheet { Vial }
 
 // The plan is 528 mg of stock and 4752 mg of solvent for 1 %, then 20 mg and 1980 mg for an

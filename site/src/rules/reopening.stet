@@ -1,5 +1,6 @@
 // Plans so that readings which she has taken back are asked for again. They may be in their vials
 // already, and only have been mistyped.
+import ./judging
 import ./plan { Plan }
 import ./reworking
 import ./routing
@@ -99,7 +100,7 @@ fn regrow(made: Sheet, previous: read Sheet?, poured: Sheet) -> Plan? {
   // A vial that she went past without solvent mustn't get any.
   var stem = made.started().keeping_neat(poured)
   first = stem.closed_count()
-  purposes = (previous else reworking.judge(stem).sheet).vials[..first].map(it => it.purpose)
+  purposes = (previous else judging.judge(stem).sheet).vials[..first].map(it => it.purpose)
   for index, purpose in purposes { stem.vials[index].purpose = purpose }
   for index in first..poured.started_count() { stem = try with_vial(stem, poured, index) }
 
