@@ -47,7 +47,7 @@ live plan = @current.plan
 
 pub live sheet = @plan.sheet
 pub live missing = shortfalls.explain(@plan)
-pub live poured = @current.poured()
+pub live taken_back = @current.taken_back
 pub live question = @watch.question()
 pub live can_add_target = @sheet.request.targets.size < max_targets
 pub live is_save_unreadable = @saved.is_unreadable

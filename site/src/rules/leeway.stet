@@ -2,6 +2,7 @@
 import ./reopening
 import ./retakes { Progress }
 import ./sheet { Sheet, has_samples_of }
+import ./taken_back { TakenBack }
 import ./weights { Weight }
 
 // Each try sizes every vial, and the page has to stay quick. So a leeway stops after this many
@@ -12,9 +13,9 @@ const max_vials_sized = 30_000
 pub data Leeway { lightest: Int, heaviest: Int, is_cut_short: Bool = false }
 
 // After this reading, weights can still be found for the same tree.
-spec fn fits(made: Sheet, position: Size, reading: Int, poured: Sheet?) -> Bool {
+spec fn fits(made: Sheet, position: Size, reading: Int, taken_back: TakenBack?) -> Bool {
   Weight.of(reading) is some(weight)
-    and reopening.resize(made.with_reading(position, weight), poured) is not none
+    and reopening.resize(made.with_reading(position, weight), taken_back) is not none
 }
 
 // No slip inside the leeway loses a sample.
@@ -24,27 +25,28 @@ pub proof fn keeps_every_sample(current: Progress, position: Size, steps: Int, r
   require reading
     == current.plan.sheet.weight_at(position) + steps * current.plan.sheet.request.bench.step
 
-  claim if around(current.plan.sheet, position, poured: current.poured()) returns room
+  claim if around(current.plan.sheet, position, taken_back: current.taken_back) returns room
       and room.lightest <= reading <= room.heaviest
       and current.record(position, reading) returns reworked {
     has_samples_of(current.plan.sheet, reworked.plan.sheet)
   }
 
   spec step = current.plan.sheet.request.bench.step
-  prove if around(current.plan.sheet, position, poured: current.poured()) returns room
+  prove if around(current.plan.sheet, position, taken_back: current.taken_back) returns room
       and room.lightest <= reading <= room.heaviest {
-    fits(current.plan.sheet, position, reading / step * step, current.poured())
+    fits(current.plan.sheet, position, reading / step * step, current.taken_back)
   }
 }
 
-// Weights that round badly lie among good ones, so every weight in it is tried. `poured` has any
-// readings that she has taken back.
-pub fn around(made: Sheet, position: Size, poured: Sheet? = none) -> Leeway {
+// Weights that round badly lie among good ones, so every weight in it is tried.
+pub fn around(made: Sheet, position: Size, taken_back: TakenBack? = none) -> Leeway {
   bench = made.request.bench
   planned = made.weight_at(position) / bench.step
   reach = max_vials_sized / made.vials.size
-  lightest = furthest(made, position, max(planned - reach, bench.lightest() / bench.step), poured)
-  heaviest = furthest(made, position, min(planned + reach, bench.capacity() / bench.step), poured)
+  lightest =
+    furthest(made, position, max(planned - reach, bench.lightest() / bench.step), taken_back)
+  heaviest =
+    furthest(made, position, min(planned + reach, bench.capacity() / bench.step), taken_back)
   Leeway {
     lightest: lightest * bench.step,
     heaviest: heaviest * bench.step,
@@ -53,11 +55,11 @@ pub fn around(made: Sheet, position: Size, poured: Sheet? = none) -> Leeway {
 }
 
 // Goes from the planned weight toward `limit` for as long as the tree fits. This counts in steps.
-fn furthest(made: Sheet, position: Size, limit: Int, poured: Sheet?) -> Int {
+fn furthest(made: Sheet, position: Size, limit: Int, taken_back: TakenBack?) -> Int {
   spec unit = made.request.bench.step
   spec from = made.weight_at(position) / unit
   claim every count in min(from, result)..=max(from, result) {
-    count == from or fits(made, position, count * unit, poured)
+    count == from or fits(made, position, count * unit, taken_back)
   }
 
   step = made.request.bench.step
@@ -65,7 +67,7 @@ fn furthest(made: Sheet, position: Size, limit: Int, poured: Sheet?) -> Int {
   var good = planned
   while good != limit {
     next = if good < limit { good + 1 } else { good - 1 }
-    if reopening.resize(made.with_reading(position, next * step), poured) is none { break }
+    if reopening.resize(made.with_reading(position, next * step), taken_back) is none { break }
     good = next
   }
 

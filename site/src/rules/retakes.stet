@@ -1,13 +1,11 @@
 // Keeps the readings that she has taken back in mind, until she has typed them again.
 import ./plan { Plan }
 import ./readings
-import ./reopening { first_difference }
+import ./reopening
 import ./reworking
 import ./sheet { Sheet, has_same_facts, has_samples_of, vial_at }
+import ./taken_back { TakenBack }
 import ./weights { Weight }
-
-// `before` is the plan from before she took any back. She hasn't poured what it has from `end` on.
-pub data TakenBack { before: Plan, end: Size }
 
 // A plan, and the readings that it still owes her a turn to retype.
 pub type Progress { pub readonly plan: Plan, pub readonly taken_back: TakenBack? }
@@ -45,15 +43,10 @@ pub fn Progress.new(take plan: Plan, take taken_back: TakenBack? = none) -> Prog
   Progress { plan, taken_back: none }
 }
 
-// Has the readings that she took back, if any are still owed.
-pub fn Progress.poured(self) -> Sheet? {
-  @taken_back.map(it => Sheet { ..it.before.sheet, done: it.end })
-}
-
 // The first reading that she took back, and that the plan won't ask for again in its turn.
 pub fn Progress.unasked(self) -> Size? {
   taken = try @taken_back
-  position = try first_difference(@plan.sheet, taken.before.sheet, taken.end)
+  position = try taken.first_difference(@plan.sheet)
 
   // The plan may differ by giving solvent to a neat vial, which gets in the way of the next dose.
   taken.before.sheet.first_weighing_from(position)
@@ -90,7 +83,9 @@ pub fn Progress.record(self, position: Size, reading: Weight) -> Progress {
   // No weight that the same tree can take loses a sample.
   claim if succeeds
       and position >= @plan.sheet.done
-      and reopening.resize(@plan.sheet.with_reading(position, reading), @poured()) returns some(_) {
+      and reopening.resize(@plan.sheet.with_reading(position, reading), @taken_back) returns some(
+        _
+      ) {
     has_samples_of(@plan.sheet, result.plan.sheet)
   }
 
@@ -101,7 +96,7 @@ pub fn Progress.record(self, position: Size, reading: Weight) -> Progress {
   aimed = with_aim_restored(reworked, taken.before.sheet, vial_at(position))
   retyped = Progress(aimed, taken).reopened(@plan.sheet)
   if (retyped.unasked() is not none or retyped.plan.sheet.drops_a_sample_of(@plan.sheet))
-      and reopening.resize(@plan.sheet.with_reading(position, reading), @poured())
+      and reopening.resize(@plan.sheet.with_reading(position, reading), @taken_back)
         is some(same_tree) {
     return Progress(same_tree, taken)
   }
@@ -142,7 +137,7 @@ fn Progress.reopened_if_free(self) -> Progress {
   taken = @taken_back else return self
   reopened = @reopened(@plan.sheet)
   made = reopened.plan.sheet
-  last = vial_at(taken.end - 1)
+  last = taken.last_vial()
   is_idle = last >= made.started_count()
     and made.vials.get(last)?.purpose is some(:intermediate(_))
     and made.given(:vial(last)) == 0
@@ -154,6 +149,6 @@ fn Progress.reopened(self, previous: Sheet) -> Progress {
   claim identical(result.taken_back, @taken_back)
   claim has_same_facts(@plan.sheet, result.plan.sheet)
 
-  poured = @poured() else return self
-  Progress { ..self, plan: reopening.reopen(@plan, previous, poured) else return self }
+  taken = @taken_back else return self
+  Progress { ..self, plan: reopening.reopen(@plan, previous, taken) else return self }
 }

@@ -61,9 +61,9 @@ fn change_while_retyping(seed: u32, has_limit: Bool) {
       current = current.without(position)
     }
 
-    if current.unasked() is none and current.poured() is some(poured) {
+    if current.unasked() is none and current.taken_back is some(taken) {
       position = made.next_weighing() else panic("she has a reading to retype")
-      room = leeway.around(made, position, poured: poured)
+      room = leeway.around(made, position, taken_back: taken)
       for reading in [room.lightest, made.weight_at(position), room.heaviest] {
         after = current.record(position, reading)
         expect readings.effect(made, after.plan.sheet) is :keeps_tree | :changes_tree

@@ -2,9 +2,10 @@
 import format { Flat }
 import json { Json }
 import ./plan
-import ./retakes { Progress, TakenBack }
+import ./retakes { Progress }
 import ./sheet { Sheet }
 import ./swaps { Watch }
+import ./taken_back { TakenBack }
 
 // The plan and its questions are one value, so that neither is ever saved without the other. The
 // sheet's fields are written inline, so a bare Sheet reads as one that has no question.

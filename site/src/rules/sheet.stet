@@ -103,6 +103,15 @@ pub fn Sheet.weight_at(self, position: Size) -> Weight {
   if is_dose(position) { vial.dose } else { vial.solvent }
 }
 
+// What goes into which vial, whatever its weight. The position tells solvent from a dose.
+pub data Pour { position: Size, source: Source }
+
+// Returns none if the sheet has no such weighing.
+pub fn Sheet.pour_at(self, position: Size) -> Pour? {
+  vial = try @vials.get(vial_at(position))
+  if @weight_at(position) > 0 { Pour { position, source: vial.source } } else { none }
+}
+
 pub fn Sheet.with_reading(self, position: Size, reading: Weight) -> Sheet {
   var draft = Sheet { ..self, done: max(@done, position + 1) }
   edit vial = draft.vials[vial_at(position)]

@@ -3,7 +3,7 @@
 // plan until she says.
 import ./plan { Plan }
 import ./retakes { Progress }
-import ./sheet { Sheet, Source, vial_at }
+import ./sheet { Pour, Sheet, Source }
 
 // `interrupted` is the plan whose next weighing she has yet to answer for.
 pub type Watch { pub readonly latest: Progress, pub readonly interrupted: Plan? }
@@ -117,7 +117,7 @@ pub fn Watch.dismiss(edit self) {
 
   asked = @question() else return
   if @interrupted is some(earlier)
-      and next_pour(earlier.sheet) == pour_at(asked.earlier.sheet, asked.position) {
+      and next_pour(earlier.sheet) == asked.earlier.sheet.pour_at(asked.position) {
     @interrupted = none
   }
 
@@ -137,9 +137,4 @@ fn is_as_far_on(first: Sheet, second: Sheet) -> Bool {
 
 fn sources_begun(made: Sheet) -> List<Source> { made.started().vials.map(it => it.source) }
 
-// What goes into which vial, whatever its weight. The position tells solvent from a dose.
-fn pour_at(made: Sheet, position: Size) -> (Size, Source) {
-  (position, made.vials[vial_at(position)].source)
-}
-
-fn next_pour(made: Sheet) -> (Size, Source)? { pour_at(made, try made.next_weighing()) }
+fn next_pour(made: Sheet) -> Pour? { made.pour_at(try made.next_weighing()) }

@@ -73,7 +73,7 @@ view Question(weighing: Str, is_taken_back: Bool) {
 view Weighing(made: Sheet, position: Size) {
   bench = made.request.bench
   planned = weights.digits(made.weight_at(position), step: bench.step)
-  room = leeway.around(made, position, poured: session.poured)
+  room = leeway.around(made, position, taken_back: session.taken_back)
 
   <div class="weighing">
     <div class="readout">

@@ -53,7 +53,7 @@ pub view Toolbar() {
     <menus.Menu>
       view label() { "Start again" <Icon name={icons.chevron_down}/> }
       <menus.MenuItem
-        disabled={session.sheet.done == 0 and session.poured is none}
+        disabled={session.sheet.done == 0 and session.taken_back is none}
         on.click={start(session.sheet.request)}
       >
         "With the same samples"
