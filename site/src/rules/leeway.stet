@@ -1,5 +1,5 @@
 // How far a weighing can miss, and still leave the same tree with every sample in it.
-import ./reopening
+import ./reasking
 import ./retakes { Progress }
 import ./sheet { Sheet, has_samples_of }
 import ./taken_back { TakenBack }
@@ -15,7 +15,7 @@ pub data Leeway { lightest: Int, heaviest: Int, is_cut_short: Bool = false }
 // After this reading, weights can still be found for the same tree.
 spec fn fits(made: Sheet, position: Size, reading: Int, taken_back: TakenBack?) -> Bool {
   Weight.of(reading) is some(weight)
-    and reopening.resize(made.with_reading(position, weight), taken_back) is not none
+    and reasking.resize(made.with_reading(position, weight), taken_back) is not none
 }
 
 // No slip inside the leeway loses a sample.
@@ -67,7 +67,7 @@ fn furthest(made: Sheet, position: Size, limit: Int, taken_back: TakenBack?) -> 
   var good = planned
   while good != limit {
     next = if good < limit { good + 1 } else { good - 1 }
-    if reopening.resize(made.with_reading(position, next * step), taken_back) is none { break }
+    if reasking.resize(made.with_reading(position, next * step), taken_back) is none { break }
     good = next
   }
 

@@ -1,7 +1,17 @@
 // Keeps the readings that she has taken back in mind, until she has typed them again.
+//
+// Whatever she does, the rest is first planned as if nothing had been taken back. Then
+// `reasking.find_plan` looks for a plan that asks for those readings.
+//
+// - `take_back` always uses that plan.
+// - `retype` uses it too. But if there's none, or it costs a sample, `resize` may keep the
+//   tree that she last saw.
+// - `correct` and `changed_to` use it only if it's harmless.
+//
+// If the plan still doesn't ask for one, `unasked` names it, and swaps.stet raises the question.
 import ./plan { Plan }
 import ./readings
-import ./reopening
+import ./reasking { resize }
 import ./reworking
 import ./sheet { Sheet, has_same_facts, has_samples_of, vial_at }
 import ./taken_back { TakenBack }
@@ -67,7 +77,7 @@ pub fn Progress.take_back(self) -> Progress {
   claim remembers(@taken_back else TakenBack { before: @plan, end: @plan.sheet.done }, result)
 
   taken = @taken_back else TakenBack { before: @plan, end: @plan.sheet.done }
-  Progress(readings.forget_latest(@plan), taken).reopened(@plan.sheet)
+  Progress(readings.forget_latest(@plan), taken).reasked(@plan.sheet)
 }
 
 // Records the next weighing, or corrects an earlier one.
@@ -83,30 +93,35 @@ pub fn Progress.record(self, position: Size, reading: Weight) -> Progress {
   // No weight that the same tree can take loses a sample.
   claim if succeeds
       and position >= @plan.sheet.done
-      and reopening.resize(@plan.sheet.with_reading(position, reading), @taken_back) returns some(
-        _
-      ) {
+      and resize(@plan.sheet.with_reading(position, reading), @taken_back) returns some(_) {
     has_samples_of(@plan.sheet, result.plan.sheet)
   }
 
-  reworked = readings.record(@plan, position, reading)
-  if position < @plan.sheet.done { return Progress(reworked, @taken_back).reopened_if_free() }
-  taken = @taken_back else return Progress(reworked)
+  if position < @plan.sheet.done { return @correct(position, reading) }
+  taken = @taken_back else return Progress(readings.record(@plan, position, reading))
+  @retype(taken, position, reading)
+}
 
-  aimed = with_aim_restored(reworked, taken.before.sheet, vial_at(position))
-  retyped = Progress(aimed, taken).reopened(@plan.sheet)
-  if (retyped.unasked() is not none or retyped.plan.sheet.drops_a_sample_of(@plan.sheet))
-      and reopening.resize(@plan.sheet.with_reading(position, reading), @taken_back)
-        is some(same_tree) {
-    return Progress(same_tree, taken)
+fn Progress.correct(self, position: Size, reading: Weight) -> Progress {
+  Progress(readings.record(@plan, position, reading), @taken_back).reasked_if_harmless()
+}
+
+fn Progress.retype(self, taken: TakenBack, position: Size, reading: Weight) -> Progress {
+  recorded = readings.record(@plan, position, reading)
+  judged = judge_as_begun(recorded, taken.before.sheet, vial_at(position))
+  retyped = Progress(judged, taken).reasked(@plan.sheet)
+  if retyped.unasked() is none and not retyped.plan.sheet.drops_a_sample_of(@plan.sheet) {
+    return retyped
   }
 
-  retyped
+  // The leeway has promised that a weight which the same tree can take does no harm.
+  same_tree = resize(@plan.sheet.with_reading(position, reading), @taken_back)
+  Progress(same_tree else return retyped, taken)
 }
 
 // A vial that was begun as a sample may be an intermediate only so as to be asked for. Once it has
 // a reading, it's judged as that sample again.
-fn with_aim_restored(current: Plan, before: Sheet, index: Size) -> Plan {
+fn judge_as_begun(current: Plan, before: Sheet, index: Size) -> Plan {
   claim has_same_facts(current.sheet, result.sheet)
 
   :sample(id) = before.vials[index].purpose.aim() else return current
@@ -124,31 +139,32 @@ pub fn Progress.changed_to(self, proposed: Plan) -> Progress {
   claim has_samples_of(proposed.sheet, result.plan.sheet)
 
   changed = Progress(proposed, @taken_back)
-  if changed.unasked() is none { changed } else { changed.reopened_if_free() }
+  if changed.unasked() is none { changed } else { changed.reasked_if_harmless() }
 }
 
 // If a change means that asking again would cost a sample, or end with a vial that's of no use,
 // she's better asked whether she had poured it.
-fn Progress.reopened_if_free(self) -> Progress {
+fn Progress.reasked_if_harmless(self) -> Progress {
   claim identical(result.taken_back, @taken_back)
   claim has_same_facts(@plan.sheet, result.plan.sheet)
   claim has_samples_of(@plan.sheet, result.plan.sheet)
 
   taken = @taken_back else return self
-  reopened = @reopened(@plan.sheet)
-  made = reopened.plan.sheet
+  reasked = @reasked(@plan.sheet)
+  made = reasked.plan.sheet
   last = taken.last_vial()
   is_idle = last >= made.started_count()
     and made.vials.get(last)?.purpose is some(:intermediate(_))
     and made.given(:vial(last)) == 0
-  is_free = readings.effect(@plan.sheet, made) is :keeps_tree | :changes_tree
-  if is_free and not is_idle { reopened } else { self }
+  keeps_samples = readings.effect(@plan.sheet, made) is :keeps_tree | :changes_tree
+  if keeps_samples and not is_idle { reasked } else { self }
 }
 
-fn Progress.reopened(self, previous: Sheet) -> Progress {
+// If no plan is found that asks for the readings, this one is kept.
+fn Progress.reasked(self, last_seen: Sheet) -> Progress {
   claim identical(result.taken_back, @taken_back)
   claim has_same_facts(@plan.sheet, result.plan.sheet)
 
   taken = @taken_back else return self
-  Progress { ..self, plan: reopening.reopen(@plan, previous, taken) else return self }
+  Progress { ..self, plan: reasking.find_plan(@plan, last_seen, taken) else return self }
 }

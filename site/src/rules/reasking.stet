@@ -1,5 +1,4 @@
-// Plans so that readings which she has taken back are asked for again. They may be in their vials
-// already, and only have been mistyped.
+// Finds a plan that asks again for the readings that she has taken back.
 import ./judging
 import ./plan { Plan }
 import ./reworking
@@ -8,30 +7,31 @@ import ./sheet { Purpose, Sheet, Vial, diluted, extends_tree, has_same_facts, vi
 import ./sizing
 import ./taken_back { TakenBack }
 
-// Returns a plan like `proposed` that asks for the rest of the readings in `taken`, if one is
-// found. `previous` is the plan that she last saw.
-pub fn reopen(proposed: Plan, previous: Sheet, taken: TakenBack) -> Plan? {
+// `proposed` was planned as if nothing had been taken back, and `last_seen` is the plan that she
+// was looking at. These are tried in turn:
+//
+// 1. `proposed` itself.
+// 2. `rebuild`, with the closed vials judged afresh.
+// 3. `rebuild`, with the closed vials as she last saw them. A source that's judged to be a sample
+//    may have too little left for the vials that drew on it.
+// 4. `with_recorded_weights`, only if none of those asks for the readings.
+//
+// Of the first three, the one with the fewest strays wins, and the earlier one wins a tie.
+pub fn find_plan(proposed: Plan, last_seen: Sheet, taken: TakenBack) -> Plan? {
   require proposed.sheet.done < taken.end <= taken.before.sheet.position_count()
-  require proposed.sheet.done <= previous.position_count()
-  claim if result is some(reopened) { has_same_facts(proposed.sheet, reopened.sheet) }
+  require proposed.sheet.done <= last_seen.position_count()
+  claim if result is some(found) { has_same_facts(proposed.sheet, found.sheet) }
 
   made = proposed.sheet
   var best = if_it_asks(proposed, taken)
+  if has_no_strays(best, taken) { return best }
 
-  // A source that's taken for a sample may have too little left for the vials that drew on it.
-  for is_judged in [true, false] {
-    if best is some(found) and count_strays(found.sheet, taken) == 0 { break }
+  judged = judging.judge(stem_of(made, taken))
+  best = with_fewer_strays(best, rebuild(made, judged.sheet, taken), taken)
+  if has_no_strays(best, taken) { return best }
 
-    grown = regrow(made, if is_judged { none } else { previous }, taken) else continue
-    if best is some(found)
-        and count_strays(found.sheet, taken) <= count_strays(grown.sheet, taken) {
-      continue
-    }
-
-    best = grown
-  }
-
-  best else as_recorded(made, taken)
+  best = with_fewer_strays(best, rebuild(made, last_seen, taken), taken)
+  best else with_recorded_weights(made, taken)
 }
 
 // Finds weights for the same tree, which still ask for any readings that she has taken back.
@@ -54,7 +54,8 @@ fn aim_of(made: Sheet, taken: TakenBack, index: Size) -> Purpose {
   if is_under_way { purpose } else { taken.before.sheet.vials[index].purpose.aim() }
 }
 
-// How many of those vials are meant for something other than they were, though that's still wanted.
+// A *stray* is a vial that's asked for again, but for something other than its aim, though that's
+// still wanted.
 fn count_strays(made: Sheet, taken: TakenBack) -> Int {
   var count = 0
   for index in made.closed_count()..=taken.last_vial() {
@@ -67,17 +68,30 @@ fn count_strays(made: Sheet, taken: TakenBack) -> Int {
   count
 }
 
-// Adds those vials one by one, each for the best use that weights can be found for, and then plans
-// the rest. The earlier vials keep the purposes that they have in `previous`, or else are judged.
-fn regrow(made: Sheet, previous: read Sheet?, taken: TakenBack) -> Plan? {
+fn has_no_strays(candidate: read Plan?, taken: TakenBack) -> Bool {
+  candidate is some(found) and count_strays(found.sheet, taken) == 0
+}
+
+fn with_fewer_strays(take first: Plan?, take second: Plan?, taken: TakenBack) -> Plan? {
+  one = first else return second
+  other = second else return one
+  if count_strays(other.sheet, taken) < count_strays(one.sheet, taken) { other } else { one }
+}
+
+// The vials that are started. One that she went past without solvent mustn't get any.
+fn stem_of(made: Sheet, taken: TakenBack) -> Sheet {
+  made.started().keeping_neat(taken.before.sheet)
+}
+
+// Adds the vials that she had poured one by one, each for the best use that weights can be found
+// for, and then plans the rest. The closed vials get the purposes that they have in `model`.
+fn rebuild(made: Sheet, model: Sheet, taken: TakenBack) -> Plan? {
   require made.done < taken.end <= taken.before.sheet.position_count()
   claim if result is some(grown) { has_same_facts(made, grown.sheet) }
 
-  // A vial that she went past without solvent mustn't get any.
-  var stem = made.started().keeping_neat(taken.before.sheet)
+  var stem = stem_of(made, taken)
   first = stem.closed_count()
-  purposes = (previous else judging.judge(stem).sheet).vials[..first].map(it => it.purpose)
-  for index, purpose in purposes { stem.vials[index].purpose = purpose }
+  for index in 0..first { stem.vials[index].purpose = model.vials[index].purpose }
   for index in first..=taken.last_vial() { stem = try with_vial(stem, taken, index) }
 
   grown = routing.complete(try plan.approve(stem))
@@ -88,13 +102,13 @@ fn with_vial(take stem: Sheet, taken: TakenBack, index: Size) -> Sheet? {
   require stem.closed_count() <= index < taken.before.sheet.vials.size
   claim if result is some(longer) { has_same_facts(old stem, longer) }
 
-  if index == stem.vials.size {
-    stem.vials.push(Vial { ..taken.before.sheet.vials[index], lost: 0 })
-  }
-
+  poured = taken.before.sheet.vials[index]
+  if index == stem.vials.size { stem.vials.push(Vial { ..poured, lost: 0 }) }
   for purpose in uses_for(stem, taken, index) {
     stem.vials[index].purpose = purpose
     sized = sizing.size_roomy_if_possible(stem) else continue
+
+    // The vials after this one have yet to be added.
     difference = taken.first_difference(sized.sheet) else return sized.sheet
     if vial_at(difference) > index { return sized.sheet }
   }
@@ -107,30 +121,23 @@ fn with_vial(take stem: Sheet, taken: TakenBack, index: Size) -> Sheet? {
 fn uses_for(stem: Sheet, taken: TakenBack, index: Size) -> List<Purpose> {
   vial = stem.vials[index]
   aim = aim_of(stem, taken, index)
-  as_mixed = Purpose.intermediate(
-    diluted(
-      stem.strength(vial.source),
-      vial.dose,
-      vial.dose + taken.before.sheet.vials[index].solvent,
-    )
-  )
+  total = vial.dose + taken.before.sheet.vials[index].solvent
+  as_mixed = Purpose.intermediate(diluted(stem.strength(vial.source), vial.dose, total))
 
   :sample(id) = aim else return [aim, as_mixed]
   target = stem.request.target(id) else return [as_mixed]
   [aim, :intermediate(target.strength), as_mixed]
 }
 
-// The last resort is to ask for the very weights that she had recorded.
-fn as_recorded(made: Sheet, taken: TakenBack) -> Plan? {
+// Asks for the very weights that she had recorded.
+fn with_recorded_weights(made: Sheet, taken: TakenBack) -> Plan? {
   require made.done < taken.end <= taken.before.sheet.position_count()
   claim if result is some(found) { has_same_facts(made, found.sheet) }
 
+  poured = taken.before.sheet.vials[..taken.last_vial() + 1]
   var draft = made.started()
-  if made.open_vial() is some(open) {
-    draft.vials[open].solvent = taken.before.sheet.vials[open].solvent
-  }
-
-  for vial in taken.before.sheet.vials[made.started_count()..taken.last_vial() + 1] {
+  if made.open_vial() is some(open) { draft.vials[open].solvent = poured[open].solvent }
+  for vial in poured[made.started_count()..] {
     purpose = if vial.purpose is :sample(id) { Purpose.spare(id) } else { vial.purpose }
     draft.vials.push(Vial { ..vial, purpose, lost: 0 })
   }
@@ -139,7 +146,7 @@ fn as_recorded(made: Sheet, taken: TakenBack) -> Plan? {
     copy (reworking.rework(Sheet { ..draft, done: taken.end }) catch _ { return none }).sheet
 
   // Weights are never planned for a spare.
-  for index in made.closed_count()..=taken.last_vial() {
+  for index in made.closed_count()..poured.size {
     if whole.vials[index].purpose is :spare(_) {
       whole.vials[index].purpose = :intermediate(whole.strength(:vial(index)))
     }
