@@ -9,6 +9,7 @@ import ./rules/settings
 import ./rules/sheet { Sheet, is_dose, vial_at }
 import ./rules/shortfalls { Reason }
 import ./rules/strengths
+import ./rules/uncertainties { Uncertainty }
 import ./rules/weights
 
 pub fn conflict(made: Sheet, found: Conflict) -> Text {
@@ -90,39 +91,25 @@ pub fn shortfall(wanted: Request, reason: Reason) -> Text {
 
 // What went wrong with a vial.
 pub fn fault(made: Sheet, miss: Miss) -> Text {
-  strength = made.strength(:vial(miss.vial))
-  is_near = made.request.is_near(strength, miss.target.strength)
-  is_neat = made.vials[miss.vial].solvent == 0
+  (strength, wanted) = (made.strength(:vial(miss.vial)), made.request)
   off = "It's {strengths.show(strength)}, which is {strengths.show_error(strength, miss.target.strength)}."
-
-  if miss.over_limit is some(uncertainty) {
-    over = "{uncertainty.show()}, over your limit of {limit(made.request)}."
-    if is_near { return "Its uncertainty is {over}" }
-    return if is_neat {
-      "With solvent, its uncertainty would be {over}"
-    } else {
-      "{off} Its uncertainty is {over}"
-    }
+  match miss.fault {
+    :wrong_strength => off
+    :too_little(left) => "It has only {wanted.bench.show(left)} left."
+    :too_uncertain(found) => "Its uncertainty is {over_limit(wanted, found)}."
+    :wrong_strength_and_too_uncertain(found) =>
+      "{off} Its uncertainty is {over_limit(wanted, found)}."
+    :too_uncertain_if_diluted(found) =>
+      "With solvent, its uncertainty would be {over_limit(wanted, found)}."
+    :no_solvent_fits =>
+      "No weight of solvent that fits would bring its dose to both the strength and the amount."
+    :dose_partly_lost => "It can't have its solvent, since some of its dose is lost."
+    :passed_over => "It was passed over before it got its solvent."
   }
+}
 
-  has_loss = made.vials[miss.vial].lost > 0
-  if is_neat and miss.as_made is none and not (is_near and has_loss) {
-    if not is_near and misses.could_have_been_diluted(made, miss) {
-      if has_loss {
-        return "It can't have its solvent, since some of its dose is lost."
-      }
-
-      return "It was passed over before it got its solvent."
-    }
-
-    return "No weight of solvent that fits would bring its dose to both the strength and the amount."
-  }
-
-  if is_near {
-    return "It has only {made.request.bench.show(made.started().left(:vial(miss.vial)))} left."
-  }
-
-  off
+fn over_limit(wanted: Request, found: Uncertainty) -> Text {
+  "{found.show()}, over your limit of {limit(wanted)}"
 }
 
 fn limit(wanted: Request) -> Text { "{settings.text_of(wanted, :limit)} %" }

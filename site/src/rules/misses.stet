@@ -7,9 +7,20 @@ import ./strengths { Strength }
 import ./uncertainties { Uncertainty }
 import ./weights { SomeWeight }
 
+// Why a vial isn't its sample. An Uncertainty here is over the limit.
+pub type Fault =
+  | wrong_strength
+  | too_little(left: Int)
+  | too_uncertain(Uncertainty)
+  | wrong_strength_and_too_uncertain(Uncertainty)
+  // The rest say why it got no solvent.
+  | too_uncertain_if_diluted(Uncertainty)
+  | no_solvent_fits
+  | dose_partly_lost
+  | passed_over
+
 // `as_made` is the target changed to fit the vial, in case she'd rather keep it than start again.
-// `over_limit` is its uncertainty as that sample, if that's too much.
-pub data Miss { key vial: Size, target: Target, as_made: Target?, over_limit: Uncertainty? }
+pub data Miss { key vial: Size, target: Target, fault: Fault, as_made: Target? }
 
 // A miss stops mattering once its target has gone, or another vial has been begun for it.
 pub fn find(made: Sheet) -> List<Miss> {
@@ -19,47 +30,57 @@ pub fn find(made: Sheet) -> List<Miss> {
 
     // One that would now do is still a spare if other samples need what's in it.
     if plan.suits(facts, vial, target) { return none }
-    over_limit = excess(facts, vial, target)
-    Miss {
-      vial,
-      target,
-      as_made: if over_limit is none { as_made(facts, vial, target) } else { none },
-      over_limit,
-    }
+    fault = fault_of(facts, vial, target)
+    Miss { vial, target, fault, as_made: as_made(facts, vial, target, fault) }
   })
 }
 
-// A dose that's too light is left neat, so what counts is how it would be with its solvent.
-fn excess(facts: Sheet, vial: Size, target: Target) -> Uncertainty? {
-  limit = try facts.request.limit
-  found = if facts.request.is_near(facts.strength(:vial(vial)), target.strength) {
-    uncertainties.of(facts, :vial(vial))
-  } else {
-    uncertainties.once_diluted(facts, vial)
+fn fault_of(facts: Sheet, index: Size, target: Target) -> Fault {
+  vial = facts.vials[index]
+  is_near = facts.request.is_near(facts.strength(:vial(index)), target.strength)
+  if vial.solvent == 0 and not is_near { return why_undiluted(facts, index, target) }
+
+  if facts.request.limit is some(limit) {
+    found = uncertainties.of(facts, :vial(index))
+    if not found.is_within(limit) {
+      return if is_near { :too_uncertain(found) } else { :wrong_strength_and_too_uncertain(found) }
+    }
   }
 
-  if found.is_within(limit) { none } else { found }
+  if not is_near { return :wrong_strength }
+  left = facts.left(:vial(index))
+  is_dose_all_drawn = vial.solvent == 0 and vial.lost == 0 and left == 0
+  if is_dose_all_drawn { :no_solvent_fits } else { :too_little(left) }
 }
 
-// Whether some weight of solvent would now make a sample of a dose that was passed over, if it were
-// all still there.
-pub fn could_have_been_diluted(made: Sheet, miss: Miss) -> Bool {
-  retried = Vial { ..made.vials[miss.vial], purpose: :sample(miss.target.id), lost: 0 }
-  earlier = made.vials[..miss.vial].map(it => Vial { ..it, purpose: :spare(miss.target.id) })
-  stem = Sheet { ..made, vials: earlier + [retried], done: solvent_position(miss.vial) }
+fn why_undiluted(facts: Sheet, index: Size, target: Target) -> Fault {
+  if facts.request.limit is some(limit) {
+    found = uncertainties.once_diluted(facts, index)
+    if not found.is_within(limit) { return :too_uncertain_if_diluted(found) }
+  }
+
+  if not could_have_been_diluted(facts, index, target) { return :no_solvent_fits }
+  if facts.vials[index].lost > 0 { :dose_partly_lost } else { :passed_over }
+}
+
+// Whether some weight of solvent would now make the sample of this dose, if it were all still
+// there.
+fn could_have_been_diluted(facts: Sheet, index: Size, target: Target) -> Bool {
+  retried = Vial { ..facts.vials[index], purpose: :sample(target.id), lost: 0 }
+  earlier = facts.vials[..index].map(it => Vial { ..it, purpose: :spare(target.id) })
+  stem = Sheet { ..facts, vials: earlier + [retried], done: solvent_position(index) }
   sizing.size(stem, :frugal) is not none
 }
 
-fn as_made(facts: Sheet, vial: Size, target: Target) -> Target? {
-  strength = facts.strength(:vial(vial))
-  is_near = facts.request.is_near(strength, target.strength)
-
-  // A dose that never got its solvent is nothing like the sample.
-  if facts.vials[vial].solvent == 0 and not is_near { return none }
-
-  Target {
-    id: target.id,
-    strength: if is_near { target.strength } else { try Strength.of(strengths.rounded(strength)) },
-    amount: try SomeWeight.of(min(target.amount, facts.left(:vial(vial)))),
+// No change of target mends an uncertainty, and a dose that never got its solvent is nothing like
+// the sample.
+fn as_made(facts: Sheet, index: Size, target: Target, fault: Fault) -> Target? {
+  strength = match fault {
+    :wrong_strength => try Strength.of(strengths.rounded(facts.strength(:vial(index))))
+    :too_little(_) => target.strength
+    else => return none
   }
+
+  amount = try SomeWeight.of(min(target.amount, facts.left(:vial(index))))
+  Target { id: target.id, strength, amount }
 }

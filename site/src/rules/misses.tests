@@ -60,3 +60,16 @@ test "a neat vial that's within the limit is the sample again, though solvent wo
 
   expect reworking.rework(made).sheet.vials == [Vial { ..made.vials[0], purpose: :sample(1) }]
 }
+
+test "a neat vial that has given all of its dose away isn't offered, and no loss is blamed" {
+  made = Sheet {
+    request: request_for([0.1, 0.01], amount: mg(200)),
+    vials: [
+      Vial { source: :stock, purpose: :spare(1), dose: mg(210) },
+      Vial { source: :vial(0), purpose: :sample(2), dose: mg(210), solvent: mg(1890) },
+    ],
+    done: 3,
+  }
+
+  expect find(made).map(it => (it.fault, it.as_made)) == [(:no_solvent_fits, none)]
+}
