@@ -1,6 +1,6 @@
 // Explains why samples are missing from a plan.
 import ./plan { Plan }
-import ./request { Request, Stock, Target }
+import ./request { Limit, Request, Stock, Target }
 import ./reworking
 import ./routing
 import ./sheet { Sheet, has_sample }
@@ -103,22 +103,7 @@ fn without_limit(current: Plan) -> List<Sheet> {
   wanted = current.sheet.request
   if wanted.limit is none { return [] }
 
-  [cleared(current, wanted.stock.weight), cleared(current, max_weight)]
-}
-
-fn cleared(current: Plan, weight: SomeWeight) -> Sheet {
-  claim every target in current.sheet.request.targets {
-    has_sample(result, target) == would_do_unlimited(current, weight, target)
-  }
-
-  var wanted = copy current.sheet.request
-  wanted.stock.weight = weight
-  wanted.limit = none
-  eased = reworking.change_request(current, wanted) catch _ {
-    panic("neither more stock nor a limit can conflict")
-  }
-
-  eased.sheet
+  [plan_with(current, wanted.stock.weight, none), plan_with(current, max_weight, none)]
 }
 
 // A plan with more stock, which has every sample that an endless stock would give her. It's planned
@@ -140,13 +125,14 @@ fn with_enough_stock(current: Plan) -> Sheet? {
   (on_hand, step) = (current.sheet.request.stock.weight, current.sheet.request.bench.step)
   if on_hand == max_weight { return none }
 
-  endless = with_stock_of(current, max_weight)
+  limit = current.sheet.request.limit
+  endless = plan_with(current, max_weight, limit)
   if not current.sheet.drops_a_sample_of(endless) { return none }
 
   // The search is greedy, so a plan can fail on just the stock that it ought to use.
   var weight = max(frugal_use(current.sheet), on_hand + step)
   while weight < max_weight {
-    restocked = with_stock_of(current, weight)
+    restocked = plan_with(current, weight, limit)
     if not restocked.drops_a_sample_of(endless) { return restocked }
     weight = if weight < endless.given(:stock) { endless.given(:stock) } else { 2 * weight }
   }
@@ -154,21 +140,32 @@ fn with_enough_stock(current: Plan) -> Sheet? {
   endless
 }
 
-fn with_stock_of(current: Plan, weight: SomeWeight) -> Sheet {
-  require weight > current.sheet.request.stock.weight
-  claim result.request.stock.weight == weight
-    and result.request.targets == current.sheet.request.targets
-  claim every target in current.sheet.request.targets {
-    has_sample(result, target) == would_do(current, weight, target)
+// The plan that she'd get by entering this stock and this limit.
+fn plan_with(current: Plan, weight: SomeWeight, limit: Limit?) -> Sheet {
+  require weight >= current.sheet.request.stock.weight
+
+  spec before = current.sheet.request
+  claim result.request.stock.weight == weight and result.request.targets == before.targets
+  claim if limit == before.limit {
+    every target in before.targets {
+      has_sample(result, target) == would_do(current, weight, target)
+    }
+  }
+
+  claim if limit is none {
+    every target in before.targets {
+      has_sample(result, target) == would_do_unlimited(current, weight, target)
+    }
   }
 
   var wanted = copy current.sheet.request
   wanted.stock.weight = weight
-  restocked = reworking.change_request(current, wanted) catch _ {
-    panic("more stock can't conflict")
+  wanted.limit = limit
+  changed = reworking.change_request(current, wanted) catch _ {
+    panic("neither more stock nor a limit can conflict")
   }
 
-  restocked.sheet
+  changed.sheet
 }
 
 // How much a frugal plan would take from an endless stock.
