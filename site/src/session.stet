@@ -1,5 +1,11 @@
-// The page's state, which is one Plan and what she may have poured beyond it. A change that can be
-// refused returns the reason, or none if it was made.
+// The page's state. `saved` leads: every tab shares it, and the plan on the page is read from it.
+// Each tab also has three vars of its own, which follow it:
+//
+// - `watch` has the question that this tab is asking.
+// - `history` has the steps for Undo and Redo.
+// - `before_latest_change` is only for putting a loss back.
+//
+// A change that can be refused returns the reason, or none if it was made.
 import json
 import storage
 import extra/undo { History }
@@ -21,11 +27,6 @@ import ./wording
 
 const first_plan = reworking.start(examples.threshold_row)
 
-var history = History<Progress>.new(max_steps: 200)
-
-// The plan from before the latest change.
-var previous: Plan? = none
-
 live saved = storage.slot(
   "plan",
   saving.of(Watch(Progress(first_plan), none)),
@@ -34,16 +35,20 @@ live saved = storage.slot(
   on.outside_change: follow_other_tab(),
 )
 
-live restored = @saved.value.restore() else panic("only approved sheets are saved or read")
-live current = @restored.latest
+live saved_watch = @saved.value.restore() else panic("only approved sheets are saved or read")
+live current = @saved_watch.latest
+live plan = @current.plan
 
 // Each tab has its own, since an answer in one doesn't say what was poured by the other's orders.
-var watch = copy @restored
+var watch = copy @saved_watch
 
 // No plan reaches the page unwatched.
 tested claim @watch.latest == @current
 
-live plan = @current.plan
+var history = History<Progress>.new(max_steps: 200)
+
+// Unlike the latest step in `history`, this also follows an Undo or a change in another tab.
+var before_latest_change: Plan? = none
 
 pub live sheet = @plan.sheet
 pub live missing = shortfalls.explain(@plan)
@@ -59,23 +64,28 @@ fn read_saved(text: Str) -> Saved? {
   if found.restore() is none { none } else { found }
 }
 
-// Undo mustn't erase what was done in another tab.
 fn follow_other_tab() {
+  // Undo mustn't erase what was done in another tab.
   if @current != @watch.latest { @history.clear() }
   follow(@current)
-  if @watch.interrupted is none { @watch = @restored }
+
+  // This tab may not have seen the swap, as when it hears of a reading and a change at once. So
+  // unless it has a question of its own, it takes up the one that was saved.
+  if @watch.interrupted is none { @watch = @saved_watch }
 }
 
 fn follow(next: Progress) {
-  if next.plan != @watch.latest.plan { @previous = @watch.latest.plan }
+  if next.plan != @watch.latest.plan { @before_latest_change = @watch.latest.plan }
   @watch.follow(next)
 }
 
+// Every new plan of this tab's goes through here.
 fn save(next: Progress) {
   follow(next)
   @saved.set(saving.of(@watch))
 }
 
+// Makes a change that can be undone.
 fn adopt(next: Progress) {
   if next == @current { return }
   @history.record(@current)
@@ -167,7 +177,7 @@ pub fn try_reading(position: Size, text: Str) -> Trial {
 pub fn try_loss(index: Size, text: Str) -> Trial {
   lost = weights.parse_from_zero(if text.is_blank() { "0" } else { text })
     else return :refused(wording.loss_advice)
-  reworked = losses.enter(@plan, @previous, index, lost) catch _ {
+  reworked = losses.enter(@plan, @before_latest_change, index, lost) catch _ {
     return :refused(wording.excessive_loss(@sheet, index))
   }
 

@@ -104,3 +104,9 @@ test "a plan that was saved with readings taken back opens with them, and with i
   tab.click("I had poured it")
   expect tab.is_visible("5 of 6 weighed") and tab.value("Dose in vial C") == "0.525"
 }
+
+test "a tab that hears of readings and a swap all at once takes up the saved question" {
+  tab = open_tab("/")
+  tab.store(:unsent, "plan", saved_with_swap)
+  expect question(tab) == "Had you already poured 0.525 g of vial B into vial C?"
+}

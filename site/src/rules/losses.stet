@@ -23,9 +23,9 @@ spec fn finished(made: Sheet) -> Int {
   if made.done % 2 == 1 and is_neat { made.done / 2 + 1 } else { made.done / 2 }
 }
 
-// Like `note`, but if the figure puts back just what has changed since the `previous` plan, that
-// plan comes back. Planning afresh might not find it again.
-pub fn enter(current: Plan, previous: Plan?, index: Size, lost: Weight) -> Plan {
+// Like `note`, but if the figure puts back just what has changed since the plan `before_change`,
+// that plan comes back. Planning afresh might not find it again.
+pub fn enter(current: Plan, before_change: Plan?, index: Size, lost: Weight) -> Plan {
   require index < current.sheet.finished_count()
 
   // Either way it's recorded as given, and every reading, setting and other loss stays.
@@ -34,15 +34,15 @@ pub fn enter(current: Plan, previous: Plan?, index: Size, lost: Weight) -> Plan 
   }
 
   spec is_put_back = lost != current.sheet.vials[index].lost
-    and previous is some(earlier)
+    and before_change is some(earlier)
     and has_same_facts(current.sheet.with_loss(index, lost), earlier.sheet)
-  claim if is_put_back { succeeds and identical(some(result), previous) }
+  claim if is_put_back { succeeds and identical(some(result), before_change) }
   claim if not is_put_back and note(current, index, lost) returns noted {
     succeeds and identical(result, noted)
   }
 
   if lost != current.sheet.vials[index].lost
-      and previous is some(earlier)
+      and before_change is some(earlier)
       and agree(current.sheet.with_loss(index, lost), earlier.sheet) {
     return earlier
   }
