@@ -1,4 +1,5 @@
 // How far a weighing can miss, and still leave the same tree with every sample in it.
+import ./promises
 import ./reasking
 import ./retakes { Progress }
 import ./sheet { Sheet, has_samples_of }
@@ -31,7 +32,11 @@ pub proof fn keeps_every_sample(current: Progress, position: Size, steps: Int, r
     has_samples_of(current.plan.sheet, reworked.plan.sheet)
   }
 
+  // The planned weight is a whole number of steps, and so the reading is one of those that's tried.
   spec step = current.plan.sheet.request.bench.step
+  promises.planned_weighings_suit_the_balance(current.plan, position / 2)
+  prove current.plan.sheet.weight_at(position) % step == 0
+  prove reading / step * step == reading
   prove if around(current.plan.sheet, position, taken_back: current.taken_back) returns room
       and room.lightest <= reading <= room.heaviest {
     fits(current.plan.sheet, position, reading / step * step, current.taken_back)
