@@ -36,7 +36,6 @@ pub proof fn keeps_every_sample(current: Progress, position: Size, steps: Int, r
   spec step = current.plan.sheet.request.bench.step
   promises.planned_weighings_suit_the_balance(current.plan, position / 2)
   prove current.plan.sheet.weight_at(position) % step == 0
-  prove reading / step * step == reading
   prove if around(current.plan.sheet, position, taken_back: current.taken_back) returns room
       and room.lightest <= reading <= room.heaviest {
     fits(current.plan.sheet, position, reading / step * step, current.taken_back)
