@@ -132,24 +132,29 @@ pub fn Sheet.weighings(self) -> List<Size> {
 }
 
 pub fn Sheet.first_weighing_from(self, start: Size) -> Size? {
-  claim if result is some(next) { start <= next < 2 * @vials.size and @weight_at(next) > 0 }
-  claim every skipped in start..(result else (2 * @vials.size)) { @weight_at(skipped) == 0 }
-
   @weighings().first_where(it => it >= start)
 }
 
 fn Sheet.last_weighing_before(self, stop: Size) -> Size? {
-  spec end = min(stop, 2 * @vials.size)
+  @weighings().last_where(it => it < stop)
+}
+
+pub fn Sheet.next_weighing(self) -> Size? {
+  claim if result is some(next) { @done <= next < 2 * @vials.size and @weight_at(next) > 0 }
+  claim every skipped in @done..(result else (2 * @vials.size)) { @weight_at(skipped) == 0 }
+
+  @first_weighing_from(@done)
+}
+
+pub fn Sheet.last_reading(self) -> Size? {
+  spec end = min(@done, 2 * @vials.size)
   claim if result is some(latest) { latest < end and @weight_at(latest) > 0 }
   claim every later in 0..end {
     (result is some(latest) and later <= latest) or @weight_at(later) == 0
   }
 
-  @weighings().last_where(it => it < stop)
+  @last_weighing_before(@done)
 }
-
-pub fn Sheet.next_weighing(self) -> Size? { @first_weighing_from(@done) }
-pub fn Sheet.last_reading(self) -> Size? { @last_weighing_before(@done) }
 
 // What `done` is when just the weighings before `stop` have been read. If the last of those is a
 // neat vial's dose, that vial is open.
