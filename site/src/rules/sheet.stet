@@ -125,6 +125,25 @@ pub fn Sheet.with_loss(self, index: Size, lost: Weight) -> Sheet {
   draft
 }
 
+// A vial is *open* from its dose until the next reading, and only then can planning give it
+// solvent. After that it's *closed*. The three counts below differ only in the open vial:
+//
+//   The open vial           started   finished   closed
+//   awaits its solvent      yes       no         no
+//   is to get no solvent    yes       yes        no
+pub fn Sheet.open_vial(self) -> Size? {
+  if is_dose(@done) { none } else { vial_at(@done) }
+}
+
+// How many vials have something in them.
+pub fn Sheet.started_count(self) -> Size { (@done + 1) / 2 }
+
+// How many vials have had all of the weighings that are planned for them.
+pub fn Sheet.finished_count(self) -> Size { vial_at(@next_weighing() else @position_count()) }
+
+// How many vials have weights that planning can't change.
+pub fn Sheet.closed_count(self) -> Size { vial_at(@done) }
+
 // A vial that gets no solvent is *neat*, and the position of its solvent isn't a weighing. So step
 // from one weighing to another with the functions below, and not by adding 1.
 pub fn Sheet.weighings(self) -> List<Size> {
@@ -171,25 +190,6 @@ pub fn Sheet.keeping_neat(self, model: Sheet) -> Sheet {
     self
   }
 }
-
-// A vial is *open* from its dose until the next reading, and only then can planning give it
-// solvent. After that it's *closed*. The three counts below differ only in the open vial:
-//
-//   The open vial           started   finished   closed
-//   awaits its solvent      yes       no         no
-//   is to get no solvent    yes       yes        no
-pub fn Sheet.open_vial(self) -> Size? {
-  if is_dose(@done) { none } else { vial_at(@done) }
-}
-
-// How many vials have something in them.
-pub fn Sheet.started_count(self) -> Size { (@done + 1) / 2 }
-
-// How many vials have had all of the weighings that are planned for them.
-pub fn Sheet.finished_count(self) -> Size { vial_at(@next_weighing() else @position_count()) }
-
-// How many vials have weights that planning can't change.
-pub fn Sheet.closed_count(self) -> Size { vial_at(@done) }
 
 // The same sheet, without the vials that are only planned.
 pub fn Sheet.started(self) -> Sheet { Sheet { ..self, vials: @vials[..@started_count()] } }
