@@ -137,7 +137,11 @@ fn replan(current: Plan, index: Size, lost: Weight) -> Plan {
   prove could_be_true(draft.started()) == could_be_true(draft)
   fresh = reworking.rework(draft.started())
   was_in_the_way = reworking.rework(made.started()).sheet.with_loss(index, lost) != fresh.sheet
-  if was_in_the_way and not fresh.sheet.drops_a_sample_of(made) { return fresh }
+  if was_in_the_way and not fresh.sheet.drops_a_sample_of(made) {
+    prove has_samples_of(made, fresh.sheet)  // Without this, the proof needs the longer search.
+    return fresh
+  }
+
   routing.complete(plan.approve(draft) else panic("a lower loss breaks no rule"))
 }
 
